@@ -1,0 +1,3 @@
+# Shimmering Bronze Pairs
+
+A web page, written in Stet. SPEC.md has the brief.

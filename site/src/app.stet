@@ -1,0 +1,5 @@
+view Page() {
+  <main class="flow">
+    <h1>"Shimmering Bronze Pairs"</h1>
+  </main>
+}
