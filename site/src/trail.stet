@@ -1,0 +1,100 @@
+// What has been played: each note, how long it rang, and the gaps where a note was missed.
+import ./cues { Player, Time }
+import ./tuning { Key }
+
+// A key that nobody stops has died away after this many milliseconds.
+pub const ring_time = 4000
+
+// After striking a new key, you have this long to stop the one before, or until you strike again.
+pub const time_to_damp = 700
+
+// This is more than the page shows.
+const most_kept = 80
+
+// A place in the figure, in pulses. It's between two pulses for most of the time.
+pub type Place = F64
+
+pub data Stroke { player: Player, key: Key, pulse: Int, time: Time, is_stray: Bool = false }
+
+pub data Note {
+  stroke: Stroke,
+  // The first other key that this player struck while the note was ringing.
+  followed_by: Stroke? = none,
+  stopped_at: Place? = none,
+  is_left_ringing: Bool = false,
+}
+
+pub fn Note.is_ringing(self) -> Bool { @stopped_at is none }
+
+pub data Gap { pulse: Int, key: Key }
+
+// `run` counts your strokes since the last gap, stray note or key that was left ringing.
+pub data Tally { run: Int = 0, gaps: Int = 0, left_ringing: Int = 0 }
+
+pub type Trail {
+  pub readonly notes: List<Note> = [],
+  pub readonly gaps: List<Gap> = [],
+  pub readonly tally: Tally = Tally {},
+}
+
+pub fn Trail.new() -> Trail { Trail {} }
+
+pub fn Trail.ringing(self, player: Player) -> List<Note> {
+  @notes.filter(note => note.is_ringing() and note.stroke.player == player)
+}
+
+pub fn Trail.strike(edit self, stroke: Stroke) {
+  for edit note in @notes {
+    if not note.is_ringing() or note.stroke.player != stroke.player { continue }
+    if note.followed_by is not none { leave_ringing(edit note, edit @tally) }
+    if note.stroke.key == stroke.key {
+      note.stopped_at = F64(stroke.pulse)
+    } else if note.followed_by is none {
+      note.followed_by = stroke
+    }
+  }
+
+  if stroke.player == :you {
+    @tally.run = if stroke.is_stray { 0 } else { @tally.run + 1 }
+  }
+
+  @notes.push(Note { stroke })
+  if @notes.size > most_kept and @notes.find_where(note => not note.is_ringing()) is some(oldest) {
+    _ = @notes.remove(oldest)
+  }
+}
+
+pub fn Trail.damp(edit self, player: Player, key: Key, place: Place) {
+  for edit note in @notes {
+    if note.is_ringing() and note.stroke.player == player and note.stroke.key == key {
+      note.stopped_at = place
+    }
+  }
+}
+
+pub fn Trail.miss(edit self, gap: Gap) {
+  @gaps.push(gap)
+  if @gaps.size > most_kept { _ = @gaps.remove(0) }
+  @tally.gaps += 1
+  @tally.run = 0
+}
+
+// Lets old notes die away, and marks those that should have been stopped by now.
+pub fn Trail.age(edit self, now: Time, place: Place) {
+  for edit note in @notes {
+    if not note.is_ringing() { continue }
+    faded = note.stroke.time + ring_time
+    if note.followed_by is some(next) and next.time + time_to_damp < min(now, faded) {
+      leave_ringing(edit note, edit @tally)
+    }
+
+    if now >= faded { note.stopped_at = place }
+  }
+}
+
+fn leave_ringing(edit note: Note, edit tally: Tally) {
+  if note.is_left_ringing { return }
+  note.is_left_ringing = true
+  tally.left_ringing += 1
+  tally.run = 0
+}
