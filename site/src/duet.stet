@@ -1,0 +1,123 @@
+// You and your partner at the keys. Each method says what happens next, and returns its sounds.
+import ./cues { Cue, Player, Time }
+import ./figure { Figure }
+import ./follower { Beat, Follower }
+import ./parts { Part }
+import ./splitter
+import ./trail { Gap, Place, Stroke, Trail }
+import ./tuning { Key }
+
+// Your partner's notes are cued this many milliseconds ahead, so they needn't fall on a frame.
+const lead = 30
+
+pub type Duet {
+  pub readonly figure: Figure,
+  pub readonly part: Part,
+  // There's none for a figure that can't be split. The keys still sound, but nobody joins in.
+  pub readonly follower: Follower?,
+  pub readonly trail: Trail,
+}
+
+pub fn Duet.new(figure: Figure, part: Part) -> Duet {
+  follower = splitter.split(figure).map(split => Follower(split, part))
+  Duet { figure, part, follower, trail: Trail() }
+}
+
+pub fn Duet.has_begun(self) -> Bool { @follower?.beat is not none }
+
+pub fn Duet.place(self, now: Time) -> Place { @follower?.place(now) else 0.0 }
+
+// The key that you're to strike next.
+pub fn Duet.next_key(self) -> Key? {
+  follower = try @follower
+  follower.your_key(try follower.next_stroke())
+}
+
+// Whether nothing more will happen until you play.
+pub fn Duet.is_still(self, now: Time) -> Bool {
+  (@follower?.is_waiting(now) else true) and not @trail.notes.any(note => note.is_ringing())
+}
+
+pub fn Duet.advance(edit self, now: Time) -> List<Cue> {
+  var cues = List<Cue>()
+  while @step(now) is some(beat) { cues += @gong_at(beat.pulse, beat.time) + @answer(beat) }
+  @trail.age(now, @place(now))
+  cues
+}
+
+pub fn Duet.strike(edit self, key: Key, now: Time) -> List<Cue> {
+  var cues = @advance(now)
+  before = copy @follower?.beat
+  pulse = @hear(key, now) else {
+    stray = Stroke { player: :you, key, pulse: before?.pulse else -1, time: now, is_stray: true }
+    return cues + @sound(stray)
+  }
+
+  // Whatever you've hurried past is lost, except for the gong.
+  for skipped in (before?.pulse else pulse) + 1..pulse {
+    for lost in @chord_at(skipped) { @trail.miss(Gap { pulse: skipped, key: lost }) }
+    cues += @gong_at(skipped, now)
+  }
+
+  cues + @gong_at(pulse, now) + @land(key, Beat { pulse, time: now })
+}
+
+pub fn Duet.damp(edit self, key: Key, now: Time) -> List<Cue> {
+  @advance(now) + @stop(:you, key, @place(now), now)
+}
+
+fn Duet.step(edit self, now: Time) -> Beat? {
+  if edit @follower is some(follower) { follower.step(now, lead) } else { none }
+}
+
+fn Duet.hear(edit self, key: Key, now: Time) -> Int? {
+  if edit @follower is some(follower) { follower.hear(key, now) } else { none }
+}
+
+// Your stroke on its pulse, along with your partner's.
+fn Duet.land(edit self, key: Key, beat: Beat) -> List<Cue> {
+  is_stray = @key_at(beat.pulse, @part) != key
+  for due in @chord_at(beat.pulse) {
+    is_played = due == key or @key_at(beat.pulse, @part.other()) == due
+    if not is_played { @trail.miss(Gap { pulse: beat.pulse, key: due }) }
+  }
+
+  @sound(Stroke { player: :you, key, pulse: beat.pulse, time: beat.time, is_stray }) + @answer(beat)
+}
+
+// Your partner's stroke on this pulse, if there's one, which always stops the key before it.
+fn Duet.answer(edit self, beat: Beat) -> List<Cue> {
+  key = @key_at(beat.pulse, @part.other()) else return []
+  stroke = Stroke { player: :partner, key, pulse: beat.pulse, time: beat.time }
+  @stop_others(stroke) + @sound(stroke)
+}
+
+fn Duet.stop_others(edit self, stroke: Stroke) -> List<Cue> {
+  var cues = List<Cue>()
+  for note in @trail.ringing(stroke.player) {
+    if note.stroke.key == stroke.key { continue }
+    cues += @stop(stroke.player, note.stroke.key, F64(stroke.pulse), stroke.time)
+  }
+
+  cues
+}
+
+fn Duet.sound(edit self, stroke: Stroke) -> List<Cue> {
+  @trail.strike(stroke)
+  [Cue { gesture: :strike(stroke.player, stroke.key), time: stroke.time }]
+}
+
+fn Duet.stop(edit self, player: Player, key: Key, place: Place, time: Time) -> List<Cue> {
+  @trail.damp(player, key, place)
+  [Cue { gesture: :damp(player, key), time }]
+}
+
+fn Duet.gong_at(self, pulse: Int, time: Time) -> List<Cue> {
+  if pulse % @figure.size() == 0 { [Cue { gesture: :gong, time }] } else { [] }
+}
+
+fn Duet.chord_at(self, pulse: Int) -> List<Key> { @figure.pulses[pulse.floor_mod(@figure.size())] }
+
+fn Duet.key_at(self, pulse: Int, part: Part) -> Key? {
+  (try @follower).split.at(pulse).key_of(part)
+}
