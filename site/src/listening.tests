@@ -1,0 +1,21 @@
+// Lets a page test hear what the page plays.
+import ./cues { Cue }
+import ./speaker { Speaker }
+import ./tuning { Shimmer }
+
+pub data Ear {}
+
+pub Ear is Speaker {
+  fn switch_on(self) {}
+  fn play(self, _cues: [Cue]) {}
+  fn tune(self, _shimmer: Shimmer) {}
+}
+
+// Every sound so far, as in "you 1", "partner stop 4" or "gong".
+pub fn heard() -> List<Text> {
+  Speaker.play.calls.flat_map(call => call.args.cues.map(cue => match cue.gesture {
+    :strike(player, key) => "{player.name} {key}"
+    :damp(player, key) => "{player.name} stop {key}"
+    :gong => "gong"
+  }))
+}
