@@ -34,3 +34,15 @@ kbd {
   font: 600 12px/20px var(--font-sans);
   text-align: center;
 }
+
+.stage {
+  display: flex;
+  flex-direction: column;
+  width: 100%;
+  max-width: 540px;
+  height: 90svh;
+  margin-inline: auto;
+}
+
+/* The river is cropped at its top. It must be no taller than its picture, or its lanes would leave their keys. */
+.water { position: relative; flex: 1; }

@@ -1,6 +1,7 @@
 import site
 import ./hands
 import ./instrument { Instrument }
+import ./river { River }
 import ./speaker { Speaker, SynthSpeaker }
 
 const config = site.Config { base: "./" }
@@ -27,6 +28,9 @@ view Page() {
     on.pointerup={speaker.wake()}
   >
     <h1>"Shimmering Bronze Pairs"</h1>
-    <Instrument/>
+    <section class="stage" aria-label="Play">
+      <div class="water"><River/></div>
+      <Instrument/>
+    </section>
   </main>
 }

@@ -37,7 +37,7 @@ view BronzeKey(number: Key) {
   >
     <Pad hand={:strikes} number={number} label="Strike key {number}">
       // Each stroke has a key of its own, which starts the bars' animation again.
-      <span class="bars" key={@note?.stroke.time else 0}>
+      <span class="bars" key={@note?.id else -1}>
         <span class="bar"><small>{hertz_text(@pair.lower)}</small></span>
         <span class="bar"><small>{hertz_text(@pair.upper)}</small></span>
       </span>

@@ -6,12 +6,23 @@ import ./library { Preset }
 import ./speaker { Speaker }
 import ./tuning { Key }
 
+const glide_time = 50.0
+
 pub var duet = Duet(Preset.stones.figure(), :low)
 pub var now: Time = 0
 
+// An early stroke moves the duet on at a jump. The picture falls this many pulses behind, and then
+// glides after it.
+var lag = 0.0
+
+pub live place = @duet.place(@now) - @lag
+
 pub fn strike(key: Key) {
   @now = clock.now()
+  Speaker.play(@duet.advance(@now))
+  before = @duet.place(@now)
   Speaker.play(@duet.strike(key, @now))
+  @lag += @duet.place(@now) - before
 }
 
 pub fn damp(key: Key) {
@@ -20,12 +31,18 @@ pub fn damp(key: Key) {
 }
 
 task keep_time {
-  run while not @duet.is_still(@now)
+  run while @lag != 0.0 or not @duet.is_still(@now)
 
   loop {
     _ = await Window.next_frame()
+    glide(clock.now() - @now)
     @now = clock.now()
     cues = @duet.advance(@now)
     if not cues.is_empty() { Speaker.play(cues) }
   }
+}
+
+fn glide(elapsed: Time) {
+  @lag *= (-F64(elapsed) / glide_time).exp()
+  if @lag.abs() < 0.005 { @lag = 0.0 }
 }

@@ -17,6 +17,7 @@ pub type Place = F64
 pub data Stroke { player: Player, key: Key, pulse: Int, time: Time, is_stray: Bool = false }
 
 pub data Note {
+  id: Int,
   stroke: Stroke,
   // The first other key that this player struck while the note was ringing.
   followed_by: Stroke? = none,
@@ -35,6 +36,7 @@ pub type Trail {
   pub readonly notes: List<Note> = [],
   pub readonly gaps: List<Gap> = [],
   pub readonly tally: Tally = Tally {},
+  next_id: Int = 0,
 }
 
 pub fn Trail.new() -> Trail { Trail {} }
@@ -58,7 +60,8 @@ pub fn Trail.strike(edit self, stroke: Stroke) {
     @tally.run = if stroke.is_stray { 0 } else { @tally.run + 1 }
   }
 
-  @notes.push(Note { stroke })
+  @notes.push(Note { id: @next_id, stroke })
+  @next_id += 1
   if @notes.size > most_kept and @notes.find_where(note => not note.is_ringing()) is some(oldest) {
     _ = @notes.remove(oldest)
   }

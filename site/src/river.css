@@ -1,0 +1,54 @@
+.river {
+  position: absolute;
+  inset: 0;
+  width: 100%;
+  height: 100%;
+  mask-image: linear-gradient(transparent, #000 22%);
+  user-select: none;
+}
+
+.you { color: var(--you); }
+.partner { color: var(--partner); }
+
+line, path { fill: none; stroke-linecap: round; }
+text { font-family: var(--font-sans); text-anchor: middle; dominant-baseline: central; }
+
+.lane { stroke: #ffffff12; }
+.pulse { stroke: #ffffff09; }
+.gong { stroke: #d8a84866; stroke-dasharray: 1 6; stroke-width: 1.5; }
+.gong-label { fill: #d8a848b0; font: italic 13px var(--font-heading); text-anchor: end; dominant-baseline: auto; }
+
+.past { fill: #0a0b10; opacity: 0.7; }
+.now { stroke: #f3e9d8; stroke-width: 1.5; opacity: 0.7; }
+
+.current path { stroke: currentColor; }
+.glow { stroke-width: 30; opacity: 0.09; }
+.strand { stroke-width: 1.2; opacity: 0.5; }
+.ties { stroke-width: 6; opacity: 0.85; }
+
+.bead { fill: currentColor; stroke: var(--night); stroke-width: 2; }
+.letter { fill: #2a1608; font-size: 14px; font-weight: 700; }
+.shared { fill: #ffffff1f; stroke: #fff; stroke-width: 1.5; }
+
+.halo, .splash { fill: none; transform-box: fill-box; transform-origin: center; }
+.halo { stroke: var(--you); stroke-width: 2; animation: breathe 1.6s ease-in-out infinite; }
+.splash { stroke: currentColor; stroke-width: 1.5; opacity: 0; animation: splash 0.7s ease-out; }
+
+.struck { fill: currentColor; }
+.tail { stroke: currentColor; stroke-width: 7; opacity: 0.5; }
+.overhang { stroke: var(--ringing); stroke-width: 11; filter: drop-shadow(0 0 6px var(--ringing)); }
+.stray { stroke: var(--ink); stroke-width: 2.5; }
+
+.gap { fill: var(--night); stroke: var(--ink); stroke-width: 1.5; stroke-dasharray: 3 4; }
+.gap-label { fill: var(--ink); font-size: 10px; }
+
+@keyframes breathe { 50% { scale: 0.86; opacity: 0.5; } }
+@keyframes splash { from { opacity: 1; } to { scale: 4; } }
+
+@media (hover: none) {
+  .letter { display: none; }
+}
+
+@media (prefers-reduced-motion: reduce) {
+  .halo, .splash { animation: none; }
+}

@@ -1,0 +1,135 @@
+// The two currents, flowing down to the keys. Above the line is what's to come, and below it is
+// what was really played.
+import ./cues { Player }
+import ./currents { beads, lane_width, lane_x, part_x, place_y, pulse_height, pulse_y }
+import ./follower { Follower }
+import ./hands { letter_of }
+import ./parts { Part }
+import ./session
+import ./trail { Note }
+import ./tuning { keys }
+
+const pulses_ahead = 16
+const pulses_behind = 4
+
+const width = 5.0 * lane_width
+const line_y = (F64(pulses_ahead) - 1.0) * pulse_height
+const height = line_y + 3.2 * pulse_height
+
+const sways = [-9.0, -4.5, 0.0, 4.5, 9.0]
+
+// What's drawn changes only with these. Between two pulses, it just slides.
+live current_pulse = session.place.floor().to_int() else 0
+live first_pulse = @current_pulse - pulses_behind
+live end_pulse = @current_pulse + pulses_ahead
+
+fn part_of(player: Player) -> Part {
+  if player == :you { session.duet.part } else { session.duet.part.other() }
+}
+
+pub view River() {
+  <svg
+    class="river"
+    viewBox="0 0 {width} {height}"
+    preserveAspectRatio="xMidYMax slice"
+    role="img"
+    aria-label="Your part and your partner's, flowing down to the keys"
+  >
+    for key in keys {
+      <line class="lane" x1={lane_x(key)} x2={lane_x(key)} y2={height}/>
+    }
+    <g class="flowing" transform="translate(0 {(line_y - place_y(session.place)).to_fixed(1)})">
+      <PulseLines/>
+      if session.duet.follower is some(follower) {
+        for player in Player.all { <Current follower={follower} player={player}/> }
+      }
+    </g>
+    <rect class="past" y={line_y} width={width} height={height - line_y}/>
+    <line class="now" y1={line_y} x2={width} y2={line_y}/>
+    <g transform="translate(0 {(line_y - place_y(session.place)).to_fixed(1)})">
+      <Played/>
+      if session.duet.follower is some(follower) { <ToCome follower={follower}/> }
+    </g>
+  </svg>
+}
+
+view PulseLines() {
+  for pulse in @first_pulse..@end_pulse {
+    y = pulse_y(pulse)
+    is_gong = pulse % session.duet.figure.size() == 0
+    <line class="pulse" class.gong={is_gong} y1={y} x2={width} y2={y}/>
+    if is_gong {
+      <text class="gong-label" x={width - 8.0} y={y - 6.0}>"gong"</text>
+    }
+  }
+}
+
+view Current(follower: Follower, player: Player) {
+  // A current comes from a stroke that's out of sight, and goes on to another.
+  live margin = follower.split.size()
+  live part = part_of(player)
+  live strokes = beads(follower.split, @part, @first_pulse - @margin, @end_pulse + @margin)
+
+  <g class="current {player.name}">
+    <path class="glow" d={currents.strand(@strokes, @part, 0.0)}/>
+    for i, sway in sways key i {
+      <path class="strand" d={currents.strand(@strokes, @part, sway)}/>
+    }
+    <path class="ties" d={currents.ties(@strokes, @part)}/>
+  </g>
+}
+
+view ToCome(follower: Follower) {
+  live from = follower.beat.map(beat => beat.pulse + 1) else follower.next_stroke() else 0
+
+  for pulse in @from..@end_pulse {
+    strokes = follower.split.at(pulse)
+    y = pulse_y(pulse)
+    if strokes.is_shared() and strokes.low is some(key) {
+      <rect class="shared" x={lane_x(key) - 30.0} y={y - 18.0} width="60" height="36" rx="18"/>
+    }
+    if strokes.key_of(part_of(:partner)) is some(key) {
+      <circle class="bead partner" cx={part_x(part_of(:partner), key)} cy={y} r="9"/>
+    }
+    if strokes.key_of(part_of(:you)) is some(key) {
+      x = part_x(part_of(:you), key)
+      if follower.next_stroke() == pulse { <circle class="halo" cx={x} cy={y} r="20"/> }
+      <circle class="bead you" cx={x} cy={y} r="13"/>
+      <text class="letter" x={x} y={y}>{letter_of(:strikes, key)}</text>
+    }
+  }
+}
+
+view Played() {
+  live notes = session.duet.trail.notes.filter(note => {
+    (note.stopped_at else F64(@current_pulse)) >= F64(@first_pulse)
+  })
+
+  for note in @notes key note.id { <PlayedNote note={note}/> }
+  for gap in session.duet.trail.gaps key (gap.pulse, gap.key) {
+    if gap.pulse < @first_pulse { continue }
+    (x, y) = (lane_x(gap.key), pulse_y(gap.pulse))
+    <circle class="gap" cx={x} cy={y} r="14"/>
+    <text class="gap-label" x={x} y={y}>"gap"</text>
+  }
+}
+
+// A note has a tail for as long as it rang.
+view PlayedNote(note: Note) {
+  live x = part_x(part_of(note.stroke.player), note.stroke.key)
+  live y = pulse_y(note.stroke.pulse)
+  live end_y = min(place_y(note.stopped_at else session.place), @y)
+
+  <g class="played {note.stroke.player.name}">
+    <line class="tail" x1={@x} y1={@y} x2={@x} y2={@end_y}/>
+    if note.is_left_ringing and note.followed_by is some(next) {
+      <line class="overhang" x1={@x} y1={max(pulse_y(next.pulse), @end_y)} x2={@x} y2={@end_y}/>
+    }
+    if note.stroke.is_stray {
+      <path class="stray" d="M {@x - 6.0} {@y - 6.0} l 12 12 m 0 -12 l -12 12"/>
+    } else {
+      <circle class="splash" cx={@x} cy={@y} r="10"/>
+      <circle class="struck" cx={@x} cy={@y} r="8"/>
+    }
+  </g>
+}

@@ -1,0 +1,68 @@
+import test_tabs { BrowserTab, css, open_tab, wait }
+import ./listening { Ear }
+import ./speaker { Speaker }
+
+with test_tabs, Speaker = Ear {}
+
+fn number(tab: BrowserTab, selector: Str, attribute: Str) -> F64 {
+  tab.attribute(css(selector), attribute)?.to_float() else panic("{selector} has no {attribute}")
+}
+
+// The key in whose lane one of these circles is, for each of the first pulses, or a dot for none.
+fn lanes(tab: BrowserTab, circles: Str, pulses: Int) -> Text {
+  var found = ""
+  for pulse in 0..pulses {
+    selector = "{circles}[cy='{-46 * pulse}']"
+    is_there = tab.count(css(selector)) > 0
+    found.add(if is_there { "{(number(tab, selector, "cx") / 100.0).ceil()}" } else { "." })
+  }
+
+  found
+}
+
+test "each current runs through its own part, and shared notes are ringed" {
+  tab = open_tab("/")
+  expect lanes(tab, ".bead.you", 10) == "1.2.3.3.1."
+  expect lanes(tab, ".bead.partner", 10) == ".4.43.35.4"
+  expect tab.texts(css(".river .letter"))[..5] == ["H", "J", "K", "K", "H"]
+  expect lanes(tab, ".halo", 10) == "1........."
+  expect tab.count(css(".shared")) == 4 and number(tab, ".shared[y='-202']", "x") == 220.0
+
+  yours = tab.attribute(css(".current.you .glow"), "d") else ""
+  expect yours.contains(" 38 0 C") and yours.contains(" 138 -92 C")
+  expect tab.attribute(css(".current.partner .ties"), "d")?.contains("M 362 -138 C") == true
+}
+
+test "the river flows on to your next stroke, and waits there" {
+  tab = open_tab("/")
+  expect tab.attribute(css(".flowing"), "transform") == "translate(0 690.0)"
+  tab.press("h")
+  wait(5s)
+  expect tab.attribute(css(".flowing"), "transform") == "translate(0 782.0)"
+  expect lanes(tab, ".you .struck", 3) == "1.." and lanes(tab, ".partner .struck", 3) == ".4."
+  expect lanes(tab, ".bead.you", 3) == "..2" and lanes(tab, ".halo", 3) == "..2"
+}
+
+test "a wrong key is crossed, and leaves a gap where the right one was" {
+  tab = open_tab("/")
+  tab.press("h")
+  wait(1s)
+  tab.press(";")
+  expect lanes(tab, ".gap", 4) == "..2."
+  expect tab.attribute(css(".stray"), "d")?.starts_with("M 432 -98 ") == true
+}
+
+test "a key that's left ringing trails on from the next stroke until it's stopped" {
+  tab = open_tab("/")
+  tab.press("h")
+  wait(1s)
+  tab.press("j")
+  wait(600ms)
+  expect tab.count(css(".overhang")) == 0
+  wait(400ms)
+  tab.press("a")
+  tab.press("k")
+  tab.press("s")
+  wait(1s)
+  expect ["x1", "y1", "y2"].map(name => number(tab, ".overhang", name)) == [38.0, -92.0, -184.0]
+}
