@@ -15,11 +15,7 @@
   --radius: 10px;
 }
 
-body {
-  background: radial-gradient(90rem 50rem at 50% 105%, #3a1c10, #15121a 55%, var(--night)) fixed;
-  background-color: var(--night);
-  color: var(--ink);
-}
+body { background: var(--night); }
 
 h1, h2, p { margin: 0; }
 
@@ -35,14 +31,49 @@ kbd {
   text-align: center;
 }
 
-.stage {
-  display: flex;
-  flex-direction: column;
-  width: 100%;
-  max-width: 540px;
-  height: 90svh;
-  margin-inline: auto;
+main {
+  display: grid;
+  grid-template:
+    "title stage settings" auto
+    "figures stage settings" 1fr / minmax(230px, 310px) minmax(400px, 540px) minmax(280px, 340px);
+  gap: 20px clamp(20px, 2.6vw, 56px);
+  align-content: start;
+  justify-content: center;
+  min-height: 100svh;
+  padding: 20px 24px;
+  background: radial-gradient(60rem 38rem at 50% 100svh, #43200f, #17131a 60%, var(--night));
+  color: var(--ink);
 }
 
-/* The river is cropped at its top. It must be no taller than its picture, or its lanes would leave their keys. */
+.title { grid-area: title; }
+.title h1 { font-size: 34px; font-weight: 400; line-height: 1.05; }
+.title h1 span { display: block; color: var(--gold); }
+.title p { margin-top: 10px; color: var(--faint-ink); font-size: 14px; }
+
+.stage {
+  grid-area: stage;
+  display: flex;
+  flex-direction: column;
+  height: clamp(520px, 100svh - 40px, 1000px);
+}
+
 .water { position: relative; flex: 1; }
+
+@media (max-width: 1020px) {
+  main {
+    grid-template:
+      "stage title" auto
+      "stage figures" auto
+      "stage settings" 1fr / minmax(380px, 540px) minmax(280px, 340px);
+  }
+
+  .stage { position: sticky; top: 20px; }
+}
+
+@media (max-width: 740px) {
+  main { grid-template: "title" "stage" "figures" "settings" / minmax(0, 540px); gap: 10px; padding: 12px 12px 32px; }
+  .title h1 { font-size: 24px; }
+  .title h1 span { display: inline; }
+  .title p { margin-top: 4px; font-size: 13px; line-height: 1.35; }
+  .stage { position: static; height: clamp(470px, 100svh - 124px, 780px); margin-bottom: 20px; }
+}

@@ -1,4 +1,6 @@
 import site
+import widgets/tooltips
+import ./coach { Coach, Tally }
 import ./hands
 import ./instrument { Instrument }
 import ./river { River }
@@ -27,10 +29,19 @@ view Page() {
     on.pointerdown={speaker.wake()}
     on.pointerup={speaker.wake()}
   >
-    <h1>"Shimmering Bronze Pairs"</h1>
+    <header class="title">
+      <h1>"Shimmering " <span>"Bronze Pairs"</span></h1>
+      <p>
+        "In Bali, two players share one fast melody, each filling the other's rests. "
+        "Take half of it. Strike with one hand, and stop the last key with the other."
+      </p>
+    </header>
     <section class="stage" aria-label="Play">
+      <Tally/>
+      <Coach/>
       <div class="water"><River/></div>
       <Instrument/>
     </section>
+    <tooltips.Tooltips/>
   </main>
 }

@@ -3,7 +3,7 @@ import ./tuning { Key }
 
 pub type Player = you | partner
 
-pub type Gesture = strike(player: Player, key: Key) | damp(player: Player, key: Key) | gong
+pub type Gesture = strike(player: Player, key: Key) | damp(player: Player, key: Key) | gong | hush
 
 // A time in milliseconds, on the page's clock.
 pub type Time = Int

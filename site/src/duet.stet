@@ -1,7 +1,7 @@
 // You and your partner at the keys. Each method says what happens next, and returns its sounds.
 import ./cues { Cue, Player, Time }
 import ./figure { Figure }
-import ./follower { Beat, Follower }
+import ./follower { Beat, Follower, Pace }
 import ./parts { Part }
 import ./splitter
 import ./trail { Gap, Place, Stroke, Trail }
@@ -26,6 +26,18 @@ pub fn Duet.new(figure: Figure, part: Part) -> Duet {
 pub fn Duet.has_begun(self) -> Bool { @follower?.beat is not none }
 
 pub fn Duet.place(self, now: Time) -> Place { @follower?.place(now) else 0.0 }
+
+// It takes two strokes to tell.
+pub fn Duet.pace(self) -> Pace? {
+  follower = try @follower
+  if follower.knows_your_pace { follower.pace } else { none }
+}
+
+// Whether your clean run has gone right round the figure, to the stroke that it began with.
+pub fn Duet.has_clean_round(self) -> Bool {
+  follower = @follower else return false
+  @trail.tally.run > follower.split.pulses.count(strokes => strokes.key_of(@part) is not none)
+}
 
 // The key that you're to strike next.
 pub fn Duet.next_key(self) -> Key? {

@@ -10,6 +10,7 @@ fn told(cues: [Cue]) -> List<Text> {
     :strike(player, key) => "{cue.time} {player.name} {key}"
     :damp(player, key) => "{cue.time} {player.name} stop {key}"
     :gong => "{cue.time} gong"
+    :hush => "{cue.time} hush"
   })
 }
 

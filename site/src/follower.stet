@@ -31,7 +31,7 @@ pub type Follower {
   // The latest pulse that has sounded. There's none until you begin.
   pub readonly beat: Beat? = none,
   your_beat: Beat? = none,
-  knows_your_pace: Bool = false,
+  pub readonly knows_your_pace: Bool = false,
 }
 
 pub fn Follower.new(take split: Split, part: Part) -> Follower { Follower { split, part } }

@@ -1,4 +1,5 @@
 // Lets a page test hear what the page plays.
+import test_tabs { BrowserTab, wait }
 import ./cues { Cue }
 import ./speaker { Speaker }
 import ./tuning { Shimmer }
@@ -17,5 +18,17 @@ pub fn heard() -> List<Text> {
     :strike(player, key) => "{player.name} {key}"
     :damp(player, key) => "{player.name} stop {key}"
     :gong => "gong"
+    :hush => "hush"
   }))
+}
+
+// Plays the low part of the first figure, stopping each key as it strikes the next.
+pub fn play_stones(tab: BrowserTab, strokes: Int, apart: Duration) {
+  round = [("h", "d"), ("j", "a"), ("k", "s"), ("k", "s")]
+  for stroke in 0..strokes {
+    (strike, damp) = round[stroke % 4]
+    tab.press(strike)
+    tab.press(damp)
+    wait(apart)
+  }
 }

@@ -1,8 +1,11 @@
+/* The picture is cropped at its top. It's never taller than its own shape, or its lanes would leave
+   their keys. */
 .river {
   position: absolute;
-  inset: 0;
+  bottom: 0;
   width: 100%;
-  height: 100%;
+  height: auto;
+  max-height: 100%;
   mask-image: linear-gradient(transparent, #000 22%);
   user-select: none;
 }

@@ -1,6 +1,6 @@
 // The duet that's on the page, and the clock that drives it.
 import ./clock
-import ./cues { Time }
+import ./cues { Cue, Time }
 import ./duet { Duet }
 import ./library { Preset }
 import ./speaker { Speaker }
@@ -28,6 +28,13 @@ pub fn strike(key: Key) {
 pub fn damp(key: Key) {
   @now = clock.now()
   Speaker.play(@duet.damp(key, @now))
+}
+
+pub fn start_over() {
+  @now = clock.now()
+  @duet = Duet(@duet.figure, @duet.part)
+  @lag = 0.0
+  Speaker.play([Cue { gesture: :hush, time: @now }])
 }
 
 task keep_time {

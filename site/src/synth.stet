@@ -55,6 +55,8 @@ pub fn Synth.new(sample_rate: F64, shimmer: Shimmer) -> Synth { Synth { sample_r
 pub fn Synth.tune(edit self, shimmer: Shimmer) { @shimmer = shimmer }
 
 pub fn Synth.cue(edit self, gesture: Gesture, delay_seconds: F64) {
+  // A hush also takes back what was cued before it and hasn't sounded yet.
+  if gesture == :hush { @waiting.clear() }
   @waiting.push(Waiting { gesture, due: @seconds + delay_seconds })
 }
 
@@ -78,6 +80,7 @@ fn Synth.perform(edit self, gesture: Gesture) {
     :strike(player, key) => @strike(:key(key), player, key_modes)
     :damp(player, key) => @damp(:key(key), player)
     :gong => @strike(:gong, none, gong_modes)
+    :hush => @hush()
   }
 }
 
@@ -98,6 +101,10 @@ fn Synth.damp(edit self, bronze: Bronze, player: Player?) {
   for edit voice in @voices {
     if voice.bronze == bronze and voice.player == player { voice.is_damped = true }
   }
+}
+
+fn Synth.hush(edit self) {
+  for edit voice in @voices { voice.is_damped = true }
 }
 
 // `step` is the length of one sample, in seconds.

@@ -105,3 +105,13 @@ test "everything at once doesn't clip, and dies away" {
   expect peak(record(edit synth, 11.0)) < 1.0
   expect synth.voices.is_empty()
 }
+
+test "a hush stops everything, even what was cued, but not the stroke after it" {
+  var synth = struck(:gong)
+  _ = record(edit synth, 0.1)
+  synth.cue(:strike(:partner, 4), 0.03)
+  synth.cue(:hush, 0.0)
+  synth.cue(:strike(:you, 1), 0.02)
+  _ = record(edit synth, 0.3)
+  expect synth.voices.map(voice => voice.bronze) == [:key(1)]
+}

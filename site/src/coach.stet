@@ -1,0 +1,60 @@
+// What to do next, and how it's going.
+import icons { Icon }
+import ./follower { pulses_a_minute }
+import ./hands { Hand, letter_of }
+import ./session
+import ./tuning { Key }
+
+live left_ringing = session.duet.trail.ringing(:you).first_where(note => note.is_left_ringing)
+
+pub view Coach() {
+  <div class="coach" role="status">
+    if @left_ringing is some(note) {
+      <p class="warning">
+        "Stop "
+        <KeyName hand={:damps} number={note.stroke.key}/>
+        " with your other hand. It's still ringing."
+      </p>
+    } else if not session.duet.has_begun() and session.duet.next_key() is some(key) {
+      <p>
+        "Strike "
+        <KeyName hand={:strikes} number={key}/>
+        " to begin. Your partner follows your pace."
+      </p>
+    } else if session.duet.has_clean_round() {
+      <p>"That's a clean round. Try it faster, and your partner will keep up."</p>
+    } else {
+      <p>"Strike the lit key, and stop the one before it."</p>
+    }
+  </div>
+  <p class="sr-only" aria-live="polite">
+    if session.duet.has_begun() and session.duet.next_key() is some(key) { "Next is key {key}." }
+  </p>
+}
+
+view KeyName(hand: Hand, number: Key) {
+  <b>"key {number}"</b>
+  <span class="letter">" " <kbd>{letter_of(hand, number)}</kbd></span>
+}
+
+pub view Tally() {
+  live tally = session.duet.trail.tally
+  live pace = session.duet.pace().map(pace => "{pulses_a_minute(pace)}") else "–"
+
+  <div class="bar">
+    <dl class="tally">
+      <div><dt>"Pulses a minute"</dt><dd>{@pace}</dd></div>
+      <div><dt>"Clean run"</dt><dd>"{@tally.run}"</dd></div>
+      <div><dt>"Gaps"</dt><dd>"{@tally.gaps}"</dd></div>
+      <div><dt>"Left ringing"</dt><dd>"{@tally.left_ringing}"</dd></div>
+    </dl>
+    <button
+      class="ghost icon"
+      aria-label="Start over"
+      data-tip="Start over"
+      on.click={session.start_over()}
+    >
+      <Icon name={icons.rotate_ccw}/>
+    </button>
+  </div>
+}
