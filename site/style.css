@@ -19,6 +19,13 @@ body { background: var(--night); }
 
 h1, h2, p { margin: 0; }
 
+h2 {
+  color: var(--gold);
+  font: 600 12px/1.4 var(--font-sans);
+  letter-spacing: 0.12em;
+  text-transform: uppercase;
+}
+
 kbd {
   display: inline-block;
   min-width: 22px;
@@ -56,6 +63,8 @@ main {
   flex-direction: column;
   height: clamp(520px, 100svh - 40px, 1000px);
 }
+
+.settings { grid-area: settings; display: grid; gap: 22px; align-content: start; font-size: 14px; }
 
 .water { position: relative; flex: 1; }
 

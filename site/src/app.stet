@@ -1,5 +1,6 @@
 import site
 import widgets/tooltips
+import ./chooser { Chooser, PartPicker }
 import ./coach { Coach, Tally }
 import ./hands
 import ./instrument { Instrument }
@@ -42,6 +43,10 @@ view Page() {
       <div class="water"><River/></div>
       <Instrument/>
     </section>
+    <Chooser/>
+    <div class="settings">
+      <PartPicker/>
+    </div>
     <tooltips.Tooltips/>
   </main>
 }

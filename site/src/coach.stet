@@ -9,7 +9,11 @@ live left_ringing = session.duet.trail.ringing(:you).first_where(note => note.is
 
 pub view Coach() {
   <div class="coach" role="status">
-    if @left_ringing is some(note) {
+    if session.flaw is some(flaw) {
+      <p class="warning">
+        <b>"This figure can't be split."</b> " {flaw.explanation(session.duet.figure)}"
+      </p>
+    } else if @left_ringing is some(note) {
       <p class="warning">
         "Stop "
         <KeyName hand={:damps} number={note.stroke.key}/>

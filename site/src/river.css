@@ -33,6 +33,9 @@ text { font-family: var(--font-sans); text-anchor: middle; dominant-baseline: ce
 .letter { fill: #2a1608; font-size: 14px; font-weight: 700; }
 .shared { fill: #ffffff1f; stroke: #fff; stroke-width: 1.5; }
 
+.unsplit { fill: var(--faint-ink); }
+.flawed { fill: var(--ringing); opacity: 0.2; }
+
 .halo, .splash { fill: none; transform-box: fill-box; transform-origin: center; }
 .halo { stroke: var(--you); stroke-width: 2; animation: breathe 1.6s ease-in-out infinite; }
 .splash { stroke: currentColor; stroke-width: 1.5; opacity: 0; animation: splash 0.7s ease-out; }

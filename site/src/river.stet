@@ -2,6 +2,7 @@
 // what was really played.
 import ./cues { Player }
 import ./currents { beads, lane_width, lane_x, part_x, place_y, pulse_height, pulse_y }
+import ./flaws { Flaw }
 import ./follower { Follower }
 import ./hands { letter_of }
 import ./parts { Part }
@@ -47,6 +48,7 @@ pub view River() {
     <rect class="past" y={line_y} width={width} height={height - line_y}/>
     <line class="now" y1={line_y} x2={width} y2={line_y}/>
     <g transform="translate(0 {(line_y - place_y(session.place)).to_fixed(1)})">
+      if session.flaw is some(flaw) { <Unsplit flaw={flaw}/> }
       <Played/>
       if session.duet.follower is some(follower) { <ToCome follower={follower}/> }
     </g>
@@ -96,6 +98,23 @@ view ToCome(follower: Follower) {
       if follower.next_stroke() == pulse { <circle class="halo" cx={x} cy={y} r="20"/> }
       <circle class="bead you" cx={x} cy={y} r="13"/>
       <text class="letter" x={x} y={y}>{letter_of(:strikes, key)}</text>
+    }
+  }
+}
+
+// A figure that can't be split has no currents, so its notes belong to nobody.
+view Unsplit(flaw: Flaw) {
+  for pulse in flaw.pulses(session.duet.figure) {
+    <rect
+      class="flawed"
+      y={pulse_y(pulse) - pulse_height / 2.0}
+      width={width}
+      height={pulse_height}
+    />
+  }
+  for pulse, chord in session.duet.figure.pulses key pulse {
+    for key in chord {
+      <circle class="unsplit" cx={lane_x(key)} cy={pulse_y(pulse)} r="11"/>
     }
   }
 }

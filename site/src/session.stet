@@ -2,7 +2,10 @@
 import ./clock
 import ./cues { Cue, Time }
 import ./duet { Duet }
+import ./figure { Figure }
+import ./flaws { flaw_of }
 import ./library { Preset }
+import ./parts { Part }
 import ./speaker { Speaker }
 import ./tuning { Key }
 
@@ -15,6 +18,7 @@ pub var now: Time = 0
 // glides after it.
 var lag = 0.0
 
+pub live flaw = if @duet.follower is none { some(flaw_of(@duet.figure)) } else { none }
 pub live place = @duet.place(@now) - @lag
 
 pub fn strike(key: Key) {
@@ -30,9 +34,15 @@ pub fn damp(key: Key) {
   Speaker.play(@duet.damp(key, @now))
 }
 
-pub fn start_over() {
+pub fn choose(figure: Figure) { begin(Duet(figure, @duet.part)) }
+
+pub fn take_part(part: Part) { begin(Duet(@duet.figure, part)) }
+
+pub fn start_over() { begin(Duet(@duet.figure, @duet.part)) }
+
+fn begin(take fresh: Duet) {
   @now = clock.now()
-  @duet = Duet(@duet.figure, @duet.part)
+  @duet = fresh
   @lag = 0.0
   Speaker.play([Cue { gesture: :hush, time: @now }])
 }

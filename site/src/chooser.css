@@ -1,0 +1,29 @@
+.chooser { grid-area: figures; }
+
+ul { display: grid; gap: 2px; margin: 8px -10px 0; padding: 0; list-style: none; }
+
+li button {
+  display: flex;
+  gap: 12px;
+  align-items: center;
+  width: 100%;
+  padding: 8px 10px;
+  border-radius: var(--radius);
+  text-align: left;
+}
+
+li button:hover { background: #ffffff0c; }
+li button[aria-pressed="true"] { background: #d8a8481c; box-shadow: inset 0 0 0 1px #d8a84877; }
+
+.sketch { flex: none; width: 56px; height: 36px; }
+.flag { display: grid; place-items: center; color: var(--ringing); font-size: 20px; }
+
+polyline { fill: none; stroke-width: 2; stroke-linecap: round; stroke-linejoin: round; }
+.you { stroke: var(--you); }
+.partner { stroke: var(--partner); }
+
+.words { display: grid; flex: 1; }
+.words b { font: 17px/1.25 var(--font-heading); }
+.words small { color: var(--faint-ink); font-size: 12.5px; line-height: 1.3; }
+
+.parts { display: flex; flex-wrap: wrap; gap: 6px 12px; align-items: center; justify-content: space-between; }

@@ -1,0 +1,67 @@
+// The list of figures. Each has a small picture of how it's split.
+import icons { Icon }
+import ./currents
+import ./figure { Figure }
+import ./library { Preset }
+import ./parts { Part, Split }
+import ./session
+import ./splitter
+
+pub view Chooser() {
+  <section class="chooser" aria-labelledby="choose">
+    <h2 id="choose">"Choose a figure"</h2>
+    <ul>
+      for preset in Preset.all {
+        <Choice title={preset.title} about={preset.about} figure={preset.figure()}/>
+      }
+    </ul>
+  </section>
+}
+
+view Choice(title: Str, about: Str, figure: Figure) {
+  live split = splitter.split(figure)
+
+  <li>
+    <button
+      class="plain"
+      aria-label={title}
+      aria-pressed={session.duet.figure == figure}
+      on.click={session.choose(figure)}
+    >
+      if @split is some(split) {
+        <svg class="sketch" viewBox="0 0 56 36" aria-hidden="true">
+          for part in Part.all {
+            <polyline
+              class={if part == session.duet.part { "you" } else { "partner" }}
+              points={sketch(split, part)}
+            />
+          }
+        </svg>
+      } else {
+        <span class="sketch flag"><Icon name={icons.flag}/></span>
+      }
+      <span class="words"><b>{title}</b><small>{about}</small></span>
+    </button>
+  </li>
+}
+
+// A line through a part's strokes, with time running to the right.
+fn sketch(split: Split, part: Part) -> Text {
+  step = 50.0 / F64(split.size() - 1)
+  currents.beads(split, part, 0, split.size())
+    .map(bead => "{(3.0 + F64(bead.pulse) * step).to_fixed(1)},{39 - 7 * bead.key}")
+    .join(" ")
+}
+
+pub view PartPicker() {
+  <div class="parts">
+    <span id="you-play">"You play"</span>
+    <div class="segmented" role="group" aria-labelledby="you-play">
+      for part in Part.all {
+        <button aria-pressed={session.duet.part == part} on.click={session.take_part(part)}>
+          "The {part.name} part"
+        </button>
+      }
+    </div>
+  </div>
+}

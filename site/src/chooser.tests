@@ -1,0 +1,44 @@
+import test_tabs { css, open_tab, wait }
+import ./listening { Ear, heard }
+import ./speaker { Speaker }
+
+with test_tabs, Speaker = Ear {}
+
+test "choosing a figure in the middle of another starts it from the top" {
+  tab = open_tab("/")
+  tab.press("h")
+  tab.click("Braid")
+  wait(2s)
+  expect heard() == ["gong", "you 1", "hush"]
+  expect tab.texts(css(".chooser [aria-pressed=true] b")) == ["Braid"]
+  expect tab.texts(css(".river .letter"))[..5] == ["J", "K", "J", "K", "J"]
+}
+
+test "with the high part, you come in on the second pulse and your partner plays low" {
+  tab = open_tab("/")
+  tab.click("The high part")
+  expect tab.texts(css(".river .letter"))[..5] == ["L", "L", "K", "K", ";"]
+  tab.press("l")
+  wait(2s)
+  expect heard() == ["hush", "you 4", "partner 2"]
+}
+
+test "a figure's sketch has a line for each part" {
+  tab = open_tab("/")
+  expect tab.attribute(css("li:first-child polyline.you"), "points")
+    == "3.0,32 17.3,25 31.6,18 45.9,18"
+}
+
+test "a figure that can't be split is flagged, and nobody plays it" {
+  tab = open_tab("/")
+  expect tab.count(css(".flag")) == 1 and tab.count(css(".flawed")) == 0
+  tab.click("The knot")
+  expect tab.texts(css(".coach")) == [
+    "This figure can't be split. Pulses 3, 4 and 5 are so full that one of you would strike three times in a row.",
+  ]
+  expect tab.count(css(".bead")) == 0 and tab.count(css(".unsplit")) == 10
+  expect tab.count(css(".flawed")) == 3 and tab.count(css(".flawed[y='-115']")) == 1
+  tab.press("j")
+  wait(2s)
+  expect heard() == ["hush", "you 2"]
+}
