@@ -2,6 +2,7 @@ import site
 import widgets/tooltips
 import ./chooser { Chooser, PartPicker }
 import ./coach { Coach, Tally }
+import ./editor { Editor }
 import ./hands
 import ./instrument { Instrument }
 import ./river { River }
@@ -45,7 +46,7 @@ view Page() {
     </section>
     <Chooser/>
     <div class="settings">
-      <PartPicker/>
+      <div><Editor/><PartPicker/></div>
     </div>
     <tooltips.Tooltips/>
   </main>

@@ -13,6 +13,8 @@ pub view Coach() {
       <p class="warning">
         <b>"This figure can't be split."</b> " {flaw.explanation(session.duet.figure)}"
       </p>
+    } else if session.duet.figure.is_silent() {
+      <p>"This figure has no notes yet. Add some in its grid."</p>
     } else if @left_ringing is some(note) {
       <p class="warning">
         "Stop "

@@ -1,0 +1,32 @@
+header { display: flex; gap: 2px; align-items: center; margin-bottom: 6px; }
+h2 { flex: 1; }
+.length { min-width: 62px; text-align: center; font-variant-numeric: tabular-nums; }
+
+.notes { display: flex; }
+.column { display: grid; flex: 1; grid-template-rows: repeat(5, 26px) 18px; min-width: 0; border-radius: 6px; }
+.column:first-child { flex: 0 0 14px; }
+.column small { place-self: center; color: var(--faint-ink); font-size: 10px; }
+
+.playing { background: #ffffff22; }
+.at-fault { border-radius: 0; background: #ff6b8b38; }
+
+.cell { display: grid; place-items: center; width: 100%; min-width: 0; min-height: 0; padding: 0; background: none; }
+.cell:hover { background: #ffffff14; }
+
+.cell::before { content: ""; width: 15px; height: 15px; border-radius: 50%; }
+.cell-silent::before { width: 4px; height: 4px; background: #ffffff38; }
+.cell-you::before { background: var(--you); }
+.cell-partner::before { border: 4px solid var(--partner); box-sizing: border-box; }
+.cell-unsplit::before { background: var(--faint-ink); }
+
+.cell-shared::before {
+  background: linear-gradient(90deg, var(--you) 50%, var(--partner) 50%);
+  box-shadow: 0 0 0 1.5px #fff;
+}
+
+.verdict { min-height: 2.8em; margin: 6px 0 10px; color: var(--faint-ink); font-size: 13px; line-height: 1.4; }
+.refused { display: flex; gap: 8px; color: var(--ringing); }
+
+@media (hover: none) {
+  .column { grid-template-rows: repeat(5, 36px) 18px; }
+}
