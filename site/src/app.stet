@@ -7,6 +7,7 @@ import ./hands
 import ./instrument { Instrument }
 import ./river { River }
 import ./speaker { Speaker, SynthSpeaker }
+import ./tuner { Tuner }
 
 const config = site.Config { base: "./" }
 
@@ -47,6 +48,7 @@ view Page() {
     <Chooser/>
     <div class="settings">
       <div><Editor/><PartPicker/></div>
+      <Tuner/>
     </div>
     <tooltips.Tooltips/>
   </main>

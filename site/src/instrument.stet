@@ -1,8 +1,9 @@
 // The five pairs of bars. Under each is the place where the other hand stops it.
 import icons { Icon }
 import ./hands { Hand, letter_of }
+import ./saved
 import ./session
-import ./tuning { Key, hertz, hertz_text, keys, pair_of, usual_shimmer }
+import ./tuning { Key, hertz, hertz_text, keys, pair_of }
 
 pub fn touch(hand: Hand, key: Key) {
   match hand {
@@ -16,14 +17,14 @@ pub view Instrument() {
     class="instrument"
     role="group"
     aria-label="The keys"
-    style.--shimmer="{1.0 / hertz(usual_shimmer)}s"
+    style.--shimmer="{1.0 / hertz(saved.shimmer)}s"
   >
     for key in keys { <BronzeKey number={key}/> }
   </div>
 }
 
 view BronzeKey(number: Key) {
-  live pair = pair_of(:key(number), usual_shimmer)
+  live pair = pair_of(:key(number), saved.shimmer)
   live note = session.duet.trail.ringing(:you).first_where(note => note.stroke.key == number)
 
   <div

@@ -34,6 +34,11 @@ pub fn damp(key: Key) {
   Speaker.play(@duet.damp(key, @now))
 }
 
+// Sounds a key without its being part of the duet.
+pub fn audition(key: Key) {
+  Speaker.play([Cue { gesture: :strike(:you, key), time: clock.now() }])
+}
+
 pub fn choose(figure: Figure) { begin(Duet(figure, @duet.part)) }
 
 pub fn take_part(part: Part) { begin(Duet(@duet.figure, part)) }
