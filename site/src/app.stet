@@ -1,12 +1,13 @@
 import site
 import widgets/tooltips
 import ./chooser { Chooser, PartPicker }
-import ./coach { Coach, Tally }
+import ./coach { Coach }
 import ./editor { Editor }
 import ./hands
 import ./instrument { Instrument }
 import ./river { River }
 import ./speaker { Speaker, SynthSpeaker }
+import ./transport { Transport }
 import ./tuner { Tuner }
 
 const config = site.Config { base: "./" }
@@ -40,7 +41,7 @@ view Page() {
       </p>
     </header>
     <section class="stage" aria-label="Play">
-      <Tally/>
+      <Transport/>
       <Coach/>
       <div class="water"><River/></div>
       <Instrument/>

@@ -1,6 +1,4 @@
-// What to do next, and how it's going.
-import icons { Icon }
-import ./follower { pulses_a_minute }
+// What to do next.
 import ./hands { Hand, letter_of }
 import ./session
 import ./tuning { Key }
@@ -15,6 +13,8 @@ pub view Coach() {
       </p>
     } else if session.duet.figure.is_silent() {
       <p>"This figure has no notes yet. Add some in its grid."</p>
+    } else if session.duet.is_listening() {
+      <p>"Two parts make one melody. Strike a key to take yours from the top."</p>
     } else if @left_ringing is some(note) {
       <p class="warning">
         "Stop "
@@ -41,26 +41,4 @@ pub view Coach() {
 view KeyName(hand: Hand, number: Key) {
   <b>"key {number}"</b>
   <span class="letter">" " <kbd>{letter_of(hand, number)}</kbd></span>
-}
-
-pub view Tally() {
-  live tally = session.duet.trail.tally
-  live pace = session.duet.pace().map(pace => "{pulses_a_minute(pace)}") else "–"
-
-  <div class="bar">
-    <dl class="tally">
-      <div><dt>"Pulses a minute"</dt><dd>{@pace}</dd></div>
-      <div><dt>"Clean run"</dt><dd>"{@tally.run}"</dd></div>
-      <div><dt>"Gaps"</dt><dd>"{@tally.gaps}"</dd></div>
-      <div><dt>"Left ringing"</dt><dd>"{@tally.left_ringing}"</dd></div>
-    </dl>
-    <button
-      class="ghost icon"
-      aria-label="Start over"
-      data-tip="Start over"
-      on.click={session.start_over()}
-    >
-      <Icon name={icons.rotate_ccw}/>
-    </button>
-  </div>
 }

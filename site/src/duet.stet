@@ -23,6 +23,25 @@ pub fn Duet.new(figure: Figure, part: Part) -> Duet {
   Duet { figure, part, follower, trail: Trail() }
 }
 
+pub fn Duet.part_of(self, player: Player) -> Part {
+  if player == :you { @part } else { @part.other() }
+}
+
+// Whether there's anything for two to play.
+pub fn Duet.has_parts(self) -> Bool { @follower is not none and not @figure.is_silent() }
+
+// Has the page play your part as well as your partner's.
+pub fn Duet.listen(edit self, pace: Pace, now: Time) {
+  if not @has_parts() { return }
+  @follower = @follower.map(follower => Follower.for_listening(follower.split, pace, now))
+}
+
+pub fn Duet.is_listening(self) -> Bool { @follower is some(follower) and follower.part is none }
+
+pub fn Duet.set_pace(edit self, pace: Pace) {
+  if edit @follower is some(follower) { follower.set_pace(pace) }
+}
+
 pub fn Duet.has_begun(self) -> Bool { @follower?.beat is not none }
 
 pub fn Duet.place(self, now: Time) -> Place { @follower?.place(now) else 0.0 }
@@ -30,7 +49,7 @@ pub fn Duet.place(self, now: Time) -> Place { @follower?.place(now) else 0.0 }
 // It takes two strokes to tell.
 pub fn Duet.pace(self) -> Pace? {
   follower = try @follower
-  if follower.knows_your_pace { follower.pace } else { none }
+  if follower.is_pace_set { follower.pace } else { none }
 }
 
 // Whether your clean run has gone right round the figure, to the stroke that it began with.
@@ -52,7 +71,12 @@ pub fn Duet.is_still(self, now: Time) -> Bool {
 
 pub fn Duet.advance(edit self, now: Time) -> List<Cue> {
   var cues = List<Cue>()
-  while @step(now) is some(beat) { cues += @gong_at(beat.pulse, beat.time) + @answer(beat) }
+  while @step(now) is some(beat) {
+    cues += @gong_at(beat.pulse, beat.time)
+    if @is_listening() { cues += @play_for(:you, beat) }
+    cues += @play_for(:partner, beat)
+  }
+
   @trail.age(now, @place(now))
   cues
 }
@@ -94,13 +118,14 @@ fn Duet.land(edit self, key: Key, beat: Beat) -> List<Cue> {
     if not is_played { @trail.miss(Gap { pulse: beat.pulse, key: due }) }
   }
 
-  @sound(Stroke { player: :you, key, pulse: beat.pulse, time: beat.time, is_stray }) + @answer(beat)
+  @sound(Stroke { player: :you, key, pulse: beat.pulse, time: beat.time, is_stray })
+    + @play_for(:partner, beat)
 }
 
-// Your partner's stroke on this pulse, if there's one, which always stops the key before it.
-fn Duet.answer(edit self, beat: Beat) -> List<Cue> {
-  key = @key_at(beat.pulse, @part.other()) else return []
-  stroke = Stroke { player: :partner, key, pulse: beat.pulse, time: beat.time }
+// Plays this player's stroke, if the pulse has one, and stops the key before it.
+fn Duet.play_for(edit self, player: Player, beat: Beat) -> List<Cue> {
+  key = @key_at(beat.pulse, @part_of(player)) else return []
+  stroke = Stroke { player, key, pulse: beat.pulse, time: beat.time }
   @stop_others(stroke) + @sound(stroke)
 }
 

@@ -25,18 +25,25 @@ pub data Beat { pulse: Int, time: Time }
 
 pub type Follower {
   pub readonly split: Split,
-  // The part that's yours.
-  pub readonly part: Part,
+  // The part that's yours. You have none while you're just listening.
+  pub readonly part: Part?,
   pub readonly pace: Pace = opening_pace,
   // The latest pulse that has sounded. There's none until you begin.
   pub readonly beat: Beat? = none,
   your_beat: Beat? = none,
-  pub readonly knows_your_pace: Bool = false,
+  pub readonly is_pace_set: Bool = false,
 }
 
 pub fn Follower.new(take split: Split, part: Part) -> Follower { Follower { split, part } }
 
-pub fn Follower.your_key(self, pulse: Int) -> Key? { @split.at(pulse).key_of(@part) }
+// Starts a pulse before the top of the figure, and waits for nobody.
+pub fn Follower.for_listening(take split: Split, pace: Pace, now: Time) -> Follower {
+  Follower { split, part: none, pace, beat: Beat { pulse: -1, time: now }, is_pace_set: true }
+}
+
+pub fn Follower.set_pace(edit self, pace: Pace) { @pace = pace }
+
+pub fn Follower.your_key(self, pulse: Int) -> Key? { @split.at(pulse).key_of(try @part) }
 
 // The pulse of the stroke that you're to play next. It's none if your part is all rests.
 pub fn Follower.next_stroke(self) -> Int? { @stroke_after(@beat?.pulse else -1) }
@@ -106,8 +113,8 @@ fn Follower.follow(edit self, previous: Beat, stroke: Beat) {
   if @lateness(previous, stroke) > break_time { return }
   measured = (stroke.time - previous.time) / (stroke.pulse - previous.pulse)
   yours = measured.clamp(quickest_pace, slowest_pace)
-  @pace = if @knows_your_pace { toward(@pace, yours) } else { yours }
-  @knows_your_pace = true
+  @pace = if @is_pace_set { toward(@pace, yours) } else { yours }
+  @is_pace_set = true
 }
 
 // Goes half of the way to your pace, but slows by no more than a quarter for one hesitation.

@@ -5,7 +5,6 @@ import ./currents { beads, lane_width, lane_x, part_x, place_y, pulse_height, pu
 import ./flaws { Flaw }
 import ./follower { Follower }
 import ./hands { letter_of }
-import ./parts { Part }
 import ./session
 import ./trail { Note }
 import ./tuning { keys }
@@ -23,10 +22,6 @@ const sways = [-9.0, -4.5, 0.0, 4.5, 9.0]
 live current_pulse = session.place.floor().to_int() else 0
 live first_pulse = @current_pulse - pulses_behind
 live end_pulse = @current_pulse + pulses_ahead
-
-fn part_of(player: Player) -> Part {
-  if player == :you { session.duet.part } else { session.duet.part.other() }
-}
 
 pub view River() {
   <svg
@@ -69,7 +64,7 @@ view PulseLines() {
 view Current(follower: Follower, player: Player) {
   // A current comes from a stroke that's out of sight, and goes on to another.
   live margin = follower.split.size()
-  live part = part_of(player)
+  live part = session.duet.part_of(player)
   live strokes = beads(follower.split, @part, @first_pulse - @margin, @end_pulse + @margin)
 
   <g class="current {player.name}">
@@ -82,6 +77,7 @@ view Current(follower: Follower, player: Player) {
 }
 
 view ToCome(follower: Follower) {
+  live yours = session.duet.part
   live from = follower.beat.map(beat => beat.pulse + 1) else follower.next_stroke() else 0
 
   for pulse in @from..@end_pulse {
@@ -90,11 +86,11 @@ view ToCome(follower: Follower) {
     if strokes.is_shared() and strokes.low is some(key) {
       <rect class="shared" x={lane_x(key) - 30.0} y={y - 18.0} width="60" height="36" rx="18"/>
     }
-    if strokes.key_of(part_of(:partner)) is some(key) {
-      <circle class="bead partner" cx={part_x(part_of(:partner), key)} cy={y} r="9"/>
+    if strokes.key_of(@yours.other()) is some(key) {
+      <circle class="bead partner" cx={part_x(@yours.other(), key)} cy={y} r="9"/>
     }
-    if strokes.key_of(part_of(:you)) is some(key) {
-      x = part_x(part_of(:you), key)
+    if strokes.key_of(@yours) is some(key) {
+      x = part_x(@yours, key)
       if follower.next_stroke() == pulse { <circle class="halo" cx={x} cy={y} r="20"/> }
       <circle class="bead you" cx={x} cy={y} r="13"/>
       <text class="letter" x={x} y={y}>{letter_of(:strikes, key)}</text>
@@ -135,7 +131,7 @@ view Played() {
 
 // A note has a tail for as long as it rang.
 view PlayedNote(note: Note) {
-  live x = part_x(part_of(note.stroke.player), note.stroke.key)
+  live x = part_x(session.duet.part_of(note.stroke.player), note.stroke.key)
   live y = pulse_y(note.stroke.pulse)
   live end_y = min(place_y(note.stopped_at else session.place), @y)
 

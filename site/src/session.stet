@@ -4,6 +4,7 @@ import ./cues { Cue, Time }
 import ./duet { Duet }
 import ./figure { Figure }
 import ./flaws { flaw_of }
+import ./follower { Pace }
 import ./library { Preset }
 import ./parts { Part }
 import ./speaker { Speaker }
@@ -11,8 +12,12 @@ import ./tuning { Key }
 
 const glide_time = 50.0
 
+// These make from 120 to 750 pulses a minute.
+pub const listening_paces: List<Pace> = [500, 400, 300, 250, 200, 150, 120, 100, 80]
+
 pub var duet = Duet(Preset.stones.figure(), :low)
 pub var now: Time = 0
+pub var listening_speed = 5
 
 // An early stroke moves the duet on at a jump. The picture falls this many pulses behind, and then
 // glides after it.
@@ -22,6 +27,7 @@ pub live flaw = if @duet.follower is none { some(flaw_of(@duet.figure)) } else {
 pub live place = @duet.place(@now) - @lag
 
 pub fn strike(key: Key) {
+  if @duet.is_listening() { toggle_listening() }
   @now = clock.now()
   Speaker.play(@duet.advance(@now))
   before = @duet.place(@now)
@@ -39,15 +45,23 @@ pub fn audition(key: Key) {
   Speaker.play([Cue { gesture: :strike(:you, key), time: clock.now() }])
 }
 
-pub fn choose(figure: Figure) { begin(Duet(figure, @duet.part)) }
+pub fn choose(figure: Figure) { begin(figure, @duet.part, @duet.is_listening()) }
 
-pub fn take_part(part: Part) { begin(Duet(@duet.figure, part)) }
+pub fn take_part(part: Part) { begin(@duet.figure, part, @duet.is_listening()) }
 
-pub fn start_over() { begin(Duet(@duet.figure, @duet.part)) }
+pub fn start_over() { choose(@duet.figure) }
 
-fn begin(take fresh: Duet) {
+pub fn toggle_listening() { begin(@duet.figure, @duet.part, not @duet.is_listening()) }
+
+pub fn set_listening_speed(speed: Int) {
+  @listening_speed = speed
+  @duet.set_pace(listening_paces[speed])
+}
+
+fn begin(take figure: Figure, part: Part, is_listening: Bool) {
   @now = clock.now()
-  @duet = fresh
+  @duet = Duet(figure, part)
+  if is_listening { @duet.listen(listening_paces[@listening_speed], @now) }
   @lag = 0.0
   Speaker.play([Cue { gesture: :hush, time: @now }])
 }

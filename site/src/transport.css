@@ -1,0 +1,23 @@
+.transport {
+  display: flex;
+  gap: 6px;
+  align-items: center;
+  padding-bottom: 8px;
+  border-bottom: 1px solid var(--line);
+}
+
+.tally { display: flex; flex: 1; gap: 8px; justify-content: space-between; margin: 0 6px 0 0; }
+.tally div { display: flex; flex-direction: column-reverse; }
+.tally dt { margin: 0; color: var(--faint-ink); font-size: 11.5px; font-weight: 400; white-space: nowrap; }
+.tally dd { margin: 0; font: 22px/1.15 var(--font-heading); font-variant-numeric: lining-nums tabular-nums; }
+
+input { flex: 2; min-width: 0; }
+button { flex: none; }
+.listen { width: 88px; padding-inline: 0; }
+
+@media (max-width: 480px) {
+  .transport { gap: 2px; }
+  .tally { gap: 5px; margin-right: 0; }
+  .tally dt { font-size: 10px; }
+  .listen { width: 76px; gap: 4px; }
+}

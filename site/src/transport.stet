@@ -1,0 +1,50 @@
+// The bar above the river: how it's going, and the buttons to listen or start over.
+import icons { Icon }
+import ./follower { pulses_a_minute }
+import ./session
+
+pub view Transport() {
+  live tally = session.duet.trail.tally
+  live pace = session.duet.pace().map(pace => "{pulses_a_minute(pace)}") else "–"
+
+  <div class="transport">
+    <dl class="tally">
+      <div><dt>"Pulses a minute"</dt><dd>{@pace}</dd></div>
+      if not session.duet.is_listening() {
+        <div><dt>"Clean run"</dt><dd>"{@tally.run}"</dd></div>
+        <div><dt>"Gaps"</dt><dd>"{@tally.gaps}"</dd></div>
+        <div><dt>"Left ringing"</dt><dd>"{@tally.left_ringing}"</dd></div>
+      }
+    </dl>
+    if session.duet.is_listening() {
+      <input
+        type="range"
+        aria-label="Listening speed"
+        aria-valuetext="{@pace} pulses a minute"
+        min="0"
+        max={session.listening_paces.size - 1}
+        value={session.listening_speed}
+        on.input={session.set_listening_speed(value)}
+      />
+    }
+    <button
+      class="ghost icon"
+      aria-label="Start over"
+      data-tip="Start over"
+      on.click={session.start_over()}
+    >
+      <Icon name={icons.rotate_ccw}/>
+    </button>
+    <button
+      class="primary listen"
+      disabled={not session.duet.has_parts()}
+      on.click={session.toggle_listening()}
+    >
+      if session.duet.is_listening() {
+        <Icon name={icons.square}/><span>"Stop"</span>
+      } else {
+        <Icon name={icons.play}/><span>"Listen"</span>
+      }
+    </button>
+  </div>
+}

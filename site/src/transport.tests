@@ -1,0 +1,78 @@
+import test_tabs { BrowserTab, css, open_tab, wait }
+import ./listening { Ear, heard, play_stones }
+import ./speaker { Speaker }
+
+with test_tabs, Speaker = Ear {}
+
+fn tally(tab: BrowserTab) -> List<Text> { tab.texts(css(".tally dd")) }
+
+fn gongs() -> Int { heard().count(sound => sound == "gong") }
+
+test "the tally counts a clean run at your pace" {
+  tab = open_tab("/")
+  expect tally(tab) == ["–", "0", "0", "0"]
+  play_stones(tab, strokes: 7, apart: 800ms)
+  expect tally(tab) == ["150", "7", "0", "0"]
+  expect tab.has_text(css(".coach"), "That's a clean round.")
+}
+
+test "the tally tells gaps from keys left ringing" {
+  tab = open_tab("/")
+  for letter in ["h", ";", "k"] {
+    tab.press(letter)
+    wait(1s)
+  }
+
+  expect tally(tab) == ["120", "0", "1", "2"]
+}
+
+test "starting over silences the keys, clears the tally and waits for you" {
+  tab = open_tab("/")
+  play_stones(tab, strokes: 2, apart: 1s)
+  tab.click("Start over")
+  wait(2s)
+  expect heard().last() == "hush" and tab.count(css(".key.ringing")) == 0
+  expect tally(tab) == ["–", "0", "0", "0"] and tab.has_text(css(".coach"), "to begin")
+}
+
+test "Listen plays both parts, and damps each key at the next stroke" {
+  tab = open_tab("/")
+  tab.click("Listen")
+  wait(850ms)
+  expect heard().join(", ")
+    == "hush, gong, you 1, partner 4, you stop 1, you 2, partner 4, "
+      + "you stop 2, you 3, partner stop 4, partner 3"
+  tab.click("Stop")
+  wait(2s)
+  expect heard().last() == "hush" and tally(tab) == ["–", "0", "0", "0"]
+}
+
+test "the speed that's shown is the speed that's played" {
+  tab = open_tab("/")
+  tab.click("Listen")
+  tab.type("Listening speed", "3")
+  wait(1s)
+  before = gongs()
+  wait(10s)
+  expect tally(tab) == ["240"] and gongs() - before == 5
+}
+
+test "listening goes on through a change of figure, until one can't be split" {
+  tab = open_tab("/")
+  tab.click("Listen")
+  tab.click("Braid")
+  wait(200ms)
+  expect heard() == ["hush", "hush", "gong", "you 2"]
+  tab.click("The knot")
+  expect tab.is_disabled("Listen")
+}
+
+test "striking a key takes over from listening" {
+  tab = open_tab("/")
+  tab.click("Listen")
+  wait(2s)
+  tab.press("h")
+  wait(5s)
+  expect heard().join(", ").ends_with("hush, gong, you 1, partner 4")
+  expect tally(tab) == ["–", "1", "0", "0"]
+}
