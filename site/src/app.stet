@@ -1,10 +1,11 @@
 import site
 import widgets/tooltips
-import ./chooser { Chooser, PartPicker }
+import ./chooser { Chooser }
 import ./coach { Coach }
 import ./editor { Editor }
 import ./hands
 import ./instrument { Instrument }
+import ./playing { Playing }
 import ./river { River }
 import ./speaker { Speaker, SynthSpeaker }
 import ./transport { Transport }
@@ -48,7 +49,8 @@ view Page() {
     </section>
     <Chooser/>
     <div class="settings">
-      <div><Editor/><PartPicker/></div>
+      <Editor/>
+      <Playing/>
       <Tuner/>
     </div>
     <tooltips.Tooltips/>

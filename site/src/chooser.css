@@ -25,5 +25,3 @@ polyline { fill: none; stroke-width: 2; stroke-linecap: round; stroke-linejoin: 
 .words { display: grid; flex: 1; }
 .words b { font: 17px/1.25 var(--font-heading); }
 .words small { color: var(--faint-ink); font-size: 12.5px; line-height: 1.3; }
-
-.parts { display: flex; flex-wrap: wrap; gap: 6px 12px; align-items: center; justify-content: space-between; }

@@ -52,16 +52,3 @@ fn sketch(split: Split, part: Part) -> Text {
     .map(bead => "{(3.0 + F64(bead.pulse) * step).to_fixed(1)},{39 - 7 * bead.key}")
     .join(" ")
 }
-
-pub view PartPicker() {
-  <div class="parts">
-    <span id="you-play">"You play"</span>
-    <div class="segmented" role="group" aria-labelledby="you-play">
-      for part in Part.all {
-        <button aria-pressed={session.duet.part == part} on.click={session.take_part(part)}>
-          "The {part.name} part"
-        </button>
-      }
-    </div>
-  </div>
-}

@@ -1,5 +1,6 @@
 // What to do next.
 import ./hands { Hand, letter_of }
+import ./saved
 import ./session
 import ./tuning { Key }
 
@@ -29,6 +30,8 @@ pub view Coach() {
       </p>
     } else if session.duet.has_clean_round() {
       <p>"That's a clean round. Try it faster, and your partner will keep up."</p>
+    } else if saved.is_helped {
+      <p>"Strike the lit key. The one before it is stopped for you."</p>
     } else {
       <p>"Strike the lit key, and stop the one before it."</p>
     }

@@ -98,6 +98,11 @@ pub fn Duet.strike(edit self, key: Key, now: Time) -> List<Cue> {
   cues + @gong_at(pulse, now) + @land(key, Beat { pulse, time: now })
 }
 
+// Stops each of your keys but this one, as your other hand would.
+pub fn Duet.damp_all_but(edit self, key: Key, now: Time) -> List<Cue> {
+  @stop_others(:you, key, @place(now), now)
+}
+
 pub fn Duet.damp(edit self, key: Key, now: Time) -> List<Cue> {
   @advance(now) + @stop(:you, key, @place(now), now)
 }
@@ -126,14 +131,13 @@ fn Duet.land(edit self, key: Key, beat: Beat) -> List<Cue> {
 fn Duet.play_for(edit self, player: Player, beat: Beat) -> List<Cue> {
   key = @key_at(beat.pulse, @part_of(player)) else return []
   stroke = Stroke { player, key, pulse: beat.pulse, time: beat.time }
-  @stop_others(stroke) + @sound(stroke)
+  @stop_others(player, key, F64(beat.pulse), beat.time) + @sound(stroke)
 }
 
-fn Duet.stop_others(edit self, stroke: Stroke) -> List<Cue> {
+fn Duet.stop_others(edit self, player: Player, key: Key, place: Place, time: Time) -> List<Cue> {
   var cues = List<Cue>()
-  for note in @trail.ringing(stroke.player) {
-    if note.stroke.key == stroke.key { continue }
-    cues += @stop(stroke.player, note.stroke.key, F64(stroke.pulse), stroke.time)
+  for note in @trail.ringing(player) {
+    if note.stroke.key != key { cues += @stop(player, note.stroke.key, place, time) }
   }
 
   cues

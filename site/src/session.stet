@@ -7,6 +7,7 @@ import ./flaws { flaw_of }
 import ./follower { Pace }
 import ./library { Preset }
 import ./parts { Part }
+import ./saved
 import ./speaker { Speaker }
 import ./tuning { Key }
 
@@ -32,6 +33,7 @@ pub fn strike(key: Key) {
   Speaker.play(@duet.advance(@now))
   before = @duet.place(@now)
   Speaker.play(@duet.strike(key, @now))
+  if saved.is_helped { Speaker.play(@duet.damp_all_but(key, @now)) }
   @lag += @duet.place(@now) - before
 }
 
@@ -50,6 +52,12 @@ pub fn choose(figure: Figure) { begin(figure, @duet.part, @duet.is_listening()) 
 pub fn take_part(part: Part) { begin(@duet.figure, part, @duet.is_listening()) }
 
 pub fn start_over() { choose(@duet.figure) }
+
+// This starts over, so that a run is either all helped or all your own.
+pub fn set_helped(is_on: Bool) {
+  saved.set_helped(is_on)
+  start_over()
+}
 
 pub fn toggle_listening() { begin(@duet.figure, @duet.part, not @duet.is_listening()) }
 
