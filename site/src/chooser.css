@@ -22,6 +22,7 @@ polyline { fill: none; stroke-width: 2; stroke-linecap: round; stroke-linejoin: 
 .you { stroke: var(--you); }
 .partner { stroke: var(--partner); }
 
-.words { display: grid; flex: 1; }
+.words { display: grid; flex: 1; grid-template-columns: 1fr auto; align-items: baseline; }
+.record { color: var(--gold); font-size: 12px; }
 .words b { font: 17px/1.25 var(--font-heading); }
-.words small { color: var(--faint-ink); font-size: 12.5px; line-height: 1.3; }
+.words small { grid-column: 1 / -1; color: var(--faint-ink); font-size: 12.5px; line-height: 1.3; }

@@ -4,6 +4,7 @@ import ./currents
 import ./figure { Figure }
 import ./library { Preset }
 import ./parts { Part, Split }
+import ./saved
 import ./session
 import ./splitter
 
@@ -12,13 +13,18 @@ pub view Chooser() {
     <h2 id="choose">"Choose a figure"</h2>
     <ul>
       for preset in Preset.all {
-        <Choice title={preset.title} about={preset.about} figure={preset.figure()}/>
+        <Choice
+          title={preset.title}
+          about={preset.about}
+          figure={preset.figure()}
+          record={saved.record_of(preset)}
+        />
       }
     </ul>
   </section>
 }
 
-view Choice(title: Str, about: Str, figure: Figure) {
+view Choice(title: Str, about: Str, figure: Figure, record: Int? = none) {
   live split = splitter.split(figure)
 
   <li>
@@ -40,7 +46,15 @@ view Choice(title: Str, about: Str, figure: Figure) {
       } else {
         <span class="sketch flag"><Icon name={icons.flag}/></span>
       }
-      <span class="words"><b>{title}</b><small>{about}</small></span>
+      <span class="words">
+        <b>{title}</b>
+        if record is some(speed) {
+          <span class="record" data-tip="Your fastest clean round without help, in pulses a minute">
+            "best {speed}"
+          </span>
+        }
+        <small>{about}</small>
+      </span>
     </button>
   </li>
 }

@@ -1,5 +1,5 @@
 import test_tabs { css, open_tab, wait }
-import ./listening { Ear, heard }
+import ./listening { Ear, heard, play_stones }
 import ./speaker { Speaker }
 
 with test_tabs, Speaker = Ear {}
@@ -41,4 +41,32 @@ test "a figure that can't be split is flagged, and nobody plays it" {
   tab.press("j")
   wait(2s)
   expect heard() == ["hush", "you 2"]
+}
+
+test "a figure keeps your fastest clean round" {
+  tab = open_tab("/")
+  play_stones(tab, strokes: 4, apart: 600ms)
+  expect tab.count(css(".record")) == 0
+  for apart in [800ms, 500ms, 1s] {
+    tab.click("Start over")
+    play_stones(tab, strokes: 5, apart: apart)
+  }
+
+  tab.reload()
+  expect tab.texts(css(".record")) == ["best 240"]
+  expect tab.count(css("li:first-child .record")) == 1
+}
+
+test "listening, being helped and not damping set no record" {
+  tab = open_tab("/")
+  tab.click("Listen")
+  wait(5s)
+  for letter in ["h", "j", "k", "k", "h", "j"] {
+    tab.press(letter)
+    wait(600ms)
+  }
+
+  tab.click("Stop my keys for me")
+  play_stones(tab, strokes: 6, apart: 600ms)
+  expect tab.has_text(css(".coach"), "clean round") and tab.count(css(".record")) == 0
 }

@@ -28,7 +28,7 @@ pub view Coach() {
         <KeyName hand={:strikes} number={key}/>
         " to begin. Your partner follows your pace."
       </p>
-    } else if session.duet.has_clean_round() {
+    } else if session.duet.clean_round_speed() is not none {
       <p>"That's a clean round. Try it faster, and your partner will keep up."</p>
     } else if saved.is_helped {
       <p>"Strike the lit key. The one before it is stopped for you."</p>

@@ -52,10 +52,16 @@ pub fn Duet.pace(self) -> Pace? {
   if follower.is_pace_set { follower.pace } else { none }
 }
 
-// Whether your clean run has gone right round the figure, to the stroke that it began with.
-pub fn Duet.has_clean_round(self) -> Bool {
-  follower = @follower else return false
-  @trail.tally.run > follower.split.pulses.count(strokes => strokes.key_of(@part) is not none)
+// How fast you played the latest round, in pulses a minute. It's none unless your clean run has
+// gone right round the figure, to the stroke that the round began with.
+pub fn Duet.clean_round_speed(self) -> Int? {
+  split = (try @follower).split
+  in_a_round = split.pulses.count(strokes => strokes.key_of(@part) is not none)
+  if @is_listening() or @trail.tally.run <= in_a_round { return none }
+
+  times = @trail.notes.filter(note => note.stroke.player == :you).map(note => note.stroke.time)
+  elapsed = (try times.last()) - (try times.get(times.size - 1 - in_a_round))
+  (60_000 * split.size() + elapsed / 2) / elapsed
 }
 
 // The key that you're to strike next.

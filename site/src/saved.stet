@@ -1,6 +1,7 @@
 // What the browser remembers between visits.
 import json { Json }
 import storage
+import ./library { Preset }
 import ./tuning { Shimmer, usual_shimmer }
 
 data Settings { shimmer: Shimmer = usual_shimmer, is_helped: Bool = false }
@@ -9,9 +10,21 @@ Settings is Json
 
 live settings = storage.slot("bronze-pairs-settings", Settings {})
 
+// The speed of your fastest clean round of each preset, by its name.
+live records = storage.slot("bronze-pairs-records", Map<Text, Int>())
+
 pub live shimmer: Shimmer = @settings.value.shimmer
 pub live is_helped = @settings.value.is_helped
 
 pub fn set_shimmer(rate: Shimmer) { @settings.change(it => it.shimmer = rate) }
 
 pub fn set_helped(is_on: Bool) { @settings.change(it => it.is_helped = is_on) }
+
+pub fn record_of(preset: Preset) -> Int? { @records.value.get(preset.name) }
+
+pub fn offer_record(preset: Preset, speed: Int) {
+  if speed <= (record_of(preset) else 0) { return }
+
+  // Another tab may have set a better one just now.
+  @records.change(it => it[preset.name] = max(speed, it.get(preset.name) else 0))
+}

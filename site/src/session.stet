@@ -5,7 +5,7 @@ import ./duet { Duet }
 import ./figure { Figure }
 import ./flaws { flaw_of }
 import ./follower { Pace }
-import ./library { Preset }
+import ./library { Preset, preset_of }
 import ./parts { Part }
 import ./saved
 import ./speaker { Speaker }
@@ -33,8 +33,13 @@ pub fn strike(key: Key) {
   Speaker.play(@duet.advance(@now))
   before = @duet.place(@now)
   Speaker.play(@duet.strike(key, @now))
-  if saved.is_helped { Speaker.play(@duet.damp_all_but(key, @now)) }
   @lag += @duet.place(@now) - before
+  if saved.is_helped { Speaker.play(@duet.damp_all_but(key, @now)) } else { keep_record() }
+}
+
+fn keep_record() {
+  speed = @duet.clean_round_speed() else return
+  if preset_of(@duet.figure) is some(preset) { saved.offer_record(preset, speed) }
 }
 
 pub fn damp(key: Key) {
