@@ -1,4 +1,5 @@
 import site
+import widgets/toasts
 import widgets/tooltips
 import ./chooser { Chooser }
 import ./coach { Coach }
@@ -53,6 +54,7 @@ view Page() {
       <Playing/>
       <Tuner/>
     </div>
+    <toasts.ToastList/>
     <tooltips.Tooltips/>
   </main>
 }

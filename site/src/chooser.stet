@@ -1,5 +1,6 @@
 // The list of figures. Each has a small picture of how it's split.
 import icons { Icon }
+import ./composing
 import ./currents
 import ./figure { Figure }
 import ./library { Preset }
@@ -20,6 +21,9 @@ pub view Chooser() {
           record={saved.record_of(preset)}
         />
       }
+      if saved.own_figure is some(own) {
+        <Choice title="Your figure" about="The one that you last changed." figure={own}/>
+      }
     </ul>
   </section>
 }
@@ -32,7 +36,7 @@ view Choice(title: Str, about: Str, figure: Figure, record: Int? = none) {
       class="plain"
       aria-label={title}
       aria-pressed={session.duet.figure == figure}
-      on.click={session.choose(figure)}
+      on.click={composing.open(figure)}
     >
       if @split is some(split) {
         <svg class="sketch" viewBox="0 0 56 36" aria-hidden="true">

@@ -1,6 +1,7 @@
 // The whole figure as a grid, which shows who plays each note and lets you change it.
 import icons { Icon }
 import widgets/list_keys
+import ./composing
 import ./figure { fewest_pulses, most_pulses }
 import ./session
 import ./tuning { Key, keys }
@@ -50,7 +51,13 @@ fn move_cursor(event: KeyEvent) {
   Window.focus("cell-{@cursor.0}-{@cursor.1}")
 }
 
-fn resize(pulses: Int) { session.choose(session.duet.figure.resized(pulses)) }
+fn toggle(pulse: Int, key: Key) {
+  is_new = not session.duet.figure.pulses[pulse].has(key)
+  composing.change_to(session.duet.figure.toggled(pulse, key))
+  if is_new and not session.duet.is_listening() { session.audition(key) }
+}
+
+fn resize(pulses: Int) { composing.change_to(session.duet.figure.resized(pulses)) }
 
 pub view Editor() {
   <section aria-labelledby="notes">
@@ -72,6 +79,14 @@ pub view Editor() {
         on.click={resize(@size + 1)}
       >
         <Icon name={icons.plus}/>
+      </button>
+      <button
+        class="ghost icon small"
+        aria-label="Copy a link to this figure"
+        data-tip="Copy a link to this figure"
+        on.click={composing.copy_link()}
+      >
+        <Icon name={icons.link}/>
       </button>
     </header>
     <div class="notes" role="group" aria-label="The figure's notes" on.keydown={move_cursor(event)}>
@@ -96,7 +111,7 @@ view Column(pulse: Int) {
         aria-pressed={cell != :silent}
         tabindex={if @tab_stop == (pulse, key) { 0 } else { -1 }}
         on.focus={@cursor = (pulse, key)}
-        on.click={session.choose(session.duet.figure.toggled(pulse, key))}
+        on.click={toggle(pulse, key)}
       ></button>
     }
     <small aria-hidden="true">"{pulse + 1}"</small>

@@ -1,6 +1,7 @@
 // What the browser remembers between visits.
 import json { Json }
 import storage
+import ./figure { Figure }
 import ./library { Preset }
 import ./tuning { Shimmer, usual_shimmer }
 
@@ -13,12 +14,18 @@ live settings = storage.slot("bronze-pairs-settings", Settings {})
 // The speed of your fastest clean round of each preset, by its name.
 live records = storage.slot("bronze-pairs-records", Map<Text, Int>())
 
+// Your own figure in its notation, or nothing.
+live own_notation = storage.slot("bronze-pairs-figure", "")
+
+pub live own_figure = figure.parse(@own_notation.value)
 pub live shimmer: Shimmer = @settings.value.shimmer
 pub live is_helped = @settings.value.is_helped
 
 pub fn set_shimmer(rate: Shimmer) { @settings.change(it => it.shimmer = rate) }
 
 pub fn set_helped(is_on: Bool) { @settings.change(it => it.is_helped = is_on) }
+
+pub fn set_own_figure(own: Figure?) { @own_notation.set(own?.notation() else "") }
 
 pub fn record_of(preset: Preset) -> Int? { @records.value.get(preset.name) }
 

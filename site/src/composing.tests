@@ -1,0 +1,57 @@
+import test_tabs { BrowserTab, css, open_tab }
+import ./listening { Ear, heard }
+import ./speaker { Speaker }
+
+with test_tabs, Speaker = Ear {}
+
+fn chosen(tab: BrowserTab) -> List<Text> { tab.texts(css(".chooser [aria-pressed=true] b")) }
+
+test "a changed figure becomes yours, and is still there on another visit" {
+  tab = open_tab("/")
+  tab.click("Key 5 on pulse 6")
+  expect chosen(tab) == ["Your figure"] and heard() == ["hush", "you 5"]
+  tab.visit("/")
+  expect chosen(tab) == ["Stepping stones"]
+  tab.click("Your figure")
+  expect tab.address() == "/?figure=1-4-2-4-3-5-3-5"
+}
+
+test "changing it back leaves just the preset" {
+  tab = open_tab("/")
+  tab.click("Key 5 on pulse 6")
+  tab.click("Key 5 on pulse 6")
+  expect chosen(tab) == ["Stepping stones"] and not tab.is_visible("Your figure")
+}
+
+test "replacing your figure can be undone" {
+  tab = open_tab("/")
+  tab.click("Key 5 on pulse 6")
+  tab.click("One pulse more")
+  expect not tab.is_visible("Undo")
+  tab.click("Braid")
+  tab.click("One pulse fewer")
+  tab.click("One pulse fewer")
+  tab.click("Undo")
+  expect chosen(tab) == ["Your figure"] and tab.address() == "/?figure=1-4-2-4-3-5-3-5-0"
+}
+
+test "a copied link opens the same figure for a friend" {
+  tab = open_tab("/")
+  tab.click("Long river")
+  tab.click("Copy a link to this figure")
+  (_, query) = (tab.copied() else "").cut('?')
+  friend = open_tab("/?{query else ""}", browser: "friend")
+  expect chosen(friend) == ["Long river"]
+}
+
+test "a link to a figure that can't be split is flagged" {
+  tab = open_tab("/?figure=14-2-2-2")
+  expect tab.has_text(css(".coach"), "can't be split. The turns don't come out even")
+  expect tab.texts(css(".at-fault small")) == ["1", "4"]
+}
+
+test "a broken link says so, and opens the first figure" {
+  tab = open_tab("/?figure=1-2-9")
+  expect tab.has_text(css(".toasts"), "That link has no figure")
+    and chosen(tab) == ["Stepping stones"]
+}
