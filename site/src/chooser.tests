@@ -45,6 +45,7 @@ test "a figure that can't be split is flagged, and nobody plays it" {
 
 test "a figure keeps your fastest clean round" {
   tab = open_tab("/")
+  tab.set_frame_rate(10)
   play_stones(tab, strokes: 4, apart: 600ms)
   expect tab.count(css(".record")) == 0
   for apart in [800ms, 500ms, 1s] {
@@ -59,6 +60,7 @@ test "a figure keeps your fastest clean round" {
 
 test "listening, being helped and not damping set no record" {
   tab = open_tab("/")
+  tab.set_frame_rate(10)
   tab.click("Listen")
   wait(5s)
   for letter in ["h", "j", "k", "k", "h", "j"] {

@@ -9,10 +9,14 @@ data Settings { shimmer: Shimmer = usual_shimmer, is_helped: Bool = false }
 
 Settings is Json
 
+// The speed of your fastest clean round of each preset, by its name.
+data Records { speeds: Map<Text, Int> = Map() }
+
+Records is Json
+
 live settings = storage.slot("bronze-pairs-settings", Settings {})
 
-// The speed of your fastest clean round of each preset, by its name.
-live records = storage.slot("bronze-pairs-records", Map<Text, Int>())
+live records = storage.slot("bronze-pairs-records", Records {})
 
 // Your own figure in its notation, or nothing.
 live own_notation = storage.slot("bronze-pairs-figure", "")
@@ -25,13 +29,13 @@ pub fn set_shimmer(rate: Shimmer) { @settings.change(it => it.shimmer = rate) }
 
 pub fn set_helped(is_on: Bool) { @settings.change(it => it.is_helped = is_on) }
 
-pub fn set_own_figure(own: Figure?) { @own_notation.set(own?.notation() else "") }
+pub fn set_own_figure(own: read Figure?) { @own_notation.set(own?.notation() else "") }
 
-pub fn record_of(preset: Preset) -> Int? { @records.value.get(preset.name) }
+pub fn record_of(preset: Preset) -> Int? { @records.value.speeds.get(preset.name) }
 
 pub fn offer_record(preset: Preset, speed: Int) {
   if speed <= (record_of(preset) else 0) { return }
 
   // Another tab may have set a better one just now.
-  @records.change(it => it[preset.name] = max(speed, it.get(preset.name) else 0))
+  @records.change(it => it.speeds[preset.name] = max(speed, it.speeds.get(preset.name) else 0))
 }

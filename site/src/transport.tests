@@ -49,6 +49,7 @@ test "Listen plays both parts, and damps each key at the next stroke" {
 
 test "the speed that's shown is the speed that's played" {
   tab = open_tab("/")
+  tab.set_frame_rate(15)
   tab.click("Listen")
   tab.type("Listening speed", "3")
   wait(1s)
