@@ -5,6 +5,7 @@
 :root {
   --you: #ffb84d;
   --partner: #4fd6c8;
+  --shared: linear-gradient(90deg, var(--you) 50%, var(--partner) 50%);
   --ringing: #ff6b8b;
   --gold: #d8a848;
   --ink: #f3e9d8;
@@ -15,7 +16,7 @@
   --radius: 10px;
 }
 
-body { background: var(--night); }
+html, body { background: var(--night); }
 
 h1, h2, p { margin: 0; }
 
@@ -42,7 +43,7 @@ main {
   display: grid;
   grid-template:
     "title stage settings" auto
-    "figures stage settings" 1fr / minmax(230px, 310px) minmax(400px, 540px) minmax(280px, 340px);
+    "figures stage settings" 1fr / minmax(230px, 310px) minmax(420px, min(600px, 66svh)) minmax(280px, 340px);
   gap: 20px clamp(20px, 2.6vw, 56px);
   align-content: start;
   justify-content: center;
@@ -57,8 +58,12 @@ main {
 .title h1 span { display: block; color: var(--gold); }
 .title p { margin-top: 10px; color: var(--faint-ink); font-size: 14px; }
 
+.title .no-sound { color: var(--ringing); }
+
 .stage {
   grid-area: stage;
+  position: sticky;
+  top: 20px;
   display: flex;
   flex-direction: column;
   height: clamp(520px, 100svh - 40px, 1000px);
@@ -68,18 +73,16 @@ main {
 
 .water { position: relative; flex: 1; }
 
-@media (max-width: 1020px) {
+@media (max-width: 1060px) {
   main {
     grid-template:
       "stage title" auto
       "stage figures" auto
-      "stage settings" 1fr / minmax(380px, 540px) minmax(280px, 340px);
+      "stage settings" 1fr / minmax(400px, min(540px, 66svh)) minmax(280px, 340px);
   }
-
-  .stage { position: sticky; top: 20px; }
 }
 
-@media (max-width: 740px) {
+@media (max-width: 760px) {
   main { grid-template: "title" "stage" "figures" "settings" / minmax(0, 540px); gap: 10px; padding: 12px 12px 32px; }
   .title h1 { font-size: 24px; }
   .title h1 span { display: inline; }

@@ -72,7 +72,7 @@ async function play(send, address) {
   const { targetId } = await send("Target.createTarget", { url: "about:blank" })
   const { sessionId } = await send("Target.attachToTarget", { targetId, flatten: true })
   const tell = (method, params) => send(method, params, sessionId)
-  const ask = async expression => (await tell("Runtime.evaluate", { expression, returnByValue: true })).result.value
+  const ask = async expression => (await tell("Runtime.evaluate", { expression, returnByValue: true }))?.result.value
   const press = async key => {
     for (const type of ["keyDown", "keyUp"]) {
       await tell("Input.dispatchKeyEvent", { type, key, text: key, code: `Key${key.toUpperCase()}` })
@@ -104,6 +104,12 @@ async function play(send, address) {
   const stopped = Date.now()
   await until("silence", async () => (await ask("listen()")).loudness === 0)
   assert.ok(Date.now() - stopped < 4000, "damping didn't stop the key")
+
+  // A page that isn't served over https has no audio thread, and should say so.
+  assert.equal(await ask("document.querySelector('.no-sound') === null"), true)
+  await tell("Page.addScriptToEvaluateOnNewDocument", { source: "delete window.AudioWorkletNode" })
+  await tell("Page.reload")
+  await until("the notice", () => ask("document.querySelector('.no-sound') !== null"))
 }
 
 const server = await serve(process.env.SITE)

@@ -6,6 +6,7 @@ import ./coach { Coach }
 import ./editor { Editor }
 import ./hands
 import ./instrument { Instrument }
+import ./legend { Legend }
 import ./playing { Playing }
 import ./river { River }
 import ./speaker { Speaker, SynthSpeaker }
@@ -41,6 +42,11 @@ view Page() {
         "In Bali, two players share one fast melody, each filling the other's rests. "
         "Take half of it. Strike with one hand, and stop the last key with the other."
       </p>
+      if speaker.is_unavailable {
+        <p class="no-sound" role="alert">
+          "This browser won't make the sound. It needs Web Audio, and a page that's served over https."
+        </p>
+      }
     </header>
     <section class="stage" aria-label="Play">
       <Transport/>
@@ -53,6 +59,7 @@ view Page() {
       <Editor/>
       <Playing/>
       <Tuner/>
+      <Legend/>
     </div>
     <toasts.ToastList/>
     <tooltips.Tooltips/>

@@ -26,3 +26,7 @@ polyline { fill: none; stroke-width: 2; stroke-linecap: round; stroke-linejoin: 
 .record { color: var(--gold); font-size: 12px; }
 .words b { font: 17px/1.25 var(--font-heading); }
 .words small { grid-column: 1 / -1; color: var(--faint-ink); font-size: 12.5px; line-height: 1.3; }
+
+@media (max-width: 760px) {
+  ul { margin: 8px 0 14px; }
+}

@@ -1,8 +1,9 @@
-/* This has room for two lines, so that the keys don't move when its words change. */
+/* This has room for two lines, so that the river seldom changes its height. */
 .coach {
   display: grid;
   place-items: center;
-  height: 52px;
+  min-height: 52px;
+  padding-top: 4px;
   font-size: 15px;
   line-height: 1.35;
   text-align: center;
@@ -18,5 +19,5 @@
 }
 
 @media (max-width: 480px) {
-  .coach { height: 46px; font-size: 14px; }
+  .coach { min-height: 46px; font-size: 14px; }
 }

@@ -20,11 +20,11 @@ h2 { flex: 1; }
 .cell-unsplit::before { background: var(--faint-ink); }
 
 .cell-shared::before {
-  background: linear-gradient(90deg, var(--you) 50%, var(--partner) 50%);
+  background: var(--shared);
   box-shadow: 0 0 0 1.5px #fff;
 }
 
-.verdict { min-height: 2.8em; margin: 6px 0 10px; color: var(--faint-ink); font-size: 13px; line-height: 1.4; }
+.verdict { min-height: 2.8em; margin: 6px 0 0; color: var(--faint-ink); font-size: 13px; line-height: 1.4; }
 .refused { display: flex; gap: 8px; color: var(--ringing); }
 
 @media (hover: none) {

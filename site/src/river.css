@@ -19,7 +19,7 @@ text { font-family: var(--font-sans); text-anchor: middle; dominant-baseline: ce
 .lane { stroke: #ffffff12; }
 .pulse { stroke: #ffffff09; }
 .gong { stroke: #d8a84866; stroke-dasharray: 1 6; stroke-width: 1.5; }
-.gong-label { fill: #d8a848b0; font: italic 13px var(--font-heading); text-anchor: end; dominant-baseline: auto; }
+.gong-label { fill: #d8a848b0; font: italic 13px var(--font-heading); dominant-baseline: auto; }
 
 .past { fill: #0a0b10; opacity: 0.7; }
 .now { stroke: #f3e9d8; stroke-width: 1.5; opacity: 0.7; }
@@ -30,6 +30,7 @@ text { font-family: var(--font-sans); text-anchor: middle; dominant-baseline: ce
 .ties { stroke-width: 6; opacity: 0.85; }
 
 .bead { fill: currentColor; stroke: var(--night); stroke-width: 2; }
+.bead.partner { fill: var(--night); stroke: currentColor; stroke-width: 5; }
 .letter { fill: #2a1608; font-size: 14px; font-weight: 700; }
 .shared { fill: #ffffff1f; stroke: #fff; stroke-width: 1.5; }
 

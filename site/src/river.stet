@@ -56,7 +56,7 @@ view PulseLines() {
     is_gong = pulse % session.duet.figure.size() == 0
     <line class="pulse" class.gong={is_gong} y1={y} x2={width} y2={y}/>
     if is_gong {
-      <text class="gong-label" x={width - 8.0} y={y - 6.0}>"gong"</text>
+      <text class="gong-label" x={2.0 * lane_width} y={y - 6.0}>"gong"</text>
     }
   }
 }
@@ -87,7 +87,7 @@ view ToCome(follower: Follower) {
       <rect class="shared" x={lane_x(key) - 30.0} y={y - 18.0} width="60" height="36" rx="18"/>
     }
     if strokes.key_of(@yours.other()) is some(key) {
-      <circle class="bead partner" cx={part_x(@yours.other(), key)} cy={y} r="9"/>
+      <circle class="bead partner" cx={part_x(@yours.other(), key)} cy={y} r="7.5"/>
     }
     if strokes.key_of(@yours) is some(key) {
       x = part_x(@yours, key)

@@ -48,8 +48,10 @@ pub action wake() {
   overlap if running
 
   context = @audio else return
+
+  // If the browser refuses, as it may during a phone call, the next press tries again.
   if context.state != :running {
-    await context.resume() catch _ { @is_unavailable = true }
+    await context.resume() catch _ {}
   }
 }
 

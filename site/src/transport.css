@@ -19,5 +19,6 @@ button { flex: none; }
   .transport { gap: 2px; }
   .tally { gap: 5px; margin-right: 0; }
   .tally dt { font-size: 10px; }
-  .listen { width: 76px; gap: 4px; }
+  .listen { width: 66px; font-size: 14px; }
+  .listen :global(svg) { display: none; }
 }

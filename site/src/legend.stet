@@ -1,0 +1,24 @@
+// What the marks in the river mean.
+
+table Mark  | meaning: Str {
+  yours     | "Your stroke"
+  partners  | "Your partner's"
+  both      | "Shared by both"
+  missed    | "Gap: a missed note"
+  unstopped | "Key left ringing"
+  wrong     | "Wrong key"
+}
+
+pub view Legend() {
+  <section aria-labelledby="legend">
+    <h2 id="legend">"Reading the currents"</h2>
+    <ul>
+      for mark in Mark.all {
+        <li><span class="mark mark-{mark.name}"></span>{mark.meaning}</li>
+      }
+    </ul>
+    <p>
+      "The notes flow down to the line, and wait there for you. Under it is what was played, with a tail for as long as each key rang."
+    </p>
+  </section>
+}
