@@ -16,7 +16,9 @@ li button:hover { background: #ffffff0c; }
 li button[aria-pressed="true"] { background: #d8a8481c; box-shadow: inset 0 0 0 1px #d8a84877; }
 
 .sketch { flex: none; width: 56px; height: 36px; }
-.flag { display: grid; place-items: center; color: var(--ringing); font-size: 20px; }
+.flag, .blank { display: grid; place-items: center; font-size: 20px; }
+.flag { color: var(--ringing); }
+.blank { color: var(--faint-ink); }
 
 polyline { fill: none; stroke-width: 2; stroke-linecap: round; stroke-linejoin: round; }
 .you { stroke: var(--you); }

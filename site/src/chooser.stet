@@ -21,9 +21,17 @@ pub view Chooser() {
           record={saved.record_of(preset)}
         />
       }
-      if saved.own_figure is some(own) {
-        <Choice title="Your figure" about="The one that you last changed." figure={own}/>
-      }
+      <Choice
+        title="Your figure"
+        about={
+          if saved.own_figure.is_silent() {
+            "Empty, for you to fill."
+          } else {
+            "The one that you last changed."
+          }
+        }
+        figure={saved.own_figure}
+      />
     </ul>
   </section>
 }
@@ -38,7 +46,9 @@ view Choice(title: Str, about: Str, figure: Figure, record: Int? = none) {
       aria-pressed={session.duet.figure == figure}
       on.click={composing.open(figure)}
     >
-      if @split is some(split) {
+      if figure.is_silent() {
+        <span class="sketch blank"><Icon name={icons.pencil}/></span>
+      } else if @split is some(split) {
         <svg class="sketch" viewBox="0 0 56 36" aria-hidden="true">
           for part in Part.all {
             <polyline

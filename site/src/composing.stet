@@ -3,7 +3,7 @@ import browser
 import router
 import widgets/toasts
 import ./figure { Figure }
-import ./library { preset_of }
+import ./library { blank_figure, preset_of }
 import ./saved
 import ./session
 
@@ -30,12 +30,12 @@ pub fn change_to(changed: Figure) {
   open(changed)
   if preset_of(changed) is not none {
     // You've changed yours back into a preset, which is in the list already.
-    if is_yours { saved.set_own_figure(none) }
+    if is_yours { saved.set_own_figure(blank_figure) }
     return
   }
 
   saved.set_own_figure(changed)
-  if not is_yours and earlier != changed and earlier is some(replaced) { offer_back(replaced) }
+  if not is_yours and earlier != changed and not earlier.is_silent() { offer_back(earlier) }
 }
 
 action offer_back(replaced: Figure) {

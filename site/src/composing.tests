@@ -20,7 +20,16 @@ test "changing it back leaves just the preset" {
   tab = open_tab("/")
   tab.click("Key 5 on pulse 6")
   tab.click("Key 5 on pulse 6")
-  expect chosen(tab) == ["Stepping stones"] and not tab.is_visible("Your figure")
+  expect chosen(tab) == ["Stepping stones"] and tab.is_visible("Empty, for you to fill.")
+}
+
+test "your figure starts empty, and filling it replaces nothing" {
+  tab = open_tab("/")
+  tab.click("Your figure")
+  expect tab.has_text(css(".coach"), "no notes yet") and tab.is_disabled("Listen")
+  tab.click("Key 2 on pulse 3")
+  expect tab.address() == "/?figure=0-0-2-0-0-0-0-0" and not tab.is_visible("Undo")
+  expect chosen(tab) == ["Your figure"] and tab.has_text(css(".coach"), "Strike key 2")
 }
 
 test "replacing your figure can be undone" {

@@ -11,6 +11,8 @@ pub table Preset | title: Str         | notation: Str                       | ab
   knot           | "The knot"         | "2-3-14-2-14-3-2-4"                 | "Can't be split. Can you untie it?"
 }
 
+pub const blank_figure = written("0-0-0-0-0-0-0-0")
+
 pub fn Preset.figure(self) -> Figure { written(@notation) }
 
 pub fn preset_of(figure: Figure) -> Preset? {

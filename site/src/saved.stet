@@ -2,7 +2,7 @@
 import json { Json }
 import storage
 import ./figure { Figure }
-import ./library { Preset }
+import ./library { Preset, blank_figure }
 import ./tuning { Shimmer, usual_shimmer }
 
 data Settings { shimmer: Shimmer = usual_shimmer, is_helped: Bool = false }
@@ -18,10 +18,10 @@ live settings = storage.slot("bronze-pairs-settings", Settings {})
 
 live records = storage.slot("bronze-pairs-records", Records {})
 
-// Your own figure in its notation, or nothing.
+// Your own figure, in its notation.
 live own_notation = storage.slot("bronze-pairs-figure", "")
 
-pub live own_figure = figure.parse(@own_notation.value)
+pub live own_figure = figure.parse(@own_notation.value) else blank_figure
 pub live shimmer: Shimmer = @settings.value.shimmer
 pub live is_helped = @settings.value.is_helped
 
@@ -29,7 +29,7 @@ pub fn set_shimmer(rate: Shimmer) { @settings.change(it => it.shimmer = rate) }
 
 pub fn set_helped(is_on: Bool) { @settings.change(it => it.is_helped = is_on) }
 
-pub fn set_own_figure(own: read Figure?) { @own_notation.set(own?.notation() else "") }
+pub fn set_own_figure(own: Figure) { @own_notation.set(own.notation()) }
 
 pub fn record_of(preset: Preset) -> Int? { @records.value.speeds.get(preset.name) }
 
