@@ -48,3 +48,45 @@ test "your partner answers your first stroke, and the next key lights up" {
   expect heard() == ["gong", "you 1", "partner 4"]
   expect tab.texts(css(".next .numeral")) == ["2"]
 }
+
+test "a tab that was hidden doesn't play a burst of notes when it comes back" {
+  tab = open_tab("/")
+  tab.click("Listen")
+  wait(200ms)
+  tab.hide()
+  wait(1m)
+  tab.show()
+  wait(50ms)
+  expect heard() == ["hush", "gong", "you 1", "partner 4"]
+}
+
+test "two fingers can strike and damp at once" {
+  tab = open_tab("/")
+  tab.press("h")
+  wait(1s)
+  tab.finger_down("Strike key 2", 20.0, 20.0, finger: 1)
+  tab.finger_down("Stop key 1", 20.0, 20.0, finger: 2)
+  tab.cancel_touch()
+  expect heard() == ["gong", "you 1", "partner 4", "you 2", "you stop 1"]
+}
+
+test "the page fits, with the keys in sight and each lane over its key" {
+  set_time_limit(2m)
+  (width, height) = each((360, 640), (820, 1100), (1366, 640), (1920, 1080))
+  tab = open_tab("/?figure=1-2-4-1-2-4-2-3-5-3-2-5-4-2-4-3")
+  tab.resize(width, height)
+  expect not tab.overflows_horizontally(css("html"))
+  frame = tab.bounding_box(css(".instrument"))
+  expect frame.y + frame.height <= F64(height)
+
+  (halo, key) = (tab.bounding_box(css(".halo")), tab.bounding_box(css("#key-1")))
+  expect key.x < halo.x and halo.x + halo.width < key.x + key.width
+}
+
+test "nothing breaks under random use" {
+  set_time_limit(2m)
+  tab = open_tab("/")
+  tab.set_frame_rate(5)
+  tab.run_random_steps(60)
+  expect tab.count(css(".key")) == 5
+}

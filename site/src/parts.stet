@@ -62,3 +62,9 @@ pub proof fn nobody_strikes_three_in_a_row(split: Split, part: Part, pulse: i32)
     or split.at(Int(pulse) + 1).key_of(part) is none
     or split.at(Int(pulse) + 2).key_of(part) is none
 }
+
+// In every round, a key sounds on a pulse exactly when the figure has it there.
+pub proof fn no_note_is_lost_or_added(split: Split, pulse: Int, key: Key) {
+  claim split.figure.pulses[pulse.floor_mod(split.figure.pulses.size)].has(key)
+    == (split.at(pulse).key_of(:low) == key or split.at(pulse).key_of(:high) == key)
+}
