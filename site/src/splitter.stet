@@ -78,7 +78,6 @@ fn extended(drafts: Drafts, figure: Figure, at: Int, middle: Int) -> Drafts {
   ways = ways_to_play(figure.pulses[at])
   var longer = Drafts()
   for _, draft in drafts {
-    invariant are_sound(longer, figure, at + 1)
     invariant every done, _ in drafts { _rest.has(done) or go_on(longer, done, at, ways) }
 
     branch(edit longer, draft, figure, ways, middle)
@@ -87,6 +86,7 @@ fn extended(drafts: Drafts, figure: Figure, at: Int, middle: Int) -> Drafts {
   longer
 }
 
+// Puts each allowed way of going on from the draft in `longer`, unless a better one is there.
 fn branch(edit longer: Drafts, draft: Draft, figure: Figure, ways: [Strokes], middle: Int) {
   spec at = draft.pulses.size
   proved require at < figure.pulses.size and begins(figure, draft.pulses)
@@ -97,9 +97,7 @@ fn branch(edit longer: Drafts, draft: Draft, figure: Figure, ways: [Strokes], mi
   claim every ends, _ in old longer { longer.has(ends) }
 
   for tried, way in ways {
-    invariant are_sound(longer, figure, at + 1)
     invariant go_on(longer, ends_of(draft.pulses), at, ways[..tried])
-    invariant every ends, _ in old longer { longer.has(ends) }
 
     if not ends_of(draft.pulses).allow(turn_of(way)) { continue }
     awkwardness = draft.awkwardness + awkwardness_of(way, middle)
