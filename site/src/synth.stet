@@ -57,7 +57,14 @@ pub fn Synth.tune(edit self, shimmer: Shimmer) { @shimmer = shimmer }
 pub fn Synth.cue(edit self, gesture: Gesture, delay_seconds: F64) {
   // A hush also takes back what was cued before it and hasn't sounded yet.
   if gesture == :hush { @waiting.clear() }
-  @waiting.push(Waiting { gesture, due: @seconds + delay_seconds })
+
+  // Each player's gestures keep their order, or a key might be stopped before it's struck.
+  var due = @seconds + delay_seconds
+  for earlier in @waiting {
+    if earlier.gesture.player() == gesture.player() { due = max(due, earlier.due) }
+  }
+
+  @waiting.push(Waiting { gesture, due })
 }
 
 // Adds the next sound to a silent block, whose samples are left and right in turn.

@@ -115,3 +115,13 @@ test "a hush stops everything, even what was cued, but not the stroke after it" 
   _ = record(edit synth, 0.3)
   expect synth.voices.map(voice => voice.bronze) == [:key(1)]
 }
+
+test "a stop can't overtake a stroke that was cued ahead, but your stroke doesn't wait for it" {
+  var synth = Synth(test_rate, 60)
+  synth.cue(:strike(:partner, 4), 0.03)
+  synth.cue(:strike(:you, 3), 0.0)
+  synth.cue(:damp(:partner, 4), 0.0)
+  expect peak(record(edit synth, 0.01)) > 0.05
+  _ = record(edit synth, 0.3)
+  expect synth.voices.map(voice => voice.bronze) == [:key(3)]
+}
