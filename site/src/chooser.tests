@@ -27,6 +27,9 @@ test "a figure's sketch has a line for each part" {
   tab = open_tab("/")
   expect tab.attribute(css("li:first-child polyline.you"), "points")
     == "3.0,32 17.3,25 31.6,18 45.9,18"
+  tab.click("The high part")
+  expect tab.attribute(css("li:first-child polyline.partner"), "points")
+    == "3.0,32 17.3,25 31.6,18 45.9,18"
 }
 
 test "a figure that can't be split is flagged, and nobody plays it" {

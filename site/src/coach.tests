@@ -15,6 +15,8 @@ test "the coach says how to begin, and which key was left ringing" {
   expect advice(tab) == "Strike the lit key, and stop the one before it."
   wait(1s)
   expect advice(tab) == "Stop key 1 A with your other hand. It's still ringing."
+  expect tab.texts(css(".left-ringing .numeral")) == ["1"]
+  expect tab.texts(css("p[aria-live]")) == ["Next is key 3."]
   tab.press("a")
   expect advice(tab) == "Strike the lit key, and stop the one before it."
 }

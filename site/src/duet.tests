@@ -100,3 +100,9 @@ test "however you play, each note of the figure that has gone by was struck or i
     }
   }
 }
+
+test "the gong sounds even if you hurry past it" {
+  var duet = Duet(written("1-0-0-5"), :high)
+  _ = duet.strike(5, 0)
+  expect told(duet.strike(5, 200)) == ["200 gong", "200 you 5"]
+}

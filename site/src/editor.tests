@@ -67,4 +67,10 @@ test "the grid marks the pulse that the duet has reached" {
   tab.press("h")
   wait(2s)
   expect tab.texts(css(".playing small")) == ["3"]
+  for letter in ["j", "k", "k", "h"] {
+    tab.press(letter)
+    wait(1100ms)
+  }
+
+  expect tab.texts(css(".playing small")) == ["3"]
 }

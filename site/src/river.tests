@@ -66,3 +66,19 @@ test "a key that's left ringing trails on from the next stroke until it's stoppe
   wait(1s)
   expect ["x1", "y1", "y2"].map(name => number(tab, ".overhang", name)) == [38.0, -92.0, -184.0]
 }
+
+test "the gong is marked at the top of each round" {
+  tab = open_tab("/?figure=1-4-2-4-1-5")
+  expect tab.count(css("line.gong")) == 3
+  for y in [0, -276, -552] { expect tab.count(css("line.gong[y1='{y}']")) == 1 }
+}
+
+test "after an early stroke, the river glides on to your next one" {
+  tab = open_tab("/")
+  tab.press("h")
+  wait(200ms)
+  tab.press("j")
+  wait(1s)
+  expect tab.attribute(css(".flowing"), "transform") == "translate(0 874.0)"
+  expect lanes(tab, ".gap", 3) == ".4."
+}

@@ -14,6 +14,8 @@ test "the slider retunes every pair, and the rate is kept after a reload" {
   expect tuned_to() == 35 and tab.texts(css(".rate")) == ["3.5 times a second"]
   expect tab.texts(css(".bar small")).join(" ")
     == "430.3 433.8 464.3 467.8 510.3 513.8 642.3 645.8 686.3 689.8"
+  tab.type("Shimmer rate", "40")
+  expect tab.attribute(css(".instrument"), "style")?.contains("0.25s") == true
 }
 
 test "the picture has a dip for each swell in a second" {
