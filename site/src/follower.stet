@@ -69,8 +69,9 @@ pub fn Follower.is_waiting(self, now: Time) -> Bool {
 // Moves on to the next pulse, if it's due within `lead` of now and you have no stroke on it.
 pub fn Follower.step(edit self, now: Time, lead: Int) -> Beat? {
   // Your partner takes the pulses one by one, and never goes past a stroke of yours.
-  claim if result is some(next) {
-    old @beat is some(before) and next.pulse == before.pulse + 1 and @your_key(next.pulse) is none
+  claim if result is some(next) { old @beat is some(before) and next.pulse == before.pulse + 1 }
+  claim if result is some(next) and @part is some(part) {
+    @split.at(next.pulse).key_of(part) is none
   }
 
   claim @beat == if result is none { old @beat } else { result }
