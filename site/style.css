@@ -89,3 +89,31 @@ main {
   .title p { margin-top: 4px; font-size: 13px; line-height: 1.35; }
   .stage { position: static; height: clamp(470px, 100svh - 124px, 780px); margin-bottom: 20px; }
 }
+
+/* A short screen has room only for the stage, so the rest goes under it. */
+@media (max-height: 559px),
+  (max-width: 760px) and (max-height: 620px),
+  (max-width: 760px) and (max-height: 760px) and (min-aspect-ratio: 2/3) {
+  main {
+    grid-template: "stage" "title" "figures" "settings" / minmax(0, clamp(400px, 80svh, 540px));
+    padding: 8px 12px 32px;
+  }
+  .stage { position: static; height: max(260px, 100svh - 16px); }
+}
+
+/* On a phone held sideways, the tally and the coach stand beside the river. */
+@media (max-height: 559px) and (min-width: 540px) {
+  main { grid-template-columns: minmax(0, 820px); }
+  .stage {
+    display: grid;
+    grid-template:
+      "transport water" auto
+      "coach water" minmax(0, 1fr)
+      "coach keys" auto / minmax(190px, 1fr) minmax(0, 108svh);
+    column-gap: 16px;
+  }
+  .stage > .transport { grid-area: transport; }
+  .stage > .coach { grid-area: coach; }
+  .stage > .water { grid-area: water; }
+  .stage > .instrument { grid-area: keys; }
+}

@@ -1,7 +1,17 @@
-import test_tabs { css, open_tab, wait }
+import test_tabs { BrowserTab, css, open_tab, wait }
 import ./listening { Ear, heard }
 
 with test_tabs, Speaker = Ear {}
+
+const screens: List<(Int, Int)> = [
+  // Phones held upright, and then sideways. A browser's own bars take some of the height.
+  (360, 640), (375, 550), (320, 480),
+  (844, 390), (932, 430), (740, 360), (667, 330), (568, 320),
+  // A tablet, and windows that are either side of where the layout changes.
+  (820, 1100), (410, 620), (410, 621), (760, 560), (760, 761), (1060, 559), (1060, 560),
+  (1366, 500), (1366, 640),
+  (1920, 1080),
+]
 
 test "the right hand's letters strike, and the left hand's damp" {
   tab = open_tab("/")
@@ -70,17 +80,34 @@ test "two fingers can strike and damp at once" {
   expect heard() == ["gong", "you 1", "partner 4", "you 2", "you stop 1"]
 }
 
-test "the page fits, with the keys in sight and each lane over its key" {
-  set_time_limit(2m)
-  (width, height) = each((360, 640), (820, 1100), (1366, 640), (1920, 1080))
-  tab = open_tab("/?figure=1-2-4-1-2-4-2-3-5-3-2-5-4-2-4-3")
-  tab.resize(width, height)
-  expect not tab.overflows_horizontally(css("html"))
-  frame = tab.bounding_box(css(".instrument"))
-  expect frame.y + frame.height <= F64(height)
+// What's wrong with the layout, in a window of this height.
+fn layout_faults(tab: BrowserTab, height: Int) -> List<Text> {
+  var faults = List<Text>()
+  if tab.overflows_horizontally(css("html")) { faults.push("the page is too wide") }
+  for part in [".transport", ".coach", ".instrument"] {
+    frame = tab.bounding_box(css(part))
+    if frame.y < 0.0 or frame.y + frame.height > F64(height) { faults.push("{part} is cut off") }
+  }
 
   (halo, key) = (tab.bounding_box(css(".halo")), tab.bounding_box(css("#key-1")))
-  expect key.x < halo.x and halo.x + halo.width < key.x + key.width
+  if halo.x <= key.x or halo.x + halo.width >= key.x + key.width {
+    faults.push("a lane isn't over its key")
+  }
+
+  if tab.bounding_box(css(".bead[cy='-92']")).y < tab.bounding_box(css(".water")).y {
+    faults.push("the river has no room for the next two pulses")
+  }
+
+  faults
+}
+
+test "the page fits, with the keys in sight and each lane over its key" {
+  set_time_limit(2m)
+  tab = open_tab("/?figure=1-2-4-1-2-4-2-3-5-3-2-5-4-2-4-3")
+  for (width, height) in screens {
+    tab.resize(width, height)
+    expect layout_faults(tab, height).map(fault => "{width} by {height}: {fault}") == []
+  }
 }
 
 test "nothing breaks under random use" {

@@ -131,6 +131,21 @@
   .bar small { font-size: 9px; }
 }
 
+@media (max-height: 559px) {
+  .instrument { padding-block: 12px 6px; }
+  .key { gap: 5px; padding-inline: 4%; }
+  .strikes { height: clamp(64px, 20vh, 104px); }
+  .bars { inset-block: calc((var(--key) - 1) * 1px); }
+  .bar small { padding-bottom: 1px; font-size: 9px; }
+  .numeral { top: 24%; width: 24px; height: 24px; font-size: 15px; }
+  .strikes kbd { top: 60%; line-height: 16px; }
+  .damps { height: 36px; }
+}
+
+@media (max-height: 559px) and (hover: none) {
+  .numeral { top: 44%; }
+}
+
 @media (prefers-reduced-motion: reduce) {
   .ringing .bar { animation: none; }
 }

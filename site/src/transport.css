@@ -22,3 +22,10 @@ button { flex: none; }
   .listen { width: 66px; font-size: 14px; }
   .listen :global(svg) { display: none; }
 }
+
+/* Beside the river, there's only a narrow column. */
+@media (max-height: 559px) and (min-width: 540px) {
+  .transport { flex-wrap: wrap; gap: 10px 6px; }
+  .tally { display: grid; flex-basis: 100%; grid-template-columns: 1fr 1fr; margin: 0; }
+  input { flex-basis: 100%; }
+}
