@@ -52,9 +52,15 @@ pub type Synth {
 pub fn Synth.new(sample_rate: F64, shimmer: Shimmer) -> Synth { Synth { sample_rate, shimmer } }
 
 // This also retunes whatever is ringing, so two rates are never heard at once.
-pub fn Synth.tune(edit self, shimmer: Shimmer) { @shimmer = shimmer }
+pub fn Synth.tune(edit self, shimmer: Shimmer) {
+  claim @shimmer == shimmer
+
+  @shimmer = shimmer
+}
 
 pub fn Synth.cue(edit self, gesture: Gesture, delay_seconds: F64) {
+  claim @shimmer == old @shimmer
+
   // A hush also takes back what was cued before it and hasn't sounded yet.
   if gesture == :hush { @waiting.clear() }
 
@@ -69,6 +75,10 @@ pub fn Synth.cue(edit self, gesture: Gesture, delay_seconds: F64) {
 
 // Adds the next sound to a silent block, whose samples are left and right in turn.
 pub fn Synth.fill(edit self, edit block: [F32]) {
+  // Whoever struck a pair, and whenever, its pitches are looked up at the rate that's chosen now.
+  claim before pair_of(_, shimmer) { shimmer == old @shimmer }
+  claim @shimmer == old @shimmer
+
   now = @seconds
   due = @waiting.filter(waiting => waiting.due <= now)
   @waiting.retain(waiting => waiting.due > now)

@@ -49,27 +49,39 @@ fn strength(samples: [F64], pitch: F64) -> F64 {
   (across * across + up * up).sqrt() / F64(samples.size)
 }
 
+// A stroke on each pair: your five, your partner's five and the gong.
+fn every_stroke() -> List<Gesture> {
+  Player.all.flat_map(player => keys.map(key => Gesture.strike(player, key))) + [:gong]
+}
+
 test "every pair is heard to swell and fade at the chosen rate" {
   shimmer: Shimmer = each(20, 65, 100)
-  gestures = keys.map(key => Gesture.strike(:you, key)) + [:strike(:partner, 3), :gong]
-  for gesture in gestures {
+  for gesture in every_stroke() {
     var synth = struck(gesture, shimmer)
     expect dips(record(edit synth, 2.0)) == shimmer / 5
   }
 }
 
-test "a key sounds both of its pitches, and not the one between them" {
-  var synth = struck(:strike(:you, 3), 100)
-  heard = record(edit synth, 1.0)
-  expect strength(heard, 507.0) > 0.02 and strength(heard, 517.0) > 0.02
-  expect strength(heard, 512.0) < 0.003
+test "each player's key sounds both of its pitches, and not the one between them" {
+  player = each(Player.you, Player.partner)
+  for at, center in [432.0, 466.0, 512.0, 644.0, 688.0] {
+    var synth = struck(:strike(player, keys[at]), 100)
+
+    // Your partner sits farther from the left channel.
+    heard =
+      record(edit synth, 1.0).map(sample => if player == :you { sample } else { sample / 0.55 })
+    expect strength(heard, center - 5.0) > 0.02 and strength(heard, center + 5.0) > 0.02
+    expect strength(heard, center) < 0.003
+  }
 }
 
-test "a key that's ringing takes up a new rate" {
-  var synth = struck(:strike(:you, 1), 20)
-  _ = record(edit synth, 0.5)
-  synth.tune(80)
-  expect dips(record(edit synth, 1.0)) == 8
+test "every pair that's ringing takes up a new rate" {
+  for gesture in every_stroke() {
+    var synth = struck(gesture, 20)
+    _ = record(edit synth, 0.5)
+    synth.tune(80)
+    expect dips(record(edit synth, 1.0)) == 8
+  }
 }
 
 test "damping stops that player's key, and no other" {
@@ -81,6 +93,21 @@ test "damping stops that player's key, and no other" {
   expect peak(record(edit synth, 0.2)) > 0.1
   _ = record(edit synth, 0.2)
   expect peak(record(edit synth, 0.1)) == 0.0
+}
+
+test "either player can stop each key, and be heard on both sides until then" {
+  player = each(Player.you, Player.partner)
+  for key in keys {
+    var synth = struck(:strike(player, key)), block = List.filled(160, F32(0.0))
+    synth.fill(edit block)
+    for side in 0..2 {
+      expect peak(block.chunks(2).list().map(frame => F64(frame[side]))) > 0.05
+    }
+
+    synth.cue(:damp(player, key), 0.0)
+    _ = record(edit synth, 0.2)
+    expect peak(record(edit synth, 0.01)) == 0.0
+  }
 }
 
 test "a cue waits for its time" {
