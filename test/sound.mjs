@@ -2,133 +2,196 @@
 // Plays the built page in Chromium, and listens to what its synthesizer sends to the speakers. The
 // page tests use a fake speaker, so only this shows that the real one is wired up.
 import assert from "node:assert/strict"
-import { spawn } from "node:child_process"
-import { mkdtempSync, readFileSync, rmSync } from "node:fs"
-import { createServer } from "node:http"
-import { tmpdir } from "node:os"
-import { extname, join } from "node:path"
-import { setTimeout as sleep } from "node:timers/promises"
+import { withChromium } from "./chromium.mjs"
 
-const types = { ".html": "text/html", ".js": "text/javascript", ".css": "text/css" }
-
-function serve(folder) {
-  const server = createServer((request, response) => {
-    const { pathname } = new URL(request.url, "http://site")
-    const file = join(folder, pathname === "/" ? "index.html" : pathname)
-    try {
-      const body = readFileSync(file)
-      response.writeHead(200, { "content-type": types[extname(file)] ?? "text/plain" }).end(body)
-    } catch {
-      response.writeHead(404).end()
+// This runs on the audio thread, and passes on every block of the left channel.
+function recorder() {
+  registerProcessor("recorder", class extends AudioWorkletProcessor {
+    process([[left]]) {
+      if (left) this.port.postMessage(left)
+      return true
     }
   })
-
-  return new Promise(resolve => server.listen(0, "127.0.0.1", () => resolve(server)))
 }
 
-// Returns a function that sends a command of the DevTools protocol, and waits for its answer.
-function connect(chromium) {
-  const waiting = new Map()
-  let unread = ""
-  chromium.stdio[4].on("data", chunk => {
-    const messages = (unread + chunk).split("\0")
-    unread = messages.pop()
-    for (const message of messages.map(JSON.parse)) waiting.get(message.id)?.(message.result)
-  })
-
-  return (method, params, sessionId) => new Promise(resolve => {
-    const id = waiting.size + 1
-    waiting.set(id, resolve)
-    chromium.stdio[3].write(JSON.stringify({ id, method, params, sessionId }) + "\0")
-  })
-}
-
-// This runs in the page. It gives `listen()`, which tells how loud the synthesizer is now and which
-// two pitches were strongest in the last two thirds of a second.
+// This runs in the page. It stops the page's clock, which then moves only by `clock += 100`, so a
+// slow machine hears the same notes. It also gives the page `ear`, once the synthesizer has started.
 function tapTheSynthesizer() {
+  window.clock = 1000
+  performance.now = () => window.clock
+
   const connect = AudioNode.prototype.connect
   AudioWorkletNode.prototype.connect = function (target) {
-    if (target === this.context.destination) {
-      const analyser = new AnalyserNode(this.context, { fftSize: 32768, smoothingTimeConstant: 0 })
-      connect.call(this, analyser)
-      window.listen = () => {
-        const samples = new Float32Array(32768), levels = new Float32Array(16384)
-        analyser.getFloatTimeDomainData(samples)
+    if (target === this.context.destination) listenTo(this, this.context)
+    return connect.call(this, target)
+  }
+
+  async function listenTo(synthesizer, context) {
+    await context.audioWorklet.addModule("/recorder.js")
+    const analyser = new AnalyserNode(context, { fftSize: 32768, smoothingTimeConstant: 0 })
+    const tap = new AudioWorkletNode(context, "recorder", { numberOfOutputs: 0 })
+    for (const node of [analyser, tap]) connect.call(synthesizer, node)
+
+    const tape = [], inAMillisecond = context.sampleRate / 1000
+    tap.port.onmessage = ({ data }) => tape.push(...data)
+    const length = () => Math.floor(tape.length / inAMillisecond)
+    const between = (from, to) => tape.slice(Math.max(from, 0) * inAMillisecond, to * inAMillisecond)
+
+    // Times are milliseconds on the tape.
+    window.ear = {
+      length,
+      loudness: () => Math.max(...between(length() - 180, length()).map(Math.abs)),
+
+      // The two pitches that were strongest in the last two thirds of a second.
+      pitches() {
+        const levels = new Float32Array(16384)
         analyser.getFloatFrequencyData(levels)
         const peaks = [...levels.keys()].filter(at => levels[at] > levels[at - 1] && levels[at] > levels[at + 1])
         const strongest = peaks.sort((a, b) => levels[b] - levels[a]).slice(0, 2).sort((a, b) => a - b)
-        return {
-          loudness: Math.max(...samples.slice(-8192).map(Math.abs)),
-          pitches: strongest.map(at => at * this.context.sampleRate / 32768),
-        }
-      }
-    }
+        return strongest.map(at => at * context.sampleRate / 32768)
+      },
 
-    return connect.call(this, target)
+      // How strongly this pitch sounded in the `span` before `end`.
+      strength(pitch, span, end = length()) {
+        const samples = between(end - span, end)
+        let across = 0, up = 0
+        samples.forEach((sample, at) => {
+          const faded = sample * Math.sin(Math.PI * at / samples.length) ** 2
+          across += faded * Math.cos(2 * Math.PI * pitch * at / context.sampleRate)
+          up += faded * Math.sin(2 * Math.PI * pitch * at / context.sampleRate)
+        })
+        return 4 * Math.hypot(across, up) / samples.length
+      },
+
+      // When this pitch came in, which is when it first had half of its greatest strength.
+      onset(pitch, from) {
+        const levels = Array.from({ length: length() - from }, (_, at) => ear.strength(pitch, 20, from + at))
+        const greatest = Math.max(...levels)
+        return from + levels.findIndex(level => level > greatest / 2)
+      },
+    }
   }
 }
 
-async function play(send, address) {
-  const { targetId } = await send("Target.createTarget", { url: "about:blank" })
-  const { sessionId } = await send("Target.attachToTarget", { targetId, flatten: true })
-  const tell = (method, params) => send(method, params, sessionId)
-  const ask = async expression => (await tell("Runtime.evaluate", { expression, returnByValue: true }))?.result.value
-  const press = async key => {
-    for (const type of ["keyDown", "keyUp"]) {
-      await tell("Input.dispatchKeyEvent", { type, key, text: key, code: `Key${key.toUpperCase()}` })
-    }
-  }
-  const until = async (what, isTrue) => {
-    for (let tries = 0; tries < 300; tries++, await sleep(50)) if (await isTrue()) return
-    assert.fail(`${what} didn't happen. The page says: ${await ask("document.body.innerText")}`)
-  }
+// Each pair's bars lie on either side of these pitches, in hertz.
+const centers = { gong: 108, 1: 432, 2: 466, 3: 512, 4: 644, 5: 688 }
 
-  await tell("Page.enable")
-  await tell("Page.addScriptToEvaluateOnNewDocument", {
-    source: `(${tapTheSynthesizer})(); localStorage["bronze-pairs-settings"] = '{"shimmer":100}'`,
-  })
-  await tell("Page.navigate", { url: address })
+// The usual figure's low part is 1 . 2 . 3 . 3 . and its high part is . 4 . 4 3 . 3 5.
+async function begin(open, { shimmer, figure = "1-4-2-4-3-0-3-5" }) {
+  const settings = `localStorage["bronze-pairs-settings"] = '{"shimmer":${shimmer}}'`
+  const tab = await open(`/?figure=${figure}`, `(${tapTheSynthesizer})(); ${settings}`)
+  const { ask, press, until } = tab
   await until("drawing the keys", () => ask("document.querySelector('.key') !== null"))
   await press("q")
-  await until("starting the synthesizer", () => ask("'listen' in window"))
+  await until("starting the synthesizer", () => ask("'ear' in window && ear.length() > 200"))
 
-  // The third key is at 512 Hz, so at this rate its bars are at 507 and 517.
-  await press("k")
-  await until("hearing both bars", async () => {
-    const { loudness, pitches: [lower, upper] } = await ask("listen()")
-    return loudness > 0.02 && Math.abs(lower - 507) < 1.5 && Math.abs(upper - 517) < 1.5
-  })
+  return {
+    ...tab,
+    // The page sees the new time in the next frame.
+    wait: time => ask(`clock += ${time}; new Promise(done => requestAnimationFrame(() => requestAnimationFrame(done)))`),
+    click: label => ask(`[...document.querySelectorAll("button")]
+      .find(button => (button.ariaLabel ?? button.innerText) === "${label}").click()`),
+    hear: name => until(`hearing ${name}`, () => ask(`ear.strength(${centers[name]}, 100) > 0.02`)),
+    hearBars: (low, high) => until(`hearing bars at ${low} and ${high}`, async () => {
+      const [lower, upper] = await ask("ear.pitches()")
+      return await ask("ear.loudness()") > 0.02 && Math.abs(lower - low) < 1.5 && Math.abs(upper - high) < 1.5
+    }),
 
-  // Left alone, the key would take over eight seconds to fall silent.
-  await press("d")
-  const stopped = Date.now()
-  await until("silence", async () => (await ask("listen()")).loudness === 0)
-  assert.ok(Date.now() - stopped < 4000, "damping didn't stop the key")
-
-  // A page that isn't served over https has no audio thread, and should say so.
-  assert.equal(await ask("document.querySelector('.no-sound') === null"), true)
-  await tell("Page.addScriptToEvaluateOnNewDocument", { source: "delete window.AudioWorkletNode" })
-  await tell("Page.reload")
-  await until("the notice", () => ask("document.querySelector('.no-sound') !== null"))
+    // Left alone, a key would take over eight seconds to fall silent.
+    async hearSilence() {
+      const stopped = await ask("ear.length()")
+      await until("silence", () => ask("ear.loudness() === 0"))
+      assert.ok(await ask("ear.length()") - stopped < 4000, "the sound wasn't stopped")
+    },
+  }
 }
 
-const server = await serve(process.env.SITE)
-const profile = mkdtempSync(join(tmpdir(), "bronze-pairs-"))
-const chromium = spawn(
-  process.env.CHROME_PATH ?? "chromium",
-  ["--headless", "--no-sandbox", "--remote-debugging-pipe", `--user-data-dir=${profile}`],
-  { stdio: ["ignore", "ignore", "ignore", "pipe", "pipe"], timeout: 55_000 },
-)
-const exited = new Promise(resolve => chromium.on("exit", resolve))
-const send = connect(chromium)
+const scenes = {
+  async "your key sounds both of its bars, until you stop it"(open) {
+    const page = await begin(open, { shimmer: 100 })
+    await page.press("k")
+    await page.hearBars(507, 517)
+    await page.press("d")
+    await page.hearSilence()
+    assert.equal(await page.ask("document.querySelector('.no-sound') === null"), true)
+    return page
+  },
 
-try {
-  const quit = exited.then(() => assert.fail("Chromium stopped early"))
-  await Promise.race([play(send, `http://127.0.0.1:${server.address().port}/`), quit])
-  console.log("The built page sounds both bars of a pair, and stops them.")
-} finally {
-  if (!chromium.killed) send("Browser.close")
-  await exited
-  server.close()
-  rmSync(profile, { recursive: true, force: true, maxRetries: 5 })
+  async "a key that's ringing takes up a new rate, with no other stroke"(open) {
+    const page = await begin(open, { shimmer: 20 })
+    await page.press("l")
+    await page.hear(4)
+    await page.ask(`{
+      const slider = document.querySelector("[aria-label='Shimmer rate']")
+      slider.value = 100
+      slider.dispatchEvent(new Event("input", { bubbles: true }))
+    }`)
+    await page.hearBars(639, 649)
+    return page
+  },
+
+  async "your partner answers at the chosen rate, and stops each key at the next"(open) {
+    const page = await begin(open, { shimmer: 100 })
+    await page.click("The high part")
+    for (const letter of "lf") await page.press(letter)
+    await page.wait(500)
+    await page.hearBars(461, 471)
+
+    // On your third stroke, your partner goes from key 2 to key 3.
+    for (const letter of "lfkd") {
+      await page.wait(250)
+      await page.press(letter)
+    }
+
+    await page.until("stopping key 2", () => page.ask(
+      "ear.strength(507, 400) > 0.02 && ear.strength(461, 400) < 0.0001",
+    ))
+    return page
+  },
+
+  async "a stroke that's cued ahead waits for its time"(open) {
+    const page = await begin(open, { shimmer: 20 })
+    await page.click("The high part")
+    await page.press("l")
+    await page.hear(4)
+    await page.press("f")
+    await page.hearSilence()
+
+    // You strike 30 ms before your partner's stroke is due, so the two are cued together.
+    const from = await page.ask("ear.length()")
+    await page.ask(`clock += 470; document.querySelector("[aria-label='Strike key 4']").click()`)
+    for (const key of [4, 2]) await page.hear(key)
+    const delay = await page.ask(`ear.onset(${centers[2]}, ${from}) - ear.onset(${centers[4]}, ${from})`)
+
+    // A cue is played at the start of a block, which lasts up to 3 ms, and an onset is good to 2 ms.
+    assert.ok(28 <= delay && delay <= 35, `your partner struck ${delay} ms after you`)
+    return page
+  },
+
+  async "Listen sounds the gong and each note in turn, and Stop silences them"(open) {
+    const page = await begin(open, { shimmer: 20, figure: "1-4-2-5-3-0" })
+    await page.click("Listen")
+    for (const pulse of [["gong", 1], [4], [2], [5], [3]]) {
+      await page.wait(150)
+      for (const name of pulse) await page.hear(name)
+    }
+
+    await page.click("Stop")
+    await page.hearSilence()
+    return page
+  },
+
+  // A page that isn't served over https has no audio thread.
+  async "a browser that can't make the sound says so"(open) {
+    const page = await open("/", "delete window.AudioWorkletNode")
+    await page.until("the notice", () => page.ask("document.querySelector('.no-sound') !== null"))
+    return page
+  },
 }
+
+await withChromium({ "/recorder.js": `(${recorder})()` }, async open => {
+  for (const [title, scene] of Object.entries(scenes)) {
+    console.log(title)
+    await (await scene(open)).close()
+  }
+})
