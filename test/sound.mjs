@@ -181,6 +181,18 @@ const scenes = {
     return page
   },
 
+  async "a page that's held up drops a late stroke, but still stops a key"(open) {
+    const page = await begin(open, { shimmer: 20 })
+    await page.press("l")
+    await page.hear(4)
+    await page.ask(`{
+      for (const label of ["Stop key 4", "Strike key 5"]) document.querySelector(\`[aria-label='\${label}']\`).click()
+      clock += 1000
+    }`)
+    await page.hearSilence()
+    return page
+  },
+
   // A page that isn't served over https has no audio thread.
   async "a browser that can't make the sound says so"(open) {
     const page = await open("/", "delete window.AudioWorkletNode")

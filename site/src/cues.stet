@@ -16,3 +16,21 @@ pub fn Gesture.player(self) -> Player? {
 pub type Time = Int
 
 pub data Cue { gesture: Gesture, time: Time }
+
+// A stroke that has waited this many milliseconds for the sound to start is dropped.
+const stale_time = 400
+
+// The cues that are still worth playing, in their order.
+pub fn still_due(cues: [Cue], now: Time) -> List<Cue> {
+  claim result == cues.filter(cue => cue.gesture is :damp(_, _) | :hush or now - cue.time < 400)
+
+  // A key that the page shows as stopped must not ring on, however late its stop is.
+  claim every cue in cues {
+    if cue.gesture is :damp(_, _) | :hush { result.has(cue) }
+  }
+
+  cues.filter(cue => match cue.gesture {
+    :strike(_, _) | :gong => cue.time > now - stale_time
+    :damp(_, _) | :hush => true
+  })
+}

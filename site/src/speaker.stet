@@ -3,7 +3,7 @@ import browser
 import random
 import sound
 import ./clock
-import ./cues { Cue }
+import ./cues { Cue, still_due }
 import ./synth { Synth }
 import ./tuning { Shimmer, usual_shimmer }
 
@@ -21,9 +21,6 @@ pub SynthSpeaker is Speaker {
   fn play(self, cues: [Cue]) { enqueue(cues) }
   fn tune(self, shimmer: Shimmer) { retune(shimmer) }
 }
-
-// A stroke that has waited this many milliseconds for the sound to start is dropped.
-const stale_time = 400
 
 const room_seconds = 1.2
 const room_level = 0.22
@@ -83,7 +80,7 @@ fn feed(context: AudioContext) {
   loop {
     await until not @queue.is_empty() or @chosen_shimmer != tuned
     now = clock.now()
-    cues = @queue.filter(cue => cue.time > now - stale_time)
+    cues = still_due(@queue, now)
     @queue.clear()
     tuned = @chosen_shimmer
     shimmer = tuned
