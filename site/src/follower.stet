@@ -30,9 +30,13 @@ pub type Follower {
   pub readonly pace: Pace = opening_pace,
   // The latest pulse that has sounded. There's none until you begin.
   pub readonly beat: Beat? = none,
-  your_beat: Beat? = none,
+  // Your latest stroke that fell on a pulse.
+  pub readonly your_beat: Beat? = none,
   pub readonly is_pace_set: Bool = false,
 }
+  // Your partner is never behind your latest stroke, and doesn't begin without you.
+  claim if @your_beat is some(yours) { @beat is some(beat) and yours.pulse <= beat.pulse }
+  claim if @part is not none and @your_beat is none { @beat is none }
 
 pub fn Follower.new(take split: Split, part: Part) -> Follower { Follower { split, part } }
 
@@ -43,14 +47,40 @@ pub fn Follower.for_listening(take split: Split, pace: Pace, now: Time) -> Follo
 
 pub fn Follower.set_pace(edit self, pace: Pace) { @pace = pace }
 
-pub fn Follower.your_key(self, pulse: Int) -> Key? { @split.at(pulse).key_of(try @part) }
+pub fn Follower.your_key(self, pulse: Int) -> Key? {
+  claim result == if @part is some(part) { @split.at(pulse).key_of(part) } else { none }
+
+  @split.at(pulse).key_of(try @part)
+}
 
 // The pulse of the stroke that you're to play next. It's none if your part is all rests.
 pub fn Follower.next_stroke(self) -> Int? { @stroke_after(@beat?.pulse else -1) }
 
+// The part strikes on `pulse`, and on none between `after` and that.
+spec fn is_next_stroke(split: Split, part: Part?, after: Int, pulse: Int) -> Bool {
+  part is some(yours)
+    and after < pulse
+    and split.at(pulse).key_of(yours) is not none
+    and every between in after + 1..pulse { split.at(between).key_of(yours) is none }
+}
+
 fn Follower.stroke_after(self, pulse: Int) -> Int? {
+  claim if result is some(next) { is_next_stroke(@split, @part, pulse, next) }
+  claim if result is none and @part is some(part) {
+    every strokes in @split.pulses { strokes.key_of(part) is none }
+  }
+
   for later in pulse + 1..=pulse + @split.size() {
     if @your_key(later) is not none { return later }
+  }
+
+  // Every pulse of the figure comes up once in that round.
+  prove every at in 0..@split.pulses.size {
+    if @part is some(part) { @split.pulses[at].key_of(part) is none }
+  } by {
+    spec later = pulse + 1 + (at - pulse - 1).floor_mod(@split.pulses.size)
+    prove later.floor_mod(@split.pulses.size) == at
+    prove @your_key(later) is none
   }
 
   none
@@ -74,7 +104,20 @@ pub fn Follower.step(edit self, now: Time, lead: Int) -> Beat? {
     @split.at(next.pulse).key_of(part) is none
   }
 
-  claim @beat == if result is none { old @beat } else { result }
+  claim identical(self, Follower {
+    ..old self,
+    beat: if result is none { old @beat } else { result },
+  })
+
+  // A pulse sounds one pace after the one before, unless the page was held up. It's never left out.
+  claim if old @beat is some(before) {
+    due = before.time + @pace
+    is_yours = @part is some(part) and @split.at(before.pulse + 1).key_of(part) is not none
+    (result is none) == (is_yours or due > now + lead)
+      and if result is some(next) {
+        next.time == if now - due > 100 { now } else { due }
+      }
+  }
 
   beat = try @beat
   due = beat.time + @pace
@@ -86,6 +129,47 @@ pub fn Follower.step(edit self, now: Time, lead: Int) -> Beat? {
 // Returns the pulse that your stroke falls on. Once you've begun, a wrong key takes its pulse just
 // as the right one would, so a slip doesn't stop the music.
 pub fn Follower.hear(edit self, key: Key, now: Time) -> Int? {
+  spec reached = old @beat?.pulse else -1
+  claim @split == old @split and @part == old @part
+  claim if result is some(pulse) {
+    @beat == Beat { pulse, time: now } and @your_beat == @beat
+  } else {
+    identical(self, old self)
+  }
+
+  // A stroke never takes the music back, or falls on one of your rests.
+  claim if result is some(pulse) {
+    pulse > reached and @part is some(part) and @split.at(pulse).key_of(part) is not none
+  }
+
+  // Only the right key begins, and two keys at once are one stroke. Otherwise it falls on your next
+  // stroke, unless you've dropped that one and carried on in time.
+  claim match (old @stroke_after(reached), old @your_beat) {
+    (none, _) => result is none
+    (some(next), none) => result == if @your_key(next) == key { some(next) } else { none }
+    (some(_), some(previous)) if now - previous.time < 45 => result is none
+    (some(next), some(previous)) => old @stroke_after(next) is some(after) and {
+      due = previous.time + (after - previous.pulse) * old @pace
+      carries_on = @your_key(after) == key and 2 * (now - due).abs() <= old @pace
+      result == if carries_on and @your_key(next) != key { after } else { next }
+    }
+  }
+
+  // Your first two strokes set the pace, later ones pull it toward yours, and a break leaves it.
+  claim if result is some(pulse) and old @your_beat is some(previous) {
+    pulses = pulse - previous.pulse
+    yours = min(max((now - previous.time) / pulses, 60), 1500)
+    if now - previous.time > pulses * old @pace + 3000 {
+      @pace == old @pace and @is_pace_set == old @is_pace_set
+    } else if old @is_pace_set {
+      @is_pace_set and is_toward(old @pace, yours, @pace)
+    } else {
+      @is_pace_set and @pace == yours
+    }
+  } else {
+    @pace == old @pace and @is_pace_set == old @is_pace_set
+  }
+
   pulse = try @pulse_for(key, now)
   stroke = Beat { pulse, time: now }
   if @your_beat is some(previous) { @follow(previous, stroke) }
@@ -116,6 +200,11 @@ fn Follower.follow(edit self, previous: Beat, stroke: Beat) {
   yours = measured.clamp(quickest_pace, slowest_pace)
   @pace = if @is_pace_set { toward(@pace, yours) } else { yours }
   @is_pace_set = true
+}
+
+// The pace has moved toward yours, if it wasn't yours already, and not beyond.
+spec fn is_toward(from: Int, yours: Int, to: Int) -> Bool {
+  min(from, yours) <= to <= max(from, yours) and (to != from or from == yours)
 }
 
 // Goes half of the way to your pace, but slows by no more than a quarter for one hesitation.
