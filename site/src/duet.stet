@@ -2,7 +2,8 @@
 import ./cues { Cue, Player, Time }
 import ./figure { Figure }
 import ./follower { Beat, Follower, Pace }
-import ./parts { Part }
+import ./parts { Part, Strokes, is_split_of }
+import ./score { key_for, passage, soundings, stroke_on, written_pulse }
 import ./splitter
 import ./trail { Gap, Place, Stroke, Trail }
 import ./tuning { Key }
@@ -17,8 +18,19 @@ pub type Duet {
   pub readonly follower: Follower?,
   pub readonly trail: Trail,
 }
+  // Your partner plays from a split of this very figure, and waits for the part that you took.
+  claim if @follower is some(follower) {
+    follower.split.figure == @figure and (follower.part is none or follower.part == @part)
+  }
+  // The page flags a figure that has no follower, and that's only one that can't be split.
+  claim if @follower is none {
+    every pulses: List<Strokes> { not is_split_of(@figure, pulses) }
+  }
 
 pub fn Duet.new(figure: Figure, part: Part) -> Duet {
+  claim result.figure == figure and result.part == part
+  claim if result.follower is some(follower) { follower.part == part and follower.beat is none }
+
   follower = splitter.split(figure).map(split => Follower(split, part))
   Duet { figure, part, follower, trail: Trail() }
 }
@@ -32,6 +44,16 @@ pub fn Duet.has_parts(self) -> Bool { @follower is not none and not @figure.is_s
 
 // Has the page play your part as well as your partner's.
 pub fn Duet.listen(edit self, pace: Pace, now: Time) {
+  claim @figure == old @figure and @part == old @part
+
+  // Listening begins at the top of the figure, whichever part is yours.
+  claim if old @follower is not none and @figure.pulses.any(chord => chord.size > 0) {
+    @follower is some(follower)
+      and follower.part is none
+      and follower.pace == pace
+      and follower.beat == Beat { pulse: -1, time: now }
+  }
+
   if not @has_parts() { return }
   @follower = @follower.map(follower => Follower.for_listening(follower.split, pace, now))
 }
@@ -75,16 +97,53 @@ pub fn Duet.is_still(self, now: Time) -> Bool {
   (@follower?.is_waiting(now) else true) and not @trail.notes.any(note => note.is_ringing())
 }
 
+// Plays the pulses that have fallen due.
 pub fn Duet.advance(edit self, now: Time) -> List<Cue> {
+  claim has_counted(old self, self, now, result)
+
+  // It stops only at a stroke of yours, or at a pulse that isn't due yet.
+  claim if @follower is some(follower) and follower.beat is some(beat) {
+    beat.time + follower.pace > now + lead
+      or (follower.part is not none
+        and key_for(follower.split, @part, :you, beat.pulse + 1) is not none)
+  }
+
   var cues = List<Cue>()
   while @step(now) is some(beat) {
-    cues += @gong_at(beat.pulse, beat.time)
-    if @is_listening() { cues += @play_for(:you, beat) }
-    cues += @play_for(:partner, beat)
+    invariant has_counted(old self, self, now, cues)
+
+    cues += @play_pulse(beat)
   }
 
   @trail.age(now, @place(now))
   cues
+}
+
+// The cues sound every pulse that has been counted between these two states, just as it's written.
+spec fn has_counted(before: Duet, after: Duet, now: Time, cues: [Cue]) -> Bool {
+  if after.figure != before.figure or after.part != before.part { return false }
+  was = before.follower else return after.follower is none and cues == []
+  follower = after.follower else return false
+  if not follower.is_as(was) { return false }
+  from = was.beat else return follower.beat is none and cues == []
+  to = follower.beat else return false
+  if to == from { return cues == [] }
+
+  // The first is one pace after the last that sounded, unless the page was held up for longer.
+  due = from.time + was.pace
+  first = if now - due > 100 { now } else { due }
+  to.pulse > from.pulse
+    and to.time == first + (to.pulse - from.pulse - 1) * was.pace
+    and now - 100 <= to.time <= now + lead
+    and soundings(cues) == passage(was.split, before.part, from.pulse, to.pulse, to.time, was.pace)
+    and if was.part is not none {
+      // Unless you're listening, none of those strokes is yours.
+      every pulse in from.pulse + 1..=to.pulse {
+        key_for(was.split, before.part, :you, pulse) is none
+      }
+    } else {
+      true
+    }
 }
 
 pub fn Duet.strike(edit self, key: Key, now: Time) -> List<Cue> {
@@ -133,14 +192,40 @@ fn Duet.land(edit self, key: Key, beat: Beat) -> List<Cue> {
     + @play_for(:partner, beat)
 }
 
+// A pulse that the page plays by itself.
+fn Duet.play_pulse(edit self, beat: Beat) -> List<Cue> {
+  claim only_trail_differs(old self, self)
+  claim if @follower is some(follower)
+      and (follower.part is none or key_for(follower.split, @part, :you, beat.pulse) is none) {
+    soundings(result) == written_pulse(follower.split, @part, beat.pulse, beat.time)
+  }
+
+  var cues = @gong_at(beat.pulse, beat.time)
+  if @is_listening() { cues += @play_for(:you, beat) }
+  cues + @play_for(:partner, beat)
+}
+
+spec fn only_trail_differs(before: Duet, after: Duet) -> Bool {
+  identical(after.figure, before.figure)
+    and after.part == before.part
+    and identical(after.follower, before.follower)
+}
+
 // Plays this player's stroke, if the pulse has one, and stops the key before it.
 fn Duet.play_for(edit self, player: Player, beat: Beat) -> List<Cue> {
+  claim only_trail_differs(old self, self)
+  claim if @follower is some(follower) {
+    soundings(result) == stroke_on(follower.split, @part, player, beat.pulse, beat.time)
+  }
+
   key = @key_at(beat.pulse, @part_of(player)) else return []
   stroke = Stroke { player, key, pulse: beat.pulse, time: beat.time }
   @stop_others(player, key, F64(beat.pulse), beat.time) + @sound(stroke)
 }
 
 fn Duet.stop_others(edit self, player: Player, key: Key, place: Place, time: Time) -> List<Cue> {
+  claim only_trail_differs(old self, self) and soundings(result) == []
+
   var cues = List<Cue>()
   for note in @trail.ringing(player) {
     if note.stroke.key != key { cues += @stop(player, note.stroke.key, place, time) }

@@ -45,6 +45,15 @@ pub fn Follower.for_listening(take split: Split, pace: Pace, now: Time) -> Follo
   Follower { split, part: none, pace, beat: Beat { pulse: -1, time: now }, is_pace_set: true }
 }
 
+// Nothing has changed but, perhaps, the latest pulse.
+pub spec fn Follower.is_as(self, earlier: Follower) -> Bool {
+  identical(@split, earlier.split)
+    and @part == earlier.part
+    and @pace == earlier.pace
+    and @your_beat == earlier.your_beat
+    and @is_pace_set == earlier.is_pace_set
+}
+
 pub fn Follower.set_pace(edit self, pace: Pace) { @pace = pace }
 
 pub fn Follower.your_key(self, pulse: Int) -> Key? {
