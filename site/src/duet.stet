@@ -3,7 +3,9 @@ import ./cues { Cue, Player, Time }
 import ./figure { Figure }
 import ./follower { Beat, Follower, Pace }
 import ./parts { Part, Strokes, is_split_of }
-import ./score { key_for, passage, soundings, stroke_on, written_pulse }
+import ./score {
+  Sounding, gongs, is_in_figure, key_for, passage, soundings, stroke_on, written_pulse,
+}
 import ./splitter
 import ./trail { Gap, Place, Stroke, Trail }
 import ./tuning { Key }
@@ -146,29 +148,82 @@ spec fn has_counted(before: Duet, after: Duet, now: Time, cues: [Cue]) -> Bool {
     }
 }
 
+// Your partner first catches up, and then answers your stroke.
 pub fn Duet.strike(edit self, key: Key, now: Time) -> List<Cue> {
-  var cues = @advance(now)
+  claim any caught_up: Duet, counted: List<Cue>, answered: List<Cue> {
+    has_counted(old self, caught_up, now, counted)
+      and has_answered(caught_up, self, key, now, answered)
+      and result == counted + answered
+  }
+
+  @advance(now) + @answer(key, now)
+}
+
+// Your key sounds at once, wherever it falls. On a pulse, your partner's stroke sounds with it, and
+// so does any gong that you've reached or hurried past.
+spec fn has_answered(before: Duet, after: Duet, key: Key, now: Time, cues: [Cue]) -> Bool {
+  if after.figure != before.figure or after.part != before.part { return false }
+  yours = [Sounding { gesture: :strike(:you, key), time: now }]
+  was = before.follower else return after.follower is none and soundings(cues) == yours
+  var follower = was
+  landed = follower.hear(key, now)
+  if not identical(after.follower, some(follower)) { return false }
+  pulse = landed else return soundings(cues) == yours
+  soundings(cues)
+    == gongs(before.figure.pulses.size, was.beat?.pulse else pulse - 1, pulse, now)
+      + yours
+      + stroke_on(was.split, before.part, :partner, pulse, now)
+}
+
+fn Duet.answer(edit self, key: Key, now: Time) -> List<Cue> {
+  claim has_answered(old self, self, key, now, result)
+
   before = copy @follower?.beat
   pulse = @hear(key, now) else {
     stray = Stroke { player: :you, key, pulse: before?.pulse else -1, time: now, is_stray: true }
-    return cues + @sound(stray)
+    return @sound(stray)
   }
 
-  // Whatever you've hurried past is lost, except for the gong.
-  for skipped in (before?.pulse else pulse) + 1..pulse {
+  @hurry(before?.pulse else pulse - 1, pulse, now) + @land(key, Beat { pulse, time: now })
+}
+
+// Whatever you've hurried past between these two pulses is lost, except for the gong.
+fn Duet.hurry(edit self, from: Int, to: Int, now: Time) -> List<Cue> {
+  proved require from < to
+  claim only_trail_differs(old self, self)
+  claim soundings(result) == gongs(@figure.pulses.size, from, to, now)
+
+  // Each of those notes is marked as a gap, and nothing else is.
+  claim every pulse in from + 1..to {
+    every key in old @chord_at(pulse) { Trail.miss(gap: Gap { pulse, key }) called }
+  }
+
+  claim before Trail.miss(_, gap) {
+    from < gap.pulse < to and old @chord_at(gap.pulse).has(gap.key)
+  }
+
+  var cues = List<Cue>()
+  for skipped in from + 1..to {
+    invariant soundings(cues) == gongs(@figure.pulses.size, from, skipped - 1, now)
+
     for lost in @chord_at(skipped) { @trail.miss(Gap { pulse: skipped, key: lost }) }
     cues += @gong_at(skipped, now)
   }
 
-  cues + @gong_at(pulse, now) + @land(key, Beat { pulse, time: now })
+  cues + @gong_at(to, now)
 }
 
 // Stops each of your keys but this one, as your other hand would.
 pub fn Duet.damp_all_but(edit self, key: Key, now: Time) -> List<Cue> {
+  claim only_trail_differs(old self, self) and soundings(result) == []
+
   @stop_others(:you, key, @place(now), now)
 }
 
 pub fn Duet.damp(edit self, key: Key, now: Time) -> List<Cue> {
+  claim result.last() == Cue { gesture: :damp(:you, key), time: now }
+  claim has_counted(old self, self, now, result[..result.size - 1])
+
   @advance(now) + @stop(:you, key, @place(now), now)
 }
 
@@ -182,8 +237,32 @@ fn Duet.hear(edit self, key: Key, now: Time) -> Int? {
 
 // Your stroke on its pulse, along with your partner's.
 fn Duet.land(edit self, key: Key, beat: Beat) -> List<Cue> {
+  claim only_trail_differs(old self, self)
+  claim if @follower is some(follower) {
+    soundings(result)
+      == [Sounding { gesture: :strike(:you, key), time: beat.time }]
+        + stroke_on(follower.split, @part, :partner, beat.pulse, beat.time)
+  }
+
+  // A note of the figure is a gap exactly if neither of you struck it.
+  claim if old @follower is some(follower) {
+    every due: Key {
+      (Trail.miss(gap: Gap { pulse: beat.pulse, key: due }) called)
+        == (is_in_figure(follower.split, beat.pulse, due)
+          and due != key
+          and key_for(follower.split, old @part, :partner, beat.pulse) != due)
+    }
+  }
+
   is_stray = @key_at(beat.pulse, @part) != key
-  for due in @chord_at(beat.pulse) {
+  chord = @chord_at(beat.pulse)
+  for at, due in chord {
+    invariant every done in chord[..at] {
+      done == key
+        or @key_at(beat.pulse, @part.other()) == done
+        or Trail.miss(gap: Gap { pulse: beat.pulse, key: done }) called
+    }
+
     is_played = due == key or @key_at(beat.pulse, @part.other()) == due
     if not is_played { @trail.miss(Gap { pulse: beat.pulse, key: due }) }
   }

@@ -40,6 +40,13 @@ pub spec fn gong_on(size: Int, pulse: Int, time: Int) -> [Sounding] {
   if size > 0 and pulse % size == 0 { [Sounding { gesture: :gong, time }] } else { [] }
 }
 
+// The gongs of the pulses after `from` and up to `to`, all at one time.
+pub spec fn gongs(size: Int, from: Int, to: Int, time: Int) -> [Sounding] {
+  decreases to - from
+
+  if to <= from { [] } else { gongs(size, from, to - 1, time) + gong_on(size, to, time) }
+}
+
 // A pulse as it's written, with both parts.
 pub spec fn written_pulse(split: Split, yours: Part, pulse: Int, time: Int) -> [Sounding] {
   gong_on(split.figure.pulses.size, pulse, time)

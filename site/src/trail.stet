@@ -76,6 +76,8 @@ pub fn Trail.damp(edit self, player: Player, key: Key, place: Place) {
 }
 
 pub fn Trail.miss(edit self, gap: Gap) {
+  claim @gaps.last() == gap and @tally == Tally { ..old @tally, run: 0, gaps: old @tally.gaps + 1 }
+
   @gaps.push(gap)
   if @gaps.size > most_kept { _ = @gaps.remove(0) }
   @tally.gaps += 1
