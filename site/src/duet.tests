@@ -42,6 +42,88 @@ test "played in time, the two parts sound every note of the figure and no other"
   }
 }
 
+type Length = Int where 4 <= it <= 16
+type Earliness = Int where 0 <= it <= 30
+
+// Any figure that can be split. A note that would spoil that is left out.
+fn figure_with(length: Length, notes: [(u8, Key)]) -> Figure {
+  var figure = written("0-0-0-0").resized(length)
+  for (pulse, key) in notes[..min(notes.size, 24)] {
+    changed = figure.toggled(Int(pulse) % length, key)
+    if splitter.split(changed) is not none { figure = changed }
+  }
+
+  figure
+}
+
+test "at any steady pace, the two parts sound any figure on time" (
+  length: Length,
+  notes: List<(u8, Key)>,
+  part: Part,
+  pace: Pace,
+  frame_lead: Earliness,
+) {
+  set_time_limit(2m)
+  figure = figure_with(length, notes)
+  var duet = Duet(figure, part), previous: Int? = none, gaps_at_first: Int? = none
+  for pulse in 0..3 * length {
+    now = pace * pulse
+    var heard = duet.advance(now - frame_lead)
+    if duet.key_at(pulse, part) is some(key) {
+      heard += duet.strike(key, now)
+
+      // Two strokes give the pace, unless the second is so late at the opening pace that it's a
+      // break.
+      if gaps_at_first is none
+          and previous is some(earlier)
+          and (pulse - earlier) * (pace - 500) <= 3000 {
+        gaps_at_first = duet.trail.tally.gaps
+        continue
+      }
+
+      previous = pulse
+    }
+
+    if gaps_at_first is none { continue }
+    expect keys_struck(heard, now) == Set.of(figure.pulses[pulse % length])
+    expect heard.all(cue => cue.time == now)
+    expect heard.count(cue => cue.gesture == :gong) == if pulse % length == 0 { 1 } else { 0 }
+    expect duet.trail.tally.gaps == gaps_at_first
+  }
+
+  expect duet.pace() == gaps_at_first.map(_ => pace)
+}
+
+test "listening sounds any figure on time, and stops each key at its player's next" (
+  length: Length,
+  notes: List<(u8, Key)>,
+  part: Part,
+  pace: Pace,
+) {
+  set_time_limit(2m)
+  figure = figure_with(length, notes)
+  var duet = Duet(figure, part), struck_at = Map<(Player, Key), Time>()
+  duet.listen(pace, -pace)
+  for pulse in 0..2 * length {
+    now = pace * pulse
+    heard = duet.advance(now)
+    expect keys_struck(heard, now) == Set.of(figure.pulses[pulse % length])
+    for cue in heard {
+      if cue.gesture is :strike(player, key) { struck_at[(player, key)] = cue.time }
+      if cue.gesture is :damp(player, key) {
+        expect heard.any(
+          other => other.gesture is :strike(striker, next) and striker == player and next != key
+        )
+        _ = struck_at.swap_remove((player, key))
+      }
+    }
+
+    // A key that has died away needs no stopping.
+    struck_at.retain((_, time) => now - time < 4000)
+    for player in Player.all { expect struck_at.count((voice, _) => voice.0 == player) <= 1 }
+  }
+}
+
 fn keys_struck(cues: [Cue], time: Time) -> Set<Key> {
   Set.of(cues.filter_map(cue => if cue.time == time and cue.gesture is :strike(_, key) {
     some(key)
@@ -65,6 +147,21 @@ test "coming in before your partner leaves a gap in their part" {
   expect duet.trail.gaps == [Gap { pulse: 1, key: 4 }]
 }
 
+test "a dropped note is a gap, and so is what your partner was waiting to play" {
+  var duet = stones()
+  _ = duet.strike(1, 0)
+  expect told(duet.advance(500)) == ["500 partner 4"]
+  expect told(duet.strike(3, 2000)) == ["2000 you 3", "2000 partner stop 4", "2000 partner 3"]
+  expect duet.trail.gaps == [Gap { pulse: 2, key: 2 }, Gap { pulse: 3, key: 4 }]
+}
+
+test "the second of two keys at once sounds and ends the run, but takes no pulse" {
+  var duet = stones()
+  _ = duet.strike(1, 0)
+  expect told(duet.strike(2, 44)) == ["44 you 2"] and duet.next_key() == 2
+  expect duet.trail.tally == Tally {}
+}
+
 test "the notes before your first stroke aren't gaps" {
   var duet = stones(:high)
   expect told(duet.strike(2, 0)) == ["0 you 2"] and not duet.has_begun()
@@ -79,11 +176,14 @@ test "with no parts to play, the keys sound alone and then all is still" {
 }
 
 test "however you play, each note of the figure that has gone by was struck or is a gap" (
-  preset: Preset,
+  preset: Preset?,
+  length: Length,
+  notes: List<(u8, Key)>,
   part: Part,
   strokes: List<(Key, u8)>,
 ) {
-  var duet = Duet(preset.figure(), part), now = 0
+  set_time_limit(2m)
+  var duet = Duet(preset?.figure() else figure_with(length, notes), part), now = 0
   first = duet.follower?.next_stroke() else return
   for (key, wait) in strokes[..min(strokes.size, 20)] {
     now += 8 * Int(wait)

@@ -2,7 +2,7 @@
 import test_tabs { BrowserTab, wait }
 import ./cues { Cue }
 import ./speaker { Speaker }
-import ./tuning { Shimmer }
+import ./tuning { Shimmer, keys }
 
 pub data Ear {}
 
@@ -20,6 +20,22 @@ pub fn heard() -> List<Text> {
     :gong => "gong"
     :hush => "hush"
   }))
+}
+
+// The keys that have been struck, in a figure's notation, for a pulse of this many milliseconds.
+pub fn heard_figure(pace: Int) -> Text {
+  strokes = Speaker.play.calls.flat_map(call => call.args.cues.filter_map(cue => {
+    if cue.gesture is :strike(_, key) { some((cue.time, key)) } else { none }
+  }))
+
+  (first, last) = (strokes[0].0, strokes[strokes.size - 1].0)
+  expect strokes.all(((time, _)) => (time - first) % pace == 0)
+  pulses = List.filled_by((last - first) / pace + 1, pulse => {
+    chord = keys.filter(key => strokes.has((first + pulse * pace, key)))
+    if chord.is_empty() { "0" } else { chord.map(key => "{key}").join("") }
+  })
+
+  pulses.join("-")
 }
 
 // Plays the low part of the first figure, stopping each key as it strikes the next.

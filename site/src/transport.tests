@@ -1,5 +1,6 @@
 import test_tabs { BrowserTab, css, open_tab, wait }
-import ./listening { Ear, heard, play_stones }
+import ./library { Preset }
+import ./listening { Ear, heard, heard_figure, play_stones }
 import ./speaker { Speaker }
 
 with test_tabs, Speaker = Ear {}
@@ -45,6 +46,28 @@ test "Listen plays both parts, and damps each key at the next stroke" {
   tab.click("Stop")
   wait(2s)
   expect heard().last() == "hush" and tally(tab) == ["–", "0", "0", "0"]
+}
+
+test "Listen plays each figure as it's written, whichever part is yours" {
+  preset = Preset.all[each(0..6)]
+  tab = open_tab("/")
+  tab.click(preset.title)
+  tab.click(each("The low part", "The high part"))
+  tab.click("Listen")
+  wait(150ms * (preset.figure().size() + 4))
+  expect heard_figure(pace: 150).starts_with("{preset.notation}-")
+}
+
+test "at a pace of your own, the high part and your partner's make the figure" {
+  tab = open_tab("/?figure=4-1-5-2")
+  tab.click("The high part")
+  for letter in ["l", ";", "l", ";", "l"] {
+    tab.press(letter)
+    wait(600ms)
+  }
+
+  // Your partner's first stroke is at the opening pace, since it takes two of yours to tell.
+  expect heard_figure(pace: 100) == "4-0-0-0-0-1-5-0-0-2-0-0-4-0-0-1-0-0-5-0-0-2-0-0-4-0-0-1"
 }
 
 test "the speed that's shown is the speed that's played" {

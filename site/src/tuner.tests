@@ -18,6 +18,19 @@ test "the slider retunes every pair, and the rate is kept after a reload" {
   expect tab.attribute(css(".instrument"), "style")?.contains("0.25s") == true
 }
 
+test "a rate that's chosen in another tab is heard and shown in this one" {
+  tab = open_tab("/")
+  tab.store(:local, "bronze-pairs-settings", `{"shimmer":85}`)
+  expect tuned_to() == 85 and tab.texts(css(".rate")) == ["8.5 times a second"]
+}
+
+test "the slider reaches both ends of the range" {
+  rate = each(20, 100)
+  tab = open_tab("/")
+  tab.type("Shimmer rate", "{rate}")
+  expect tuned_to() == rate
+}
+
 test "the picture has a dip for each swell in a second" {
   tab = open_tab("/")
   tab.type("Shimmer rate", "30")
