@@ -16,6 +16,12 @@ data Draft { pulses: List<Strokes>, awkwardness: Int }
 
 type Drafts = Map<Ends, Draft>
 
+// Twice the key that's in the middle of a figure.
+type Middle = Int where 0 <= it <= 10
+
+// No one pulse is more awkward than this, so a draft's sum can't overflow.
+const most_awkward = 60
+
 pub fn split(figure: Figure) -> Split? {
   claim if result is some(found) { found.figure == figure }
 
@@ -23,6 +29,10 @@ pub fn split(figure: Figure) -> Split? {
   claim if result is none {
     every pulses: List<Strokes> { not is_split_of(figure, pulses) }
   }
+
+  // So every figure gets one answer or the other.
+  claim never panics
+  claim terminates
 
   middle = twice_the_middle(figure)
   var drafts = Drafts()
@@ -49,7 +59,10 @@ spec fn begins(figure: Figure, pulses: [Strokes]) -> Bool {
 
 spec fn are_sound(drafts: Drafts, figure: Figure, size: Int) -> Bool {
   every ends, draft in drafts {
-    ends == ends_of(draft.pulses) and draft.pulses.size == size and begins(figure, draft.pulses)
+    ends == ends_of(draft.pulses)
+      and draft.pulses.size == size
+      and begins(figure, draft.pulses)
+      and 0 <= draft.awkwardness <= most_awkward * size
   }
 }
 
@@ -70,7 +83,7 @@ spec fn go_on(drafts: Drafts, ends: Ends, at: Int, ways: [Strokes]) -> Bool {
 }
 
 // Adds the pulse `at` to each draft, in every way that's allowed.
-fn extended(drafts: Drafts, figure: Figure, at: Int, middle: Int) -> Drafts {
+fn extended(drafts: Drafts, figure: Figure, at: Int, middle: Middle) -> Drafts {
   proved require 0 <= at < figure.pulses.size and are_sound(drafts, figure, at)
   claim are_sound(result, figure, at + 1)
   claim if miss_nothing(drafts, figure, at) { miss_nothing(result, figure, at + 1) }
@@ -87,9 +100,10 @@ fn extended(drafts: Drafts, figure: Figure, at: Int, middle: Int) -> Drafts {
 }
 
 // Puts each allowed way of going on from the draft in `longer`, unless a better one is there.
-fn branch(edit longer: Drafts, draft: Draft, figure: Figure, ways: [Strokes], middle: Int) {
+fn branch(edit longer: Drafts, draft: Draft, figure: Figure, ways: [Strokes], middle: Middle) {
   spec at = draft.pulses.size
   proved require at < figure.pulses.size and begins(figure, draft.pulses)
+  proved require 0 <= draft.awkwardness <= most_awkward * at
   proved require every way in ways { way.plays(figure.pulses[at]) }
   proved require are_sound(longer, figure, at + 1)
   claim are_sound(longer, figure, at + 1)
@@ -164,14 +178,16 @@ fn can_go_round(ends: Ends) -> Bool {
 }
 
 // The sum of the figure's lowest and highest keys, which keeps a middle between two keys whole.
-fn twice_the_middle(figure: Figure) -> Int {
+fn twice_the_middle(figure: Figure) -> Middle {
   used = keys.filter(key => figure.pulses.any(chord => chord.has(key)))
   Int(used.first() else 0) + (used.last() else 0)
 }
 
 // Each player is at home on one side of the middle, and reaching across it is awkward. A key right
 // in the middle is best shared, as it is in Bali.
-fn awkwardness_of(strokes: Strokes, middle: Int) -> Int {
+fn awkwardness_of(strokes: Strokes, middle: Middle) -> Int {
+  claim 0 <= result <= most_awkward
+
   low_reach = strokes.low.map(key => 2 * key - middle)
   high_reach = strokes.high.map(key => middle - 2 * key)
   match (low_reach, high_reach) {
