@@ -58,3 +58,47 @@ test "every rhythm of up to six pulses is flagged as the slow model says, and fo
     }
   }
 }
+
+test "the reason for a flag is true of a figure of any length" (rhythm: List<Count>, overfull: u8) {
+  words: List<Text> = ["0", "3", "14", "135"]
+  sizes = List.filled_by(rhythm.size.clamp(4, 16), at => if at == overfull {
+    3
+  } else {
+    Int(rhythm.get(at) else 1)
+  })
+
+  notation = sizes.map(count => words[count]).join("-")
+  figure = written(notation)
+  if splitter.split(figure) is not none { return }
+  flaw = flaw_of(figure)
+  marked = flaw.pulses(figure).map(pulse => sizes[pulse])
+  match flaw {
+    :too_many_keys(_) => expect marked == [3]
+
+    // The marked pulses can't be played even with rests all round them.
+    :crowded(_) => expect marked.size == 3 and not can_be_played(marked + [0, 0])
+
+    // With no crowd anywhere, it's the going round that can't be done.
+    :uneven_loop => expect can_be_played_once(sizes)
+  }
+}
+
+// How many keys a pulse has.
+type Count = Int where 0 <= it <= 2
+
+// Follows each player's strokes in a row, for every choice of who strikes a lone note.
+fn can_be_played_once(sizes: [Int]) -> Bool {
+  var runs: List<(Int, Int)> = [(0, 0)]
+  for size in sizes {
+    runs = runs.flat_map(((low, high)) => match size {
+      0 => [(0, 0)]
+      1 => [(low + 1, 0), (0, high + 1)]
+      2 => [(low + 1, high + 1)]
+      else => []
+    })
+
+    runs.retain(((low, high)) => low <= 2 and high <= 2)
+  }
+
+  not runs.is_empty()
+}
