@@ -149,6 +149,15 @@ const scenes = {
     return page
   },
 
+  // A page test can't show this, since it draws a frame after each step.
+  async "a note that falls due between two frames is sounded as you stop a key"(open) {
+    const page = await begin(open, { shimmer: 20 })
+    await page.press("h")
+    await page.ask(`clock += 500; document.querySelector("[aria-label='Stop key 1']").click()`)
+    await page.hear(4)
+    return page
+  },
+
   async "a stroke that's cued ahead waits for its time"(open) {
     const page = await begin(open, { shimmer: 20 })
     await page.click("The high part")

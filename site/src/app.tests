@@ -34,7 +34,7 @@ test "a held key strikes once, and the browser keeps its shortcuts" {
   tab.key_down("j")
   tab.key_repeat("j")
   tab.key_up("j")
-  tab.press("ctrl+l")
+  for shortcut in ["ctrl+l", "meta+l", "alt+l"] { tab.press(shortcut) }
   expect heard() == ["you 2"]
 }
 

@@ -23,6 +23,13 @@ test "with the high part, you come in on the second pulse and your partner plays
   expect heard() == ["hush", "you 4", "partner 2"]
 }
 
+test "you keep your part when you choose another figure" {
+  tab = open_tab("/")
+  tab.click("The high part")
+  tab.click("Braid")
+  expect tab.texts(css(".river .letter"))[..5] == ["K", "L", "L", "K", "L"]
+}
+
 test "a figure's sketch has a line for each part" {
   tab = open_tab("/")
   expect tab.attribute(css("li:first-child polyline.you"), "points")

@@ -140,6 +140,27 @@ test "a wrong key leaves a gap, unless your partner has the same note" {
   expect duet.trail.gaps == [Gap { pulse: 2, key: 2 }] and duet.trail.tally.run == 0
 }
 
+test "your partner's key is a wrong key for you, though the figure has it" {
+  var duet = Duet(written("1-0-14-0"), :low)
+  _ = duet.strike(1, 0)
+  _ = duet.strike(4, 1000)
+  expect duet.trail.notes.map(note => note.stroke.is_stray) == [false, true, false]
+  expect duet.trail.gaps == [Gap { pulse: 2, key: 1 }]
+}
+
+test "a clean round is counted in the strokes of your own part" {
+  var duet = stones(:high), speeds = List<Int?>()
+  for (pulse, key) in [
+    (1, Key(4)), (3, Key(4)), (4, Key(3)), (6, Key(3)), (7, Key(5)), (9, Key(4)),
+  ] {
+    _ = duet.strike(key, 500 * pulse)
+    _ = duet.damp_all_but(key, 500 * pulse)
+    speeds.push(duet.clean_round_speed())
+  }
+
+  expect speeds == [none, none, none, none, none, some(120)]
+}
+
 test "coming in before your partner leaves a gap in their part" {
   var duet = stones()
   _ = duet.strike(1, 0)

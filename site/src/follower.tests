@@ -36,6 +36,8 @@ test "your first two strokes set the pace, and later ones pull it half of the wa
   expect follower.pace == 300
   play_next(edit follower, 1000)
   expect follower.pace == 250
+  play_next(edit follower, 1580)
+  expect follower.pace == 270
 }
 
 test "a hesitation slows your partner a little, and a break not at all" {

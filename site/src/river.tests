@@ -33,6 +33,19 @@ test "each current runs through its own part, and shared notes are ringed" {
   expect tab.attribute(css(".current.partner .ties"), "d")?.contains("M 362 -138 C") == true
 }
 
+test "with the high part, the two currents change places" {
+  tab = open_tab("/")
+  tab.click("The high part")
+  expect lanes(tab, ".bead.you", 10) == ".4.43.35.4"
+  expect lanes(tab, ".bead.partner", 10) == "..2.3.3.1."
+  expect tab.attribute(css(".current.you .glow"), "d")?.contains(" 362 -46 C") == true
+  expect tab.attribute(css(".current.partner .glow"), "d")?.contains(" 138 -92 C") == true
+  tab.press("l")
+  wait(1s)
+  expect number(tab, ".you .struck", "cx") == 362.0
+    and number(tab, ".partner .struck", "cx") == 138.0
+}
+
 test "the river flows on to your next stroke, and waits there" {
   tab = open_tab("/")
   expect tab.attribute(css(".flowing"), "transform") == "translate(0 690.0)"

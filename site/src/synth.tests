@@ -100,14 +100,22 @@ test "either player can stop each key, and be heard on both sides until then" {
   for key in keys {
     var synth = struck(:strike(player, key)), block = List.filled(160, F32(0.0))
     synth.fill(edit block)
-    for side in 0..2 {
-      expect peak(block.chunks(2).list().map(frame => F64(frame[side]))) > 0.05
-    }
+    frames = block.chunks(2).list()
+    (left, right) =
+      (peak(frames.map(frame => F64(frame[0]))), peak(frames.map(frame => F64(frame[1]))))
+    expect min(left, right) > 0.05 and (if player == :you { left > right } else { right > left })
 
     synth.cue(:damp(player, key), 0.0)
     _ = record(edit synth, 0.2)
     expect peak(record(edit synth, 0.01)) == 0.0
   }
+}
+
+test "a key that's struck again starts afresh, and doesn't pile up" {
+  var synth = struck(:strike(:you, 2))
+  synth.cue(:strike(:you, 2), 0.1)
+  _ = record(edit synth, 0.4)
+  expect synth.voices.size == 1
 }
 
 test "a cue waits for its time" {

@@ -91,6 +91,15 @@ test "listening goes on through a change of figure, until one can't be split" {
   expect tab.is_disabled("Listen")
 }
 
+test "listening keeps its speed through a change of part" {
+  tab = open_tab("/")
+  tab.click("Listen")
+  tab.type("Listening speed", "3")
+  tab.click("The high part")
+  wait(600ms)
+  expect tally(tab) == ["240"] and heard() == ["hush", "hush", "gong", "partner 1", "you 4"]
+}
+
 test "striking a key takes over from listening" {
   tab = open_tab("/")
   tab.click("Listen")
