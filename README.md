@@ -24,26 +24,48 @@ needs https or localhost.
 
 ## The rules
 
-These are **proved**, for every figure and every rate that the page allows:
+These are **proved**, for every figure, part, pace and rate that the page allows:
 
 - Together the two parts have every note of the figure, and no other (`parts.stet`).
 - Neither part has more than two strokes in a row without a rest, even where the figure comes round.
-- The splitter refuses a figure only if there's no such split at all (`splitter.stet`).
+- The splitter always answers, and refuses a figure only if there's no such split at all
+  (`splitter.stet`). A duet has no parts only for such a figure.
+- Each pulse that the page counts by itself is cued once, in order, with just the figure's notes and
+  the gong at the top. They're one pace apart, unless the page was held up. Listen plays both parts.
+  Otherwise your partner plays every pulse that's due, and never passes a stroke of yours
+  (`duet.stet`, against `score.stet`).
+- Your key is cued the moment that you strike it. If it falls on a pulse, your partner's note there
+  is cued with it, and no other key.
+- Which pulse your stroke falls on, as "Following" says below. It never takes the music back, or
+  falls on one of your rests (`follower.stet`).
+- Your first two strokes set the pace, later ones move it toward yours and never beyond, and a break
+  leaves it alone.
 - The two bars of every pair, and of the gong, are tuned apart by exactly the chosen rate, and no
-  pair comes near its neighbor (`tuning.stet`).
-- Counting on by itself, your partner takes one pulse at a time and never passes a stroke of yours.
-  The step that adjusts the pace moves it toward the one that was measured, and never beyond
-  (`follower.stet`).
+  pair comes near its neighbor (`tuning.stet`). The synthesizer looks up every pair's pitches at the
+  rate that it was last given (`synth.stet`).
+- The filter for stale cues drops only strokes and gongs, and never a stop (`cues.stet`).
 
-These are **only tested**:
+The proofs stop at the cues and the pitches. Apart from the splitter's, they cover only the calls
+that return. These are **only tested**:
 
-- That the page draws and cues the parts that were found, and shows the flag for a refused figure.
-- That the reason given for a flag is true, on every rhythm of four to six pulses.
-- That the sound really swells at the chosen rate. Tests count the swells in the synthesizer's
-  samples, and test/sound.mjs hears both bars of a key in the built page. Nobody has judged the
-  sound by ear.
-- That nothing panics. The proofs cover only the calls that return.
-- Measuring your pace, gaps, keys left ringing, records, saving, links and the layout.
+- That the page passes the duet your keys and the time, and passes its cues and the rate to the
+  speaker. That it draws the parts that were found, and shows the flag for a refused figure.
+- That the real speaker plays those cues. test/sound.mjs records the built page, and hears both
+  players, the gong, the stops, a new rate on a ringing key, and a cue that waits for its time.
+- That the sound really swells at the chosen rate. Tests count the swells in the samples of both
+  players' keys and of the gong, at three rates.
+- That your partner stops each key at the next one, and not before.
+- That if you play steadily, the whole figure is heard on time, on generated figures and paces. How
+  far each stroke moves the pace.
+- That every note that has gone by was struck or is a gap. Each of the two steps that mark gaps is
+  proved to mark just the missed notes, but that they add up is tested.
+- That the reason given for a flag is true, on every rhythm of four to six pulses and on generated
+  longer ones.
+- That the keys, the tally, the coach and the next two pulses are in sight, on screens from 320 by
+  480 up, with phones held both ways.
+- Keys left ringing, records, saving, links, and that nothing else panics.
+
+**Nothing checks** the room's echo, and nobody has judged the sound by ear.
 
 To check them all, run `stet prove --thorough` and `stet test --thorough --scripts`.
 
@@ -57,6 +79,18 @@ To check them all, run `stet prove --thorough` and `stet test --thorough --scrip
 - **Following.** Your partner starts at your first right key, and waits at each of your strokes.
   After that, a wrong key takes its pulse and leaves a gap, unless your partner has that note too.
   If you come in early, the notes that you hurried past are gaps.
+  - **Two keys at once are one stroke.** A key that comes less than 45 ms after your stroke sounds,
+    and ends your clean run, but takes no pulse.
+  - **A dropped note is passed over.** If you strike the key of your stroke after next, within half
+    a pulse of its time, your partner joins you there and the notes between are gaps. If your next
+    stroke has that key too, it counts as that one.
+  - **The pace** opens at 500 ms a pulse, and stays between 60 and 1,500. Your first two strokes set
+    it. Each later one pulls it half of the way to yours, but slows it by a quarter at most.
+  - **A break doesn't change the pace.** That's a stroke which is over three seconds later than your
+    partner expected. So if your own figure gives you only long rests, a very slow pace can look
+    like one break after another, and isn't taken up.
+- **Being held up.** If a pulse is over 100 ms late, your partner goes on from there without
+  catching up. A stroke that has waited 400 ms for the speaker isn't played.
 - **Left ringing.** A key counts as left ringing if it still sounds 0.7 seconds after you strike
   another, or when you strike again after that.
 - **Overtones** are as far apart as the pitches, so the whole sound has one shimmer. A real pair's
@@ -68,7 +102,7 @@ It's all in site/src, with each file's tests and styles beside it.
 
 | | |
 |-|-|
-| The rules, which have no vars or views | tuning, figure, parts, splitter, flaws, library, follower, trail, duet, cues, synth, currents, hands |
+| The rules, which have no vars or views | tuning, figure, parts, splitter, flaws, library, follower, trail, duet, score, cues, synth, currents, hands |
 | The state | session, saved, composing, speaker, clock |
 | The views | app, instrument, river, coach, transport, chooser, editor, playing, tuner, legend |
 
@@ -77,4 +111,5 @@ which binds commands to characters, since an instrument needs its keys by their 
 notes is just toggles, with nothing to sort or filter, so it isn't an extra/data_table.
 
 Page tests hear the page through a fake speaker, in listening.tests. The real one doesn't start in a
-page test or under `stet profile`, so test/sound.mjs drives Chromium itself.
+page test or under `stet profile`, so test/sound.mjs drives Chromium itself, with the page's clock
+stopped. It needs chromium on PATH, or CHROME_PATH.
