@@ -55,14 +55,14 @@ that return. These are **only tested**:
 - That the sound really swells at the chosen rate. Tests count the swells in the samples of both
   players' keys and of the gong, at three rates.
 - That your partner stops each key at the next one, and not before.
-- That if you play steadily, the whole figure is heard on time, on generated figures and paces. How
-  far each stroke moves the pace.
+- That once your partner has your steady pace, the whole figure is heard on time, on generated
+  figures and paces. How far each stroke moves the pace.
 - That every note that has gone by was struck or is a gap. Each of the two steps that mark gaps is
   proved to mark just the missed notes, but that they add up is tested.
 - That the reason given for a flag is true, on every rhythm of four to six pulses and on generated
   longer ones.
-- That the keys, the tally, the coach and the next two pulses are in sight, on screens from 320 by
-  480 up, with phones held both ways.
+- That the keys, the tally, the coach and the next two pulses are in sight, at 18 sizes of screen,
+  with phones held both ways.
 - Keys left ringing, records, saving, links, and that nothing else panics.
 
 **Nothing checks** the room's echo, and nobody has judged the sound by ear.
