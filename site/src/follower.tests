@@ -81,3 +81,9 @@ test "after the page is held up, your partner goes on from now" {
   play_next(edit follower, 0)
   expect follower.step(5000, 0) == Beat { pulse: 1, time: 5000 }
 }
+
+test "a slow pace is taken up, though you have just one stroke in eight pulses" {
+  var follower = Follower(splitter.split(written("1-0-0-0-5-0-0-0")) else panic("it splits"), :low)
+  for time in [0, 8000, 16_000] { play_next(edit follower, time) }
+  expect follower.pace == 1000
+}
