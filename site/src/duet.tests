@@ -65,23 +65,20 @@ test "at any steady pace, the two parts sound any figure on time" (
 ) {
   set_time_limit(2m)
   figure = figure_with(length, notes)
-  var duet = Duet(figure, part), previous: Int? = none, gaps_at_first: Int? = none
+  var duet = Duet(figure, part), has_struck = false, gaps_at_first: Int? = none
   for pulse in 0..3 * length {
     now = pace * pulse
     var heard = duet.advance(now - frame_lead)
     if duet.key_at(pulse, part) is some(key) {
       heard += duet.strike(key, now)
 
-      // Two strokes give the pace, unless the second is so late at the opening pace that it's a
-      // break.
-      if gaps_at_first is none
-          and previous is some(earlier)
-          and (pulse - earlier) * (pace - 500) <= 3000 {
+      // Two strokes give the pace.
+      if gaps_at_first is none and has_struck {
         gaps_at_first = duet.trail.tally.gaps
         continue
       }
 
-      previous = pulse
+      has_struck = true
     }
 
     if gaps_at_first is none { continue }

@@ -179,6 +179,12 @@ pub fn Follower.hear(edit self, key: Key, now: Time) -> Int? {
     @pace == old @pace and @is_pace_set == old @is_pace_set
   }
 
+  // Your partner never ignores a pace that it could keep, however long your rests are.
+  claim if result is some(pulse) and old @your_beat is some(previous) {
+    yours = (now - previous.time) / (pulse - previous.pulse)
+    if 60 <= yours <= 1500 { @is_pace_set and is_toward(old @pace, yours, @pace) }
+  }
+
   pulse = try @pulse_for(key, now)
   stroke = Beat { pulse, time: now }
   if @your_beat is some(previous) { @follow(previous, stroke) }
