@@ -39,7 +39,7 @@ These are **proved**, for every figure, part, pace and rate that the page allows
 - Which pulse your stroke falls on, as "Following" says below. It never takes the music back, or
   falls on one of your rests (`follower.stet`).
 - Your first two strokes set the pace, later ones move it toward yours and never beyond, and a break
-  leaves it alone.
+  leaves it alone. No pace from 60 to 1,500 ms a pulse is taken for a break.
 - The two bars of every pair, and of the gong, are tuned apart by exactly the chosen rate, and no
   pair comes near its neighbor (`tuning.stet`). The synthesizer looks up every pair's pitches at the
   rate that it was last given (`synth.stet`).
@@ -87,8 +87,7 @@ To check them all, run `stet prove --thorough` and `stet test --thorough --scrip
   - **The pace** opens at 500 ms a pulse, and stays between 60 and 1,500. Your first two strokes set
     it. Each later one pulls it half of the way to yours, but slows it by a quarter at most.
   - **A break doesn't change the pace.** That's a stroke which is over three seconds later than your
-    partner expected. So if your own figure gives you only long rests, a very slow pace can look
-    like one break after another, and isn't taken up.
+    partner expected, and too late for even the slowest pace.
 - **Being held up.** If a pulse is over 100 ms late, your partner goes on from there without
   catching up. A stroke that has waited 400 ms for the speaker isn't played.
 - **Left ringing.** A key counts as left ringing if it still sounds 0.7 seconds after you strike

@@ -12,7 +12,8 @@ pub const quickest_pace = 60
 pub const slowest_pace = 1500
 const opening_pace: Pace = 500
 
-// A stroke that's this late comes after a break, and says nothing about your pace.
+// A stroke that's this late, and too late for even the slowest pace, comes after a break. It says
+// nothing about your pace.
 const break_time = 3000
 
 // Two keys that are struck within this time are one clumsy stroke.
@@ -167,8 +168,9 @@ pub fn Follower.hear(edit self, key: Key, now: Time) -> Int? {
   // Your first two strokes set the pace, later ones pull it toward yours, and a break leaves it.
   claim if result is some(pulse) and old @your_beat is some(previous) {
     pulses = pulse - previous.pulse
-    yours = min(max((now - previous.time) / pulses, 60), 1500)
-    if now - previous.time > pulses * old @pace + 3000 {
+    measured = (now - previous.time) / pulses
+    yours = min(max(measured, 60), 1500)
+    if now - previous.time > pulses * old @pace + 3000 and measured > 1500 {
       @pace == old @pace and @is_pace_set == old @is_pace_set
     } else if old @is_pace_set {
       @is_pace_set and is_toward(old @pace, yours, @pace)
@@ -210,8 +212,8 @@ fn Follower.lateness(self, previous: Beat, stroke: Beat) -> Int {
 }
 
 fn Follower.follow(edit self, previous: Beat, stroke: Beat) {
-  if @lateness(previous, stroke) > break_time { return }
   measured = (stroke.time - previous.time) / (stroke.pulse - previous.pulse)
+  if @lateness(previous, stroke) > break_time and measured > slowest_pace { return }
   yours = measured.clamp(quickest_pace, slowest_pace)
   @pace = if @is_pace_set { toward(@pace, yours) } else { yours }
   @is_pace_set = true

@@ -86,4 +86,6 @@ test "a slow pace is taken up, though you have just one stroke in eight pulses" 
   var follower = Follower(splitter.split(written("1-0-0-0-5-0-0-0")) else panic("it splits"), :low)
   for time in [0, 8000, 16_000] { play_next(edit follower, time) }
   expect follower.pace == 1000
+  play_next(edit follower, 16_000 + 8 * 1501)
+  expect follower.pace == 1000
 }
