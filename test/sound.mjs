@@ -39,8 +39,11 @@ function tapTheSynthesizer() {
 
     // Times are milliseconds on the tape.
     window.ear = {
+      context,
       length,
       loudness: () => Math.max(...between(length() - 180, length()).map(Math.abs)),
+
+      peakSince: from => between(from, length()).reduce((peak, sample) => Math.max(peak, Math.abs(sample)), 0),
 
       // The two pitches that were strongest in the last two thirds of a second.
       pitches() {
@@ -96,6 +99,17 @@ async function begin(open, { shimmer, figure = "1-4-2-4-3-0-3-5" }) {
       const [lower, upper] = await ask("ear.pitches()")
       return await ask("ear.loudness()") > 0.02 && Math.abs(lower - low) < 1.5 && Math.abs(upper - high) < 1.5
     }),
+
+    // The browser holds the sound, as it does for a phone call, until the next press. This gives
+    // the loudest sample in the half second after that.
+    async whileHeld(play) {
+      await ask("ear.context.suspend()")
+      await play()
+      const from = await ask("ear.length()")
+      await press("q")
+      await until("the sound going on", () => ask(`ear.length() > ${from + 500}`))
+      return ask(`ear.peakSince(${from})`)
+    },
 
     // Left alone, a key would take over eight seconds to fall silent.
     async hearSilence() {
@@ -199,6 +213,18 @@ const scenes = {
       clock += 1000
     }`)
     await page.hearSilence()
+    return page
+  },
+
+  async "what Listen played while the sound was held doesn't come out in one blast"(open) {
+    const page = await begin(open, { shimmer: 20 })
+    const peak = await page.whileHeld(async () => {
+      await page.click("Listen")
+      for (let pulse = 0; pulse < 64; pulse++) await page.wait(150)
+    })
+
+    // The last three pulses may still sound.
+    assert.ok(peak < 0.75, `the sound came back at ${peak} of the greatest loudness`)
     return page
   },
 
