@@ -39,8 +39,11 @@ function tapTheSynthesizer() {
 
     // Times are milliseconds on the tape.
     window.ear = {
-      context,
       length,
+      hold: () => new Promise(held => {
+        context.addEventListener("statechange", () => held(), { once: true })
+        context.suspend()
+      }),
       loudness: () => Math.max(...between(length() - 180, length()).map(Math.abs)),
 
       peakSince: from => between(from, length()).reduce((peak, sample) => Math.max(peak, Math.abs(sample)), 0),
@@ -80,13 +83,13 @@ function tapTheSynthesizer() {
 const centers = { gong: 108, 1: 432, 2: 466, 3: 512, 4: 644, 5: 688 }
 
 // The usual figure's low part is 1 . 2 . 3 . 3 . and its high part is . 4 . 4 3 . 3 5.
-async function begin(open, { shimmer, figure = "1-4-2-4-3-0-3-5" }) {
+async function begin(open, { shimmer, figure = "1-4-2-4-3-0-3-5", firstPress = "q" }) {
   const settings = `localStorage["bronze-pairs-settings"] = '{"shimmer":${shimmer}}'`
   const tab = await open(`/?figure=${figure}`, `(${tapTheSynthesizer})(); ${settings}`)
   const { ask, press, until } = tab
-  await until("drawing the keys", () => ask("document.querySelector('.key') !== null"))
-  await press("q")
-  await until("starting the synthesizer", () => ask("'ear' in window && ear.length() > 200"))
+  await until("loading the synthesizer", () => ask("'ear' in window"))
+  await press(firstPress)
+  await until("starting the synthesizer", () => ask("ear.length() > 200"))
 
   return {
     ...tab,
@@ -94,6 +97,11 @@ async function begin(open, { shimmer, figure = "1-4-2-4-3-0-3-5" }) {
     wait: time => ask(`clock += ${time}; new Promise(done => requestAnimationFrame(() => requestAnimationFrame(done)))`),
     click: label => ask(`[...document.querySelectorAll("button")]
       .find(button => (button.ariaLabel ?? button.innerText) === "${label}").click()`),
+    retune: shimmer => ask(`{
+      const slider = document.querySelector("[aria-label='Shimmer rate']")
+      slider.value = ${shimmer}
+      slider.dispatchEvent(new Event("input", { bubbles: true }))
+    }`),
     hear: name => until(`hearing ${name}`, () => ask(`ear.strength(${centers[name]}, 100) > 0.02`)),
     hearBars: (low, high) => until(`hearing bars at ${low} and ${high}`, async () => {
       const [lower, upper] = await ask("ear.pitches()")
@@ -103,7 +111,7 @@ async function begin(open, { shimmer, figure = "1-4-2-4-3-0-3-5" }) {
     // The browser holds the sound, as it does for a phone call, until the next press. This gives
     // the loudest sample in the half second after that.
     async whileHeld(play) {
-      await ask("ear.context.suspend()")
+      await ask("ear.hold()")
       await play()
       const from = await ask("ear.length()")
       await press("q")
@@ -135,11 +143,7 @@ const scenes = {
     const page = await begin(open, { shimmer: 20 })
     await page.press("l")
     await page.hear(4)
-    await page.ask(`{
-      const slider = document.querySelector("[aria-label='Shimmer rate']")
-      slider.value = 100
-      slider.dispatchEvent(new Event("input", { bubbles: true }))
-    }`)
+    await page.retune(100)
     await page.hearBars(639, 649)
     return page
   },
@@ -213,6 +217,49 @@ const scenes = {
       clock += 1000
     }`)
     await page.hearSilence()
+    return page
+  },
+
+  async "the press that allows the sound is heard"(open) {
+    const page = await begin(open, { shimmer: 20, firstPress: "l" })
+    await page.hear(4)
+    return page
+  },
+
+  async "whoever strikes while the sound is held is heard if it's back within 400 ms, and not after"(open) {
+    const page = await begin(open, { shimmer: 20 })
+    const strokes = {
+      "your key": () => page.click("Strike key 4"),
+      "your partner": () => page.click("Strike key 1").then(() => page.wait(500)),
+      "a new note in the grid": async () => {
+        for (const label of ["Stepping stones", "Key 5 on pulse 6"]) await page.click(label)
+      },
+    }
+
+    for (const [name, strike] of Object.entries(strokes)) {
+      for (const delay of [400, 399]) {
+        const peak = await page.whileHeld(() => strike().then(() => page.wait(delay)))
+        assert.ok(delay < 400 ? peak > 0.05 : peak === 0, `${name}, ${delay} ms ago, sounded at ${peak}`)
+        await page.click("Start over")
+        await page.hearSilence()
+      }
+    }
+
+    return page
+  },
+
+  async "a stop and a new rate get through, however long the sound is held"(open) {
+    const page = await begin(open, { shimmer: 20 })
+    for (const letter of "kl") await page.press(letter)
+    await page.hear(4)
+    await page.whileHeld(async () => {
+      await page.click("Stop key 3")
+      await page.retune(100)
+      await page.wait(1000)
+    })
+
+    await page.hearBars(639, 649)
+    assert.ok(await page.ask("ear.strength(507, 400)") < 0.0001, "key 3 rang on")
     return page
   },
 
