@@ -51,7 +51,8 @@ that return. These are **only tested**:
 - That the page passes the duet your keys and the time, and passes its cues and the rate to the
   speaker. That it draws the parts that were found, and shows the flag for a refused figure.
 - That the real speaker plays those cues. test/sound.mjs records the built page, and hears both
-  players, the gong, the stops, a new rate on a ringing key, and a cue that waits for its time.
+  players, the gong, the stops, a new rate on a ringing key, and a cue that waits for its time. It
+  also holds the sound, as a phone call does, and hears no stale stroke afterward.
 - That the sound really swells at the chosen rate. Tests count the swells in the samples of both
   players' keys and of the gong, at three rates.
 - That your partner stops each key at the next one, and not before.

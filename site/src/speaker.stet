@@ -27,6 +27,7 @@ const room_level = 0.22
 
 var is_on = false
 var audio: AudioContext? = none
+var is_running = false
 var queue: List<Cue> = []
 var chosen_shimmer: Shimmer = usual_shimmer
 
@@ -58,6 +59,8 @@ task run_synth {
   if window.supports("AudioContext") and window.supports("AudioWorkletNode") {
     context = AudioContext(latency_hint: :interactive)
     @audio = context
+    @is_running = context.state == :running
+    context.on_statechange(_ => @is_running = context.state == :running)
     await feed(context)
   }
 
@@ -78,7 +81,9 @@ fn feed(context: AudioContext) {
 
   var tuned: Shimmer = usual_shimmer
   loop {
-    await until not @queue.is_empty() or @chosen_shimmer != tuned
+    // While the browser holds the sound, cues wait here, where they can go stale. The synthesizer's
+    // clock stops meanwhile, so it would play them all at once.
+    await until @is_running and (not @queue.is_empty() or @chosen_shimmer != tuned)
     now = clock.now()
     cues = still_due(@queue, now)
     @queue.clear()
