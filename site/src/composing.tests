@@ -1,10 +1,34 @@
-import test_tabs { BrowserTab, css, open_tab }
+import test_tabs { BrowserTab, css, open_tab, wait }
 import ./listening { Ear, heard }
 import ./speaker { Speaker }
 
 with test_tabs, Speaker = Ear {}
 
 fn chosen(tab: BrowserTab) -> List<Text> { tab.texts(css(".chooser [aria-pressed=true] b")) }
+
+fn notation_in(tab: BrowserTab) -> Text { tab.address().cut('=').1 else "" }
+
+// Opens each figure that's listed as yours, on a new visit.
+fn own_figures() -> List<Text> {
+  visitor = open_tab("/")
+  var found = List<Text>()
+  for title in visitor.texts(css(".words b")).filter(title => title.starts_with("Your figure")) {
+    visitor.click(title)
+    found.push(notation_in(visitor))
+  }
+
+  visitor.close()
+  found
+}
+
+test "trying to untie the knot doesn't cost you the figure that you made" {
+  tab = open_tab("/")
+  tab.click("Key 5 on pulse 6")
+  tab.click("The knot")
+  tab.click("Key 2 on pulse 4")
+  wait(1m)
+  expect own_figures() == ["1-4-2-4-3-5-3-5", "2-3-14-0-14-3-2-4"]
+}
 
 test "a changed figure becomes yours, and is still there on another visit" {
   tab = open_tab("/")
