@@ -17,9 +17,9 @@ needs https or localhost.
 - Your notes are the amber current and your partner's are the turquoise one. They flow down to a
   line, under which you see gaps, wrong keys, and keys that were left ringing.
 - **Listen** plays both parts. **Stop my keys for me** does your damping while you learn a part.
-- Change any note in the grid to make your own figure, of 4 to 16 pulses. The address names the
-  figure, so you can send it to a friend.
-- The browser remembers the shimmer, the help, your figure, and your fastest clean round of each
+- Change any note in the grid to make your own figure, of 4 to 16 pulses. It's kept under **Your
+  figures** until you remove it. The address names the figure, so you can send it to a friend.
+- The browser remembers the shimmer, the help, your figures, and your fastest clean round of each
   preset without help.
 
 ## The rules
@@ -44,9 +44,11 @@ These are **proved**, for every figure, part, pace and rate that the page allows
   pair comes near its neighbor (`tuning.stet`). The synthesizer looks up every pair's pitches at the
   rate that it was last given (`synth.stet`).
 - The filter for stale cues drops only strokes and gongs, and never a stop (`cues.stet`).
+- Adding, changing or removing a figure leaves all of your other figures in the list that's to be
+  saved (`shelf.stet`).
 
-The proofs stop at the cues and the pitches. Apart from the splitter's, they cover only the calls
-that return. These are **only tested**:
+The proofs stop at the cues, the pitches and that list. Apart from the splitter's, they cover only
+the calls that return. These are **only tested**:
 
 - That the page passes the duet your keys and the time, and passes its cues and the rate to the
   speaker. That it draws the parts that were found, and shows the flag for a refused figure.
@@ -102,7 +104,7 @@ It's all in site/src, with each file's tests and styles beside it.
 
 | | |
 |-|-|
-| The rules, which have no vars or views | tuning, figure, parts, splitter, flaws, library, follower, trail, duet, score, cues, synth, currents, hands |
+| The rules, which have no vars or views | tuning, figure, parts, splitter, flaws, library, shelf, follower, trail, duet, score, cues, synth, currents, hands |
 | The state | session, saved, composing, speaker, clock |
 | The views | app, instrument, river, coach, transport, chooser, editor, playing, tuner, legend |
 

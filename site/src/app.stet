@@ -1,7 +1,7 @@
 import site
 import widgets/toasts
 import widgets/tooltips
-import ./chooser { Chooser }
+import ./chooser { Chooser, OwnFigures }
 import ./coach { Coach }
 import ./editor { Editor }
 import ./hands
@@ -59,6 +59,7 @@ view Page() {
       <Editor/>
       <Playing/>
       <Tuner/>
+      <OwnFigures/>
       <Legend/>
     </div>
     <toasts.ToastList/>

@@ -2,18 +2,21 @@
 
 ul { display: grid; gap: 2px; margin: 8px -10px 0; padding: 0; list-style: none; }
 
-li button {
+li { display: flex; align-items: center; }
+p { margin-top: 6px; color: var(--faint-ink); font-size: 13px; }
+
+.choice {
   display: flex;
   gap: 12px;
   align-items: center;
-  width: 100%;
+  flex: 1;
   padding: 8px 10px;
   border-radius: var(--radius);
   text-align: left;
 }
 
-li button:hover { background: #ffffff0c; }
-li button[aria-pressed="true"] { background: #d8a8481c; box-shadow: inset 0 0 0 1px #d8a84877; }
+.choice:hover { background: #ffffff0c; }
+.choice[aria-pressed="true"] { background: #d8a8481c; box-shadow: inset 0 0 0 1px #d8a84877; }
 
 .sketch { flex: none; width: 56px; height: 36px; }
 .flag, .blank { display: grid; place-items: center; font-size: 20px; }

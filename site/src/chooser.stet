@@ -1,9 +1,9 @@
-// The list of figures. Each has a small picture of how it's split.
+// The lists of figures. Each has a small picture of how it's split.
 import icons { Icon }
 import ./composing
 import ./currents
 import ./figure { Figure }
-import ./library { Preset }
+import ./library { Preset, blank_figure }
 import ./parts { Part, Split }
 import ./saved
 import ./session
@@ -14,24 +14,38 @@ pub view Chooser() {
     <h2 id="choose">"Choose a figure"</h2>
     <ul>
       for preset in Preset.all {
-        <Choice
-          title={preset.title}
-          about={preset.about}
-          figure={preset.figure()}
-          record={saved.record_of(preset)}
-        />
+        <li>
+          <Choice
+            title={preset.title}
+            about={preset.about}
+            figure={preset.figure()}
+            record={saved.record_of(preset)}
+          />
+        </li>
       }
-      <Choice
-        title="Your figure"
-        about={
-          if saved.own_figure.is_silent() {
-            "Empty, for you to fill."
-          } else {
-            "The one that you last changed."
-          }
-        }
-        figure={saved.own_figure}
-      />
+      <li><Choice title="New figure" about="Empty, for you to fill." figure={blank_figure}/></li>
+    </ul>
+  </section>
+}
+
+// This goes below the grid, which would otherwise move under your finger as a figure is added.
+pub view OwnFigures() {
+  <section aria-labelledby="own" tabindex="-1">
+    <h2 id="own">"Your figures"</h2>
+    if saved.own_figures.is_empty() { <p>"Any figure that you change is kept here."</p> }
+    <ul>
+      for at, own in saved.own_figures key at {
+        <li>
+          <Choice title="Your figure {at + 1}" about="{own.size()} pulses" figure={own}/>
+          <button
+            class="ghost icon small"
+            aria-label="Remove your figure {at + 1}"
+            on.click={composing.remove(own)}
+          >
+            <Icon name={icons.x}/>
+          </button>
+        </li>
+      }
     </ul>
   </section>
 }
@@ -39,38 +53,36 @@ pub view Chooser() {
 view Choice(title: Str, about: Str, figure: Figure, record: Int? = none) {
   live split = splitter.split(figure)
 
-  <li>
-    <button
-      class="plain"
-      aria-label={title}
-      aria-pressed={session.duet.figure == figure}
-      on.click={composing.open(figure)}
-    >
-      if figure.is_silent() {
-        <span class="sketch blank"><Icon name={icons.pencil}/></span>
-      } else if @split is some(split) {
-        <svg class="sketch" viewBox="0 0 56 36" aria-hidden="true">
-          for part in Part.all {
-            <polyline
-              class={if part == session.duet.part { "you" } else { "partner" }}
-              points={sketch(split, part)}
-            />
-          }
-        </svg>
-      } else {
-        <span class="sketch flag"><Icon name={icons.flag}/></span>
-      }
-      <span class="words">
-        <b>{title}</b>
-        if record is some(speed) {
-          <span class="record" data-tip="Your fastest clean round without help, in pulses a minute">
-            "best {speed}"
-          </span>
+  <button
+    class="plain choice"
+    aria-label={title}
+    aria-pressed={session.duet.figure == figure}
+    on.click={composing.open(figure)}
+  >
+    if figure.is_silent() {
+      <span class="sketch blank"><Icon name={icons.pencil}/></span>
+    } else if @split is some(split) {
+      <svg class="sketch" viewBox="0 0 56 36" aria-hidden="true">
+        for part in Part.all {
+          <polyline
+            class={if part == session.duet.part { "you" } else { "partner" }}
+            points={sketch(split, part)}
+          />
         }
-        <small>{about}</small>
-      </span>
-    </button>
-  </li>
+      </svg>
+    } else {
+      <span class="sketch flag"><Icon name={icons.flag}/></span>
+    }
+    <span class="words">
+      <b>{title}</b>
+      if record is some(speed) {
+        <span class="record" data-tip="Your fastest clean round without help, in pulses a minute">
+          "best {speed}"
+        </span>
+      }
+      <small>{about}</small>
+    </span>
+  </button>
 }
 
 // A line through a part's strokes, with time running to the right.

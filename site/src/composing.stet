@@ -1,9 +1,8 @@
-// Your own figure, and links to figures.
+// Your own figures, and links to figures.
 import browser
 import router
 import widgets/toasts
 import ./figure { Figure }
-import ./library { blank_figure, preset_of }
 import ./saved
 import ./session
 
@@ -22,29 +21,17 @@ task open_the_link {
   }
 }
 
-// Whatever you change becomes your own figure. You have only one, so starting another can be
-// undone.
+// Whatever you change becomes one of your own figures.
 pub fn change_to(changed: Figure) {
-  earlier = copy saved.own_figure
-  is_yours = earlier == session.duet.figure
+  saved.change_figure(session.duet.figure, changed)
   open(changed)
-  if preset_of(changed) is not none {
-    // You've changed yours back into a preset, which is in the list already.
-    if is_yours { saved.set_own_figure(blank_figure) }
-    return
-  }
-
-  saved.set_own_figure(changed)
-  if not is_yours and earlier != changed and not earlier.is_silent() { offer_back(earlier) }
 }
 
-action offer_back(replaced: Figure) {
+pub action remove(own: Figure) {
   overlap if running
 
-  if await toasts.show_with_button("This replaces your earlier figure.", "Undo") {
-    saved.set_own_figure(replaced)
-    open(replaced)
-  }
+  saved.remove_figure(own)
+  if await toasts.show_with_button("Removed that figure.", "Undo") { saved.add_figure(own) }
 }
 
 pub action copy_link() {

@@ -1,12 +1,13 @@
-import test_tabs { BrowserTab, css, open_tab, wait }
+import random
+import test_tabs { BrowserTab, css, open_blank_tab, open_tab, wait }
 import ./figure { written }
-import ./library { Preset }
+import ./library { Preset, preset_of }
 import ./listening { Ear, heard }
 import ./speaker { Speaker }
 
 with test_tabs, Speaker = Ear {}
 
-fn chosen(tab: BrowserTab) -> List<Text> { tab.texts(css(".chooser [aria-pressed=true] b")) }
+fn chosen(tab: BrowserTab) -> List<Text> { tab.texts(css(".choice[aria-pressed=true] b")) }
 
 fn notation_in(tab: BrowserTab) -> Text { tab.address().cut('=').1 else "" }
 
@@ -24,7 +25,7 @@ fn own_figures() -> List<Text> {
   }
 
   visitor.close()
-  found.filter(notation => not written(notation).is_silent())
+  found
 }
 
 test "trying to untie the knot doesn't cost you the figure that you made" {
@@ -36,33 +37,25 @@ test "trying to untie the knot doesn't cost you the figure that you made" {
   expect own_figures() == ["1-4-2-4-3-5-3-5", "2-3-14-0-14-3-2-4"]
 }
 
-type Edit = toggle | shorten | lengthen
+const edits: List<Text> = ["Key 5 on pulse 1", "One pulse fewer", "One pulse more"]
 
-// What's opened before an edit. It may be just whatever is on show.
-type Start = same | preset(Preset) | yours | link
-
-test "in either of two tabs, an edit is kept and costs you no other figure" (
-  steps: List<(Bool, Start, Edit)>,
-) {
+// Opening a tab is slow, so this draws a few long sessions in place of many short ones.
+test "in either of two tabs, an edit is kept and costs you no other figure" {
   set_time_limit(2m)
+  var dice = random.new(each(1, 2, 3)), kept = List<Text>()
   tabs = [open_tab("/?figure=1-4-2-4-3-5"), open_tab("/?figure=1-4-2-4-3-5")]
-  var kept = List<Text>()
-  for (is_first, start, change) in steps[..min(steps.size, 4)] {
-    tab = tabs[if is_first { 0 } else { 1 }]
-    match start {
-      :same => {}
-      :preset(preset) => tab.click(preset.title)
-      :yours => if own_titles(tab).first() is some(title) { tab.click(title) }
-      :link => tab.visit("/?figure=2-5-0-1-4")
+  for _ in 0..24 {
+    tab = tabs[dice.below(2)]
+    titles = own_titles(tab)
+    match dice.below(6) {
+      0 => tab.click(Preset.all[dice.below(Preset.all.size)].title)
+      1 if not titles.is_empty() => tab.click(titles[dice.below(titles.size)])
+      2 => tab.visit("/?figure=2-5-0-1-4")
+      else => {}
     }
 
     before = notation_in(tab)
-    button = match change {
-      :toggle => "Key 5 on pulse 1"
-      :shorten => "One pulse fewer"
-      :lengthen => "One pulse more"
-    }
-
+    button = edits[dice.below(edits.size)]
     if tab.is_disabled(button) { continue }
     tab.click(button)
     after = written(notation_in(tab))
@@ -70,6 +63,7 @@ test "in either of two tabs, an edit is kept and costs you no other figure" (
     // The figure that was changed makes way for the new one, if there's anything new in it.
     if kept.find(before) is some(at) { _ = kept.remove(at) }
     if preset_of(after) is none and not after.is_silent() { kept.push(after.notation()) }
+    expect own_titles(tab).size == kept.size
   }
 
   expect own_figures().sorted() == kept.sorted()
@@ -78,10 +72,10 @@ test "in either of two tabs, an edit is kept and costs you no other figure" (
 test "a changed figure becomes yours, and is still there on another visit" {
   tab = open_tab("/")
   tab.click("Key 5 on pulse 6")
-  expect chosen(tab) == ["Your figure"] and heard() == ["hush", "you 5"]
+  expect chosen(tab) == ["Your figure 1"] and heard() == ["hush", "you 5"]
   tab.visit("/")
   expect chosen(tab) == ["Stepping stones"]
-  tab.click("Your figure")
+  tab.click("Your figure 1")
   expect tab.address() == "/?figure=1-4-2-4-3-5-3-5"
 }
 
@@ -89,28 +83,48 @@ test "changing it back leaves just the preset" {
   tab = open_tab("/")
   tab.click("Key 5 on pulse 6")
   tab.click("Key 5 on pulse 6")
-  expect chosen(tab) == ["Stepping stones"] and tab.is_visible("Empty, for you to fill.")
+  expect chosen(tab) == ["Stepping stones"] and own_figures() == []
 }
 
-test "your figure starts empty, and filling it replaces nothing" {
+test "a new figure starts empty, and is yours from its first note" {
   tab = open_tab("/")
-  tab.click("Your figure")
+  tab.click("New figure")
   expect tab.has_text(css(".coach"), "no notes yet") and tab.is_disabled("Listen")
   tab.click("Key 2 on pulse 3")
-  expect tab.address() == "/?figure=0-0-2-0-0-0-0-0" and not tab.is_visible("Undo")
-  expect chosen(tab) == ["Your figure"] and tab.has_text(css(".coach"), "Strike key 2")
+  expect tab.address() == "/?figure=0-0-2-0-0-0-0-0"
+  expect chosen(tab) == ["Your figure 1"] and tab.has_text(css(".coach"), "Strike key 2")
 }
 
-test "replacing your figure can be undone" {
+test "a figure that's edited through another of yours leaves that one alone" {
   tab = open_tab("/")
   tab.click("Key 5 on pulse 6")
-  tab.click("One pulse more")
-  expect not tab.is_visible("Undo")
-  tab.click("Braid")
-  tab.click("One pulse fewer")
-  tab.click("One pulse fewer")
+  tab.click("Stepping stones")
+  for key in [5, 1] { tab.click("Key {key} on pulse 6") }
+  expect own_figures() == ["1-4-2-4-3-15-3-5", "1-4-2-4-3-5-3-5"]
+}
+
+test "removing a figure takes just that one, and Undo brings it back beside any newer one" {
+  tab = open_tab("/")
+  for title in ["Stepping stones", "Braid"] {
+    tab.click(title)
+    tab.click("One pulse more")
+  }
+
+  tab.click("Remove your figure 1")
+  expect own_figures() == ["2-3-4-2-4-3-2-4-0"]
+  tab.click("Key 5 on pulse 9")
   tab.click("Undo")
-  expect chosen(tab) == ["Your figure"] and tab.address() == "/?figure=1-4-2-4-3-5-3-5-0"
+  expect own_figures() == ["2-3-4-2-4-3-2-4-5", "1-4-2-4-3-0-3-5-0"]
+}
+
+test "the one figure that an earlier version saved is still yours, until you remove it" {
+  tab = open_blank_tab()
+  tab.store(:local, "bronze-pairs-figure", `"1-5-2-4"`)
+  tab.visit("/")
+  tab.click("Key 5 on pulse 6")
+  expect own_figures() == ["1-5-2-4", "1-4-2-4-3-5-3-5"]
+  tab.click("Remove your figure 1")
+  expect own_figures() == ["1-4-2-4-3-5-3-5"]
 }
 
 test "a copied link opens the same figure for a friend" {

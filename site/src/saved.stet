@@ -2,7 +2,8 @@
 import json { Json }
 import storage
 import ./figure { Figure }
-import ./library { Preset, blank_figure }
+import ./library { Preset }
+import ./shelf { Shelf }
 import ./tuning { Shimmer, usual_shimmer }
 
 data Settings { shimmer: Shimmer = usual_shimmer, is_helped: Bool = false }
@@ -18,10 +19,12 @@ live settings = storage.slot("bronze-pairs-settings", Settings {})
 
 live records = storage.slot("bronze-pairs-records", Records {})
 
-// Your own figure, in its notation.
-live own_notation = storage.slot("bronze-pairs-figure", "")
+// An earlier version of the page kept just one figure, which is the first on the shelf.
+live only_figure = storage.slot("bronze-pairs-figure", "")
 
-pub live own_figure = figure.parse(@own_notation.value) else blank_figure
+live own_shelf = storage.slot("bronze-pairs-shelf", shelf_with(@only_figure.value))
+
+pub live own_figures = @own_shelf.value.figures()
 pub live shimmer: Shimmer = @settings.value.shimmer
 pub live is_helped = @settings.value.is_helped
 
@@ -29,7 +32,17 @@ pub fn set_shimmer(rate: Shimmer) { @settings.change(it => it.shimmer = rate) }
 
 pub fn set_helped(is_on: Bool) { @settings.change(it => it.is_helped = is_on) }
 
-pub fn set_own_figure(own: Figure) { @own_notation.set(own.notation()) }
+fn shelf_with(notation: Str) -> Shelf {
+  var first = Shelf()
+  if figure.parse(notation) is some(own) { first.add(own) }
+  first
+}
+
+pub fn add_figure(own: Figure) { @own_shelf.change(it => it.add(own)) }
+
+pub fn remove_figure(own: Figure) { @own_shelf.change(it => it.remove(own)) }
+
+pub fn change_figure(from: Figure, to: Figure) { @own_shelf.change(it => it.change(from, to)) }
 
 pub fn record_of(preset: Preset) -> Int? { @records.value.speeds.get(preset.name) }
 
