@@ -103,6 +103,12 @@ test "a figure that's edited through another of yours leaves that one alone" {
   expect own_figures() == ["1-4-2-4-3-15-3-5", "1-4-2-4-3-5-3-5"]
 }
 
+test "a slip on One pulse fewer doesn't cost your figure its last notes" {
+  tab = open_tab("/")
+  for button in ["Key 1 on pulse 8", "One pulse fewer", "One pulse more"] { tab.click(button) }
+  expect own_figures() == ["1-4-2-4-3-0-3-15"]
+}
+
 test "removing a figure takes just that one, and Undo brings it back beside any newer one" {
   tab = open_tab("/")
   for title in ["Stepping stones", "Braid"] {
