@@ -109,6 +109,19 @@ test "a slip on One pulse fewer doesn't cost your figure its last notes" {
   expect own_figures() == ["1-4-2-4-3-0-3-15"]
 }
 
+test "however far a figure is cut short and changed, it grows back with its own notes" {
+  cut = each(1, 2, 7, 12)
+  tab = open_tab("/?figure=1-2-4-1-2-4-2-3-5-3-2-5-4-0-14-3")
+  for _ in 0..cut { tab.click("One pulse fewer") }
+  tab.click("Key 5 on pulse 1")
+  for _ in 0..cut { tab.click("One pulse more") }
+  expect notation_in(tab) == "15-2-4-1-2-4-2-3-5-3-2-5-4-0-14-3"
+
+  // They aren't given to another figure.
+  for button in ["One pulse fewer", "Braid", "One pulse more"] { tab.click(button) }
+  expect notation_in(tab) == "2-3-4-2-4-3-2-4-0"
+}
+
 test "removing a figure takes just that one, and Undo brings it back beside any newer one" {
   tab = open_tab("/")
   for title in ["Stepping stones", "Braid"] {
