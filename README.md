@@ -19,6 +19,7 @@ needs https or localhost.
 - **Listen** plays both parts. **Stop my keys for me** does your damping while you learn a part.
 - Change any note in the grid to make your own figure, of 4 to 16 pulses. It's kept under **Your
   figures** until you remove it. The address names the figure, so you can send it to a friend.
+  Pulses that you cut off come back as you lengthen it, until you open another figure or leave.
 - The browser remembers the shimmer, the help, your figures, and your fastest clean round of each
   preset without help.
 

@@ -2,12 +2,20 @@
 import browser
 import router
 import widgets/toasts
-import ./figure { Figure }
+import ./figure { Chord, Figure }
 import ./saved
 import ./session
 
-// The address always names the figure, so it outlasts a reload and can be sent to a friend.
+// The pulses that have been cut from the figure on show, with the latest last.
+var cut_off: List<Chord> = []
+
 pub fn open(figure: Figure) {
+  @cut_off.clear()
+  show(figure)
+}
+
+// The address names the figure, so it outlasts a reload and can be sent to a friend.
+fn show(figure: Figure) {
   session.choose(figure)
   router.replace("?figure={figure.notation()}")
 }
@@ -24,7 +32,19 @@ task open_the_link {
 // Whatever you change becomes one of your own figures.
 pub fn change_to(changed: Figure) {
   saved.change_figure(session.duet.figure, changed)
-  open(changed)
+  show(changed)
+}
+
+pub fn shorten() {
+  size = session.duet.figure.size()
+  @cut_off.push(session.duet.figure.pulses[size - 1])
+  change_to(session.duet.figure.resized(size - 1))
+}
+
+// Brings back the pulse that was last cut off, or else adds a rest.
+pub fn lengthen() {
+  chord = @cut_off.pop() else []
+  change_to(Figure { pulses: session.duet.figure.pulses + [chord] })
 }
 
 pub action remove(own: Figure) {

@@ -57,8 +57,6 @@ fn toggle(pulse: Int, key: Key) {
   if is_new and not session.duet.is_listening() { session.audition(key) }
 }
 
-fn resize(pulses: Int) { composing.change_to(session.duet.figure.resized(pulses)) }
-
 pub view Editor() {
   <section aria-labelledby="notes">
     <header>
@@ -67,7 +65,7 @@ pub view Editor() {
         class="ghost icon small"
         aria-label="One pulse fewer"
         disabled={@size == fewest_pulses}
-        on.click={resize(@size - 1)}
+        on.click={composing.shorten()}
       >
         <Icon name={icons.minus}/>
       </button>
@@ -76,7 +74,7 @@ pub view Editor() {
         class="ghost icon small"
         aria-label="One pulse more"
         disabled={@size == most_pulses}
-        on.click={resize(@size + 1)}
+        on.click={composing.lengthen()}
       >
         <Icon name={icons.plus}/>
       </button>
