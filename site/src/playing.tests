@@ -17,3 +17,16 @@ test "with help, each stroke stops the key before it, even after a reload" {
   expect heard().filter(sound => sound.starts_with("you stop")) == ["you stop 1", "you stop 2"]
   expect tab.texts(css(".tally dd")) == ["120", "4", "0", "0"]
 }
+
+test "a round that was helped sets no record when another tab turns the help off" {
+  tab = open_tab("/")
+  tab.click("Stop my keys for me")
+  for letter in ["h", "j", "k", "k"] {
+    tab.press(letter)
+    wait(600ms)
+  }
+
+  tab.store(:local, "bronze-pairs-settings", `{"is_helped":false}`)
+  tab.press("h")
+  expect tab.texts(css(".record")) == []
+}
