@@ -1,5 +1,5 @@
 import test_tabs { css, open_tab, wait }
-import ./listening { Ear, heard }
+import ./listening { Ear, heard, play_stones }
 import ./speaker { Speaker }
 
 with test_tabs, Speaker = Ear {}
@@ -29,4 +29,21 @@ test "a round that was helped sets no record when another tab turns the help off
   tab.store(:local, "bronze-pairs-settings", `{"is_helped":false}`)
   tab.press("h")
   expect tab.texts(css(".record")) == []
+}
+
+test "wherever and whenever the help is switched, the run starts over and a record is all your own" {
+  (was_helped, is_here, strokes) = (each(true, false), each(true, false), each(1, 4))
+  tab = open_tab("/")
+  tab.set_frame_rate(10)
+  if was_helped { tab.click("Stop my keys for me") }
+  play_stones(tab, strokes, apart: 600ms)
+  if is_here {
+    tab.click("Stop my keys for me")
+  } else {
+    tab.store(:local, "bronze-pairs-settings", "\{\"is_helped\":{not was_helped}}")
+  }
+
+  expect tab.texts(css(".tally dd")) == ["–", "0", "0", "0"]
+  play_stones(tab, strokes: 5, apart: 800ms)
+  expect tab.texts(css(".record")) == if was_helped { ["best 150"] } else { [] }
 }
