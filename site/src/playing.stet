@@ -20,7 +20,7 @@ pub view Playing() {
         type="checkbox"
         role="switch"
         checked={saved.is_helped}
-        on.change={session.set_helped(checked)}
+        on.change={saved.set_helped(checked)}
       />
       "Stop my keys for me"
     </label>

@@ -58,12 +58,6 @@ pub fn take_part(part: Part) { begin(@duet.figure, part, @duet.is_listening()) }
 
 pub fn start_over() { choose(@duet.figure) }
 
-// This starts over, so that a run is either all helped or all your own.
-pub fn set_helped(is_on: Bool) {
-  saved.set_helped(is_on)
-  start_over()
-}
-
 pub fn toggle_listening() { begin(@duet.figure, @duet.part, not @duet.is_listening()) }
 
 pub fn set_listening_speed(speed: Int) {
@@ -77,6 +71,15 @@ fn begin(take figure: Figure, part: Part, is_listening: Bool) {
   if is_listening { @duet.listen(listening_paces[@listening_speed], @now) }
   @lag = 0.0
   Speaker.play([Cue { gesture: :hush, time: @now }])
+}
+
+// A run is either all helped or all your own, even if it's another tab that switches the help.
+task start_over_as_help_changes {
+  loop {
+    was_helped = saved.is_helped
+    await until saved.is_helped != was_helped
+    start_over()
+  }
 }
 
 task keep_time {
