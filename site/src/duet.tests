@@ -224,3 +224,9 @@ test "the gong sounds even if you hurry past it" {
   _ = duet.strike(5, 0)
   expect told(duet.strike(5, 200)) == ["200 gong", "200 you 5"]
 }
+
+test "a wrong key before a late entry is marked just under the line" {
+  var duet = Duet(written("1-1-0-1-0-1-0-5"), :high)
+  _ = duet.strike(2, 0)
+  expect duet.place(0) == 7.0 and duet.trail.notes[0].stroke.pulse == 6
+}
