@@ -230,3 +230,19 @@ test "a wrong key before a late entry is marked just under the line" {
   _ = duet.strike(2, 0)
   expect duet.place(0) == 7.0 and duet.trail.notes[0].stroke.pulse == 6
 }
+
+test "however you play, each key is marked within a pulse of the line as you strike it" (
+  length: Length,
+  notes: List<(u8, Key)>,
+  part: Part,
+  strokes: List<(Key, u8)>,
+) {
+  set_time_limit(2m)
+  var duet = Duet(figure_with(length, notes), part), now = 0
+  for (key, wait) in strokes[..min(strokes.size, 20)] {
+    now += 8 * Int(wait)
+    _ = duet.strike(key, now)
+    note = duet.trail.ringing(:you).last() else panic("the key is ringing")
+    expect note.stroke.key == key and (duet.place(now) - F64(note.stroke.pulse)).abs() <= 1.0
+  }
+}
