@@ -180,8 +180,9 @@ fn Duet.answer(edit self, key: Key, now: Time) -> List<Cue> {
 
   before = copy @follower?.beat
   pulse = @hear(key, now) else {
-    stray = Stroke { player: :you, key, pulse: before?.pulse else -1, time: now, is_stray: true }
-    return @sound(stray)
+    // Until you begin, the river waits at your first stroke.
+    latest = before?.pulse else (@follower?.next_stroke() else 0) - 1
+    return @sound(Stroke { player: :you, key, pulse: latest, time: now, is_stray: true })
   }
 
   @hurry(before?.pulse else pulse - 1, pulse, now) + @land(key, Beat { pulse, time: now })
