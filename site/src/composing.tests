@@ -166,3 +166,9 @@ test "a broken link says so, and opens the first figure" {
   expect tab.has_text(css(".toasts"), "That link has no figure")
     and chosen(tab) == ["Stepping stones"]
 }
+
+test "after a broken link, the link that's copied names the figure on show" {
+  tab = open_tab("/?figure=1-2-9")
+  tab.click("Copy a link to this figure")
+  expect tab.copied() == "https://page.test/?figure=1-4-2-4-3-0-3-5"
+}
