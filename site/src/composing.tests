@@ -155,6 +155,19 @@ test "a copied link opens the same figure for a friend" {
   expect chosen(friend) == ["Long river"]
 }
 
+test "however you came to a figure, the link that's copied names it and nothing else" {
+  (query, notation) = each(
+    ("", "1-4-2-4-3-0-3-5"),
+    ("?figure=", "1-4-2-4-3-0-3-5"),
+    ("?figure=41-2-0-3", "14-2-0-3"),
+    ("?from=mail&figure=1-5-2-4", "1-5-2-4"),
+  )
+
+  tab = open_tab("/{query}")
+  tab.click("Copy a link to this figure")
+  expect tab.copied() == "https://page.test/?figure={notation}"
+}
+
 test "a link to a figure that can't be split is flagged" {
   tab = open_tab("/?figure=14-2-2-2")
   expect tab.has_text(css(".coach"), "can't be split. The turns don't come out even")
