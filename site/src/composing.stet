@@ -14,11 +14,13 @@ pub fn open(figure: Figure) {
   show(figure)
 }
 
-// The address names the figure, so it outlasts a reload and can be sent to a friend.
 fn show(figure: Figure) {
   session.choose(figure)
-  router.replace("?figure={figure.notation()}")
+  name_in_address(figure)
 }
+
+// The figure then outlasts a reload, and can be sent to a friend.
+fn name_in_address(figure: Figure) { router.replace("?figure={figure.notation()}") }
 
 task open_the_link {
   notation = router.query("figure") else return
@@ -57,6 +59,8 @@ pub action remove(own: Figure) {
 pub action copy_link() {
   skip if running
 
+  // The address that you came by may have no figure in it, or a broken one.
+  name_in_address(session.duet.figure)
   if await Clipboard.write(window.location.href) {
     toasts.show("Copied a link to this figure.", kind: :success)
   } else {
