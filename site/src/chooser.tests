@@ -1,4 +1,4 @@
-import test_tabs { css, open_tab, wait }
+import test_tabs { BrowserTab, css, open_tab, wait }
 import ./listening { Ear, heard, play_stones }
 import ./speaker { Speaker }
 
@@ -81,4 +81,17 @@ test "listening, being helped and not damping set no record" {
   tab.click("Stop my keys for me")
   play_stones(tab, strokes: 6, apart: 600ms)
   expect tab.has_text(css(".coach"), "clean round") and tab.count(css(".record")) == 0
+}
+
+fn tab_with_a_record() -> BrowserTab {
+  tab = open_tab("/")
+  tab.store(:local, "bronze-pairs-records", `{"speeds":{"braid":240}}`)
+  tab
+}
+
+test "the keyboard can find out what a record means" {
+  tab = tab_with_a_record()
+  tab.press_in("Stepping stones", "tab")
+  wait(1s)
+  expect tab.is_focused("Braid") and tab.has_text(css("body"), "fastest clean round without help")
 }
