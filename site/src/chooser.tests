@@ -95,3 +95,10 @@ test "the keyboard can find out what a record means" {
   wait(1s)
   expect tab.is_focused("Braid") and tab.has_text(css("body"), "fastest clean round without help")
 }
+
+test "every tooltip on the page is on a control that Tab reaches" {
+  tab = tab_with_a_record()
+  tab.click("One pulse more")
+  expect tab.count(css("[data-tip]")) >= 3
+  expect tab.texts(css("[data-tip]:is(:not(button, input), [tabindex='-1'])")) == []
+}
