@@ -57,6 +57,7 @@ view Choice(title: Str, about: Str, figure: Figure, record: Int? = none) {
     class="plain choice"
     aria-label={title}
     aria-pressed={session.duet.figure == figure}
+    data-tip={record.map(speed => "Your fastest clean round without help: {speed} pulses a minute")}
     on.click={composing.open(figure)}
   >
     if figure.is_silent() {
@@ -75,11 +76,7 @@ view Choice(title: Str, about: Str, figure: Figure, record: Int? = none) {
     }
     <span class="words">
       <b>{title}</b>
-      if record is some(speed) {
-        <span class="record" data-tip="Your fastest clean round without help, in pulses a minute">
-          "best {speed}"
-        </span>
-      }
+      if record is some(speed) { <span class="record">"best {speed}"</span> }
       <small>{about}</small>
     </span>
   </button>
