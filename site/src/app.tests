@@ -6,7 +6,7 @@ with test_tabs, Speaker = Ear {}
 const screens: List<(Int, Int)> = [
   // Phones held upright, and then sideways. A browser's own bars take some of the height.
   (360, 640), (375, 550), (320, 480),
-  (844, 390), (932, 430), (740, 360), (667, 330), (568, 320),
+  (844, 390), (932, 430), (740, 360), (667, 330), (568, 320), (480, 320),
   // A tablet, and windows that are either side of where the layout changes.
   (820, 1100), (410, 620), (410, 621), (760, 560), (760, 761), (1060, 559), (1060, 560),
   (1366, 500), (1366, 640),
