@@ -98,6 +98,10 @@ fn layout_faults(tab: BrowserTab, height: Int) -> List<Text> {
     faults.push("the river has no room for the next two pulses")
   }
 
+  if tab.bounding_box(css(".now")).y > tab.bounding_box(css(".instrument")).y {
+    faults.push("the line is behind the keys")
+  }
+
   faults
 }
 
@@ -108,6 +112,20 @@ test "the page fits, with the keys in sight and each lane over its key" {
     tab.resize(width, height)
     expect layout_faults(tab, height).map(fault => "{width} by {height}: {fault}") == []
   }
+}
+
+test "the page fits any small window, from 320 by 320 up" {
+  set_time_limit(3m)
+  tab = open_tab("/?figure=1-2-4-1-2-4-2-3-5-3-2-5-4-2-4-3")
+  var faults = List<Text>()
+  for width in [320, 380, 439, 440, 490, 539, 540] {
+    for height in [320, 360, 420, 421, 480, 559] {
+      tab.resize(width, height)
+      faults += layout_faults(tab, height).map(fault => "{width} by {height}: {fault}")
+    }
+  }
+
+  expect faults == []
 }
 
 test "nothing breaks under random use" {
