@@ -65,8 +65,8 @@ the calls that return. These are **only tested**:
   proved to mark just the missed notes, but that they add up is tested.
 - That the reason given for a flag is true, on every rhythm of four to six pulses and on generated
   longer ones.
-- That the keys, the tally, the coach and the next two pulses are in sight, at 18 sizes of screen,
-  with phones held both ways.
+- That the keys, the tally, the coach and the next two pulses are in sight, at 61 sizes of window
+  from 320 by 320 up, with phones held both ways. The smallest have no room for what was played.
 - Keys left ringing, records, saving, links, and that nothing else panics.
 
 **Nothing checks** the room's echo, and nobody has judged the sound by ear.

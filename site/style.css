@@ -71,7 +71,7 @@ main {
 
 .settings { grid-area: settings; display: grid; gap: 22px; align-content: start; font-size: 14px; }
 
-.water { position: relative; flex: 1; }
+.water { position: relative; flex: 1; container-type: size; overflow: clip; }
 
 @media (max-width: 1060px) {
   main {
@@ -95,21 +95,21 @@ main {
   (max-width: 760px) and (max-height: 620px),
   (max-width: 760px) and (max-height: 760px) and (min-aspect-ratio: 2/3) {
   main {
-    grid-template: "stage" "title" "figures" "settings" / minmax(0, clamp(400px, 80svh, 540px));
+    grid-template: "stage" "title" "figures" "settings" / minmax(0, clamp(min(400px, 95svh), 80svh, 540px));
     padding: 8px 12px 32px;
   }
   .stage { position: static; height: max(260px, 100svh - 16px); }
 }
 
 /* On a phone held sideways, the tally and the coach stand beside the river. */
-@media (max-height: 559px) and (min-width: 540px) {
+@media (max-height: 559px) and (min-width: 540px), (max-height: 420px) and (min-width: 440px) {
   main { grid-template-columns: minmax(0, 820px); }
   .stage {
     display: grid;
     grid-template:
       "transport water" auto
       "coach water" minmax(0, 1fr)
-      "coach keys" auto / minmax(190px, 1fr) minmax(0, 108svh);
+      "coach keys" auto / minmax(clamp(140px, 50vw - 80px, 190px), 1fr) minmax(0, 108svh);
     column-gap: 16px;
   }
   .stage > .transport { grid-area: transport; }

@@ -1,11 +1,13 @@
 /* The picture is cropped at its top. It's never taller than its own shape, or its lanes would leave
-   their keys. */
+   their keys. Where there's no room for six pulses, it gives up its past before the notes to come.
+   A pulse is 9.2cqw high. */
 .river {
+  --sunk: clamp(0px, 55cqw - 100cqh, 26cqw);
   position: absolute;
-  bottom: 0;
+  bottom: calc(-1 * var(--sunk));
   width: 100%;
   height: auto;
-  max-height: 100%;
+  max-height: calc(100% + var(--sunk));
   mask-image: linear-gradient(transparent, #000 22%);
   user-select: none;
 }

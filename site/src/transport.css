@@ -24,7 +24,7 @@ button { flex: none; }
 }
 
 /* Beside the river, there's only a narrow column. */
-@media (max-height: 559px) and (min-width: 540px) {
+@media (max-height: 559px) and (min-width: 540px), (max-height: 420px) and (min-width: 440px) {
   .transport { flex-wrap: wrap; gap: 10px 6px; }
   .tally { display: grid; flex-basis: 100%; grid-template-columns: 1fr 1fr; margin: 0; }
   input { flex-basis: 100%; }
