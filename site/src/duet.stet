@@ -63,6 +63,16 @@ pub fn Duet.listen(edit self, pace: Pace, now: Time) {
 pub fn Duet.is_listening(self) -> Bool { @follower is some(follower) and follower.part is none }
 
 pub fn Duet.set_pace(edit self, pace: Pace) {
+  // A new speed doesn't lose the place, or change who plays.
+  claim @figure == old @figure and @part == old @part
+  claim if old @follower is some(was) {
+    @follower is some(follower)
+      and follower.pace == pace
+      and follower.beat == was.beat
+      and follower.part == was.part
+      and identical(follower.split, was.split)
+  }
+
   if edit @follower is some(follower) { follower.set_pace(pace) }
 }
 
@@ -101,14 +111,7 @@ pub fn Duet.is_still(self, now: Time) -> Bool {
 
 // Plays the pulses that have fallen due.
 pub fn Duet.advance(edit self, now: Time) -> List<Cue> {
-  claim has_counted(old self, self, now, result)
-
-  // It stops only at a stroke of yours, or at a pulse that isn't due yet.
-  claim if @follower is some(follower) and follower.beat is some(beat) {
-    beat.time + follower.pace > now + lead
-      or (follower.part is not none
-        and key_for(follower.split, @part, :you, beat.pulse + 1) is not none)
-  }
+  claim has_counted(old self, self, now, result) and is_caught_up(self, now)
 
   var cues = List<Cue>()
   while @step(now) is some(beat) {
@@ -119,6 +122,15 @@ pub fn Duet.advance(edit self, now: Time) -> List<Cue> {
 
   @trail.age(now, @place(now))
   cues
+}
+
+// Your partner has stopped only at a stroke of yours, or at a pulse that isn't due yet.
+spec fn is_caught_up(duet: Duet, now: Time) -> Bool {
+  follower = duet.follower else return true
+  beat = follower.beat else return true
+  beat.time + follower.pace > now + lead
+    or (follower.part is not none
+      and key_for(follower.split, duet.part, :you, beat.pulse + 1) is not none)
 }
 
 // The cues sound every pulse that has been counted between these two states, just as it's written.
@@ -152,6 +164,7 @@ spec fn has_counted(before: Duet, after: Duet, now: Time, cues: [Cue]) -> Bool {
 pub fn Duet.strike(edit self, key: Key, now: Time) -> List<Cue> {
   claim any caught_up: Duet, counted: List<Cue>, answered: List<Cue> {
     has_counted(old self, caught_up, now, counted)
+      and is_caught_up(caught_up, now)
       and has_answered(caught_up, self, key, now, answered)
       and result == counted + answered
   }
@@ -223,7 +236,7 @@ pub fn Duet.damp_all_but(edit self, key: Key, now: Time) -> List<Cue> {
 
 pub fn Duet.damp(edit self, key: Key, now: Time) -> List<Cue> {
   claim result.last() == Cue { gesture: :damp(:you, key), time: now }
-  claim has_counted(old self, self, now, result[..result.size - 1])
+  claim has_counted(old self, self, now, result[..result.size - 1]) and is_caught_up(self, now)
 
   @advance(now) + @stop(:you, key, @place(now), now)
 }
