@@ -55,7 +55,8 @@ the calls that return. These are **only tested**:
   speaker. That it draws the parts that were found, and shows the flag for a refused figure.
 - That the real speaker plays those cues. test/sound.mjs records the built page, and hears both
   players, the gong, the stops, a new rate on a ringing key, and a cue that waits for its time. It
-  also holds the sound, as a phone call does, and hears no stale stroke afterward.
+  also holds the sound, as a phone call does, and hears no stale stroke afterward. It measures how
+  loud the room's echo is, and nothing else about it.
 - That the sound really swells at the chosen rate. Tests count the swells in the samples of both
   players' keys and of the gong, at three rates.
 - That your partner stops each key at the next one, and not before.
@@ -69,7 +70,7 @@ the calls that return. These are **only tested**:
   from 320 by 320 up, with phones held both ways. The smallest have no room for what was played.
 - Keys left ringing, records, saving, links, and that nothing else panics.
 
-**Nothing checks** the room's echo, and nobody has judged the sound by ear.
+Nobody has judged the sound by ear.
 
 To check them all, run `stet prove --thorough` and `stet test --thorough --scripts`.
 

@@ -26,6 +26,13 @@ function tapTheSynthesizer() {
     return connect.call(this, target)
   }
 
+  // Whatever else goes to the speakers is the room's echo.
+  const echoes = []
+  AudioNode.prototype.connect = function (target) {
+    if (target === this.context.destination) echoes.push(this)
+    return connect.call(this, target)
+  }
+
   async function listenTo(synthesizer, context) {
     await context.audioWorklet.addModule("/recorder.js")
     const analyser = new AnalyserNode(context, { fftSize: 32768, smoothingTimeConstant: 0 })
@@ -34,6 +41,13 @@ function tapTheSynthesizer() {
 
     const tape = [], inAMillisecond = context.sampleRate / 1000
     tap.port.onmessage = ({ data }) => tape.push(...data)
+
+    let echoEnergy = 0
+    const echoTap = new AudioWorkletNode(context, "recorder", { numberOfOutputs: 0 })
+    const energy = samples => samples.reduce((sum, sample) => sum + sample * sample, 0)
+    for (const echo of echoes) connect.call(echo, echoTap)
+    echoTap.port.onmessage = ({ data }) => echoEnergy += energy(data)
+
     const length = () => Math.floor(tape.length / inAMillisecond)
     const between = (from, to) => tape.slice(Math.max(from, 0) * inAMillisecond, to * inAMillisecond)
 
@@ -45,6 +59,9 @@ function tapTheSynthesizer() {
         context.suspend()
       }),
       loudness: () => Math.max(...between(length() - 180, length()).map(Math.abs)),
+
+      // How loud the echo has been so far, as a share of the keys' own sound.
+      echo: () => Math.sqrt(echoEnergy / energy(tape)),
 
       peakSince: from => between(from, length()).reduce((peak, sample) => Math.max(peak, Math.abs(sample)), 0),
 
@@ -272,6 +289,16 @@ const scenes = {
 
     // The last three pulses may still sound.
     assert.ok(peak < 0.75, `the sound came back at ${peak} of the greatest loudness`)
+    return page
+  },
+
+  async "the room's echo is there, and far softer than the keys"(open) {
+    const page = await begin(open, { shimmer: 60 })
+    for (const letter of "hjkl") await page.press(letter)
+    const from = await page.ask("ear.length()")
+    await page.until("a second of sound", () => page.ask(`ear.length() > ${from + 1000}`))
+    const share = await page.ask("ear.echo()")
+    assert.ok(0.03 < share && share < 0.12, `the echo was ${share} as loud as the keys`)
     return page
   },
 

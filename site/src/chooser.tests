@@ -68,6 +68,16 @@ test "a figure keeps your fastest clean round" {
   expect tab.count(css("li:first-child .record")) == 1
 }
 
+test "a better record from another tab stands, even before this tab has heard of it" {
+  tab = open_tab("/")
+  tab.set_frame_rate(10)
+  tab.store(:local, "bronze-pairs-records", `{"speeds":{"stones":300,"braid":90}}`, is_heard: false)
+  expect tab.count(css(".record")) == 0
+  play_stones(tab, strokes: 5, apart: 600ms)
+  tab.reload()
+  expect tab.texts(css(".record")) == ["best 300", "best 90"]
+}
+
 test "listening, being helped and not damping set no record" {
   tab = open_tab("/")
   tab.set_frame_rate(10)
