@@ -10,6 +10,18 @@ invented, and each is a pair of bars that are tuned slightly apart. It synthesiz
 It's written in Stet, whose pages are experimental, and has been tried only in Chromium. Its sound
 needs https or localhost.
 
+## Questions for the owner
+
+- **May the players swap parts each round?** `14-2-2-2` is flagged, since each part has to repeat
+  with the figure. It could be played with parts that are two rounds long.
+- **Should there be a count-in?** Your partner can't know your pace until your second stroke. So if
+  you start at over about 250 pulses a minute, a note of theirs can count as a gap, though you kept
+  time.
+- **Should two keys at once favor the right one?** The first takes the pulse. If that's the wrong
+  one, the right note is marked as a gap, though it sounded less than 45 ms later.
+- **Should a sample note show as ringing?** The grid and the shimmer's slider each sound a key that
+  isn't part of the duet. It's left to die away, and neither the keys nor the river show it.
+
 ## Playing
 
 - **Strike** with `H` `J` `K` `L` `;`, and **stop** the key before with `A` `S` `D` `F` `G`. Those
@@ -21,7 +33,7 @@ needs https or localhost.
   figures** until you remove it. The address names the figure, so you can send it to a friend.
   Pulses that you cut off come back as you lengthen it, until you open another figure or leave.
 - The browser remembers the shimmer, the help, your figures, and your fastest clean round of each
-  preset without help.
+  preset without help. Switching the help, in any tab, starts the duet over.
 
 ## The rules
 
@@ -42,8 +54,8 @@ These are **proved**, for every figure, part, pace and rate that the page allows
 - Your first two strokes set the pace, later ones move it toward yours and never beyond, and a break
   leaves it alone. No pace from 60 to 1,500 ms a pulse is taken for a break.
 - The two bars of every pair, and of the gong, are tuned apart by exactly the chosen rate, and no
-  pair comes near its neighbor (`tuning.stet`). The synthesizer looks up every pair's pitches at the
-  rate that it was last given (`synth.stet`).
+  pair comes near its neighbor (`tuning.stet`). Whenever the synthesizer looks up a pair's pitches,
+  it's at the rate that it was last given (`synth.stet`).
 - The filter for stale cues drops only strokes and gongs, and never a stop (`cues.stet`).
 - Adding, changing or removing a figure leaves all of your other figures in the list that's to be
   saved (`shelf.stet`).
@@ -58,7 +70,7 @@ the calls that return. These are **only tested**:
   also holds the sound, as a phone call does, and hears no stale stroke afterward. It measures how
   loud the room's echo is, and nothing else about it.
 - That the sound really swells at the chosen rate. Tests count the swells in the samples of both
-  players' keys and of the gong, at three rates.
+  players' keys and of the gong, at three rates, and after a new rate is chosen.
 - That your partner stops each key at the next one, and not before.
 - That once your partner has your steady pace, the whole figure is heard on time, on generated
   figures and paces. How far each stroke moves the pace.
@@ -68,6 +80,7 @@ the calls that return. These are **only tested**:
   longer ones.
 - That the keys, the tally, the coach and the next two pulses are in sight, at 61 sizes of window
   from 320 by 320 up, with phones held both ways. The smallest have no room for what was played.
+- That a figure reads back as it was written, which that list relies on.
 - Keys left ringing, records, saving, links, and that nothing else panics.
 
 Nobody has judged the sound by ear.
