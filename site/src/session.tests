@@ -1,0 +1,94 @@
+// Slips, as the page shows them. Times are in milliseconds from your first stroke.
+import test_tabs { BrowserTab, css, open_tab, wait }
+import ./hands { Hand, letter_of }
+import ./listening { Ear, heard }
+
+with test_tabs, Speaker = Ear {}
+
+data Touch { hand: Hand, number: Key, time: Time }
+
+fn hit(key: Key, time: Time) -> Touch { Touch { hand: :strikes, number: key, time } }
+
+fn stop(key: Key, time: Time) -> Touch { Touch { hand: :damps, number: key, time } }
+
+// The low part is 2 . 1 . over and over, and the high part is . 4 . 4 . 5.
+fn open_rain() -> BrowserTab {
+  tab = open_tab("/?figure={Preset.rain.notation}")
+  tab.set_frame_rate(20)
+  tab
+}
+
+fn play(tab: BrowserTab, touches: [Touch], end: Time) {
+  var reached = 0
+  for touch in touches.filter(touch => touch.time <= end).sorted_by(touch => touch.time) {
+    wait(Duration.from_ms(touch.time - reached))
+    reached = touch.time
+    before = heard().size
+    tab.press(letter_of(touch.hand, touch.number).lower_ascii())
+    if touch.hand == :strikes { expect heard()[before..].has("you {touch.number}") }
+  }
+
+  wait(Duration.from_ms(end - reached))
+}
+
+// The low part at a stroke a second, but for the one at 2,000.
+const other_strokes: List<Touch> = [
+  hit(2, 0), hit(1, 1000), hit(1, 3000), hit(2, 4000), hit(1, 5000), hit(2, 6000), hit(1, 7000),
+]
+
+const stops: List<Touch> = [
+  stop(2, 1030), stop(1, 2030), stop(3, 2400), stop(2, 3030),
+  stop(1, 4030), stop(2, 5030), stop(1, 6030), stop(2, 7030),
+]
+
+fn tally(tab: BrowserTab) -> Text { tab.texts(css(".tally dd")).join(" / ") }
+
+fn lit(tab: BrowserTab) -> List<Text> { tab.texts(css(".next .numeral")) }
+
+fn expect_only_key_3_crossed(tab: BrowserTab) {
+  expect tab.count(css(".stray")) == 1
+  expect tab.attribute(css(".stray"), "d")?.starts_with("M 232 -190 ") == true
+}
+
+test "a slip that's corrected costs one gap, just as one that isn't" {
+  corrections: List<List<Touch>> = [[], [hit(2, 2045)], [hit(2, 2300)]]
+  tab = open_rain()
+  play(tab, other_strokes + stops + [hit(3, 2000)] + corrections[each(0..3)], end: 7000)
+  expect tally(tab) == "120 / 5 / 1 / 0"
+}
+
+test "a correction shows as played, and the slip keeps its cross and its gap" {
+  tab = open_rain()
+  play(tab, other_strokes + stops + [hit(3, 2000), hit(2, each(2045, 2300))], end: 2400)
+  expect_only_key_3_crossed(tab)
+  expect tab.count(css(".gap[cx='150'][cy='-184']")) == 1
+  expect tab.count(css(".you .struck[cx='138'][cy='-184']")) == 1
+  expect tally(tab) == "120 / 0 / 1 / 0"
+}
+
+test "a correction may come after your next stroke was due, but a dropped note comes first" {
+  (time, expected) =
+    each((3200, "120 / 0 / 1 / 0"), (4000, "120 / 1 / 3 / 0"), (9000, "120 / 0 / 1 / 0"))
+  tab = open_rain()
+  play(tab, other_strokes[..2] + stops + [hit(3, 2000), hit(2, time)], end: time)
+  expect tally(tab) == expected and lit(tab) == ["1"]
+}
+
+test "a slip has one correction at most" {
+  tab = open_rain()
+  play(tab, other_strokes + stops + [hit(3, 2000), hit(2, 2300), hit(2, 2600)], end: 2600)
+  expect tally(tab) == "150 / 0 / 2 / 0" and lit(tab) == ["2"]
+}
+
+test "the key of your next stroke is a correction only before halfway there" {
+  (time, expected, next) = each((3499, "120 / 0 / 1 / 0", "4"), (3500, "160 / 1 / 1 / 0", "5"))
+  tab = open_rain()
+  tab.click("The high part")
+  touches = [
+    hit(4, 0), hit(4, 1000), hit(5, 2000), stop(4, 2030),
+    hit(3, 3000), stop(5, 3030), stop(3, 3400), hit(4, time),
+  ]
+
+  play(tab, touches, end: time)
+  expect tally(tab) == expected and lit(tab) == [next]
+}
