@@ -1,3 +1,4 @@
+import random
 import ./figure { written }
 import ./library { Preset }
 import ./trail { Tally }
@@ -244,5 +245,56 @@ test "however you play, each key is marked within a pulse of the line as you str
     _ = duet.strike(key, now)
     note = duet.trail.ringing(:you).last() else panic("the key is ringing")
     expect note.stroke.key == key and (duet.place(now) - F64(note.stroke.pulse)).abs() <= 1.0
+  }
+}
+
+// What a correction must leave alone.
+fn progress(duet: Duet) -> (Beat?, Pace?, List<Gap>, Int, Int) {
+  (duet.follower?.beat, duet.pace(), duet.trail.gaps, duet.trail.tally.gaps, duet.trail.tally.run)
+}
+
+// Stops the key at once, so that only the notes count.
+fn tap(edit duet: Duet, key: Key, now: Time) {
+  expect keys_struck(duet.strike(key, now), now).has(key)
+  _ = duet.damp(key, now)
+}
+
+test "in any figure and at any pace, you go on after a correction just as you would without it" (
+  length: Length,
+  notes: List<(u8, Key)>,
+  part: Part,
+  pace: Pace,
+  seed: u32,
+) {
+  set_time_limit(2m)
+  var plain = Duet(figure_with(length, notes), part), dice = random.new(seed)
+  var corrected = copy plain
+  yours = List
+    .filled_by(5 * length, pulse => pulse)
+    .filter_map(pulse => plain.key_at(pulse, part).map(key => (pulse, key)))
+  for at in 1..yours.size {
+    ((pulse, right), (next, next_key)) = (yours[at - 1], yours[at])
+    (now, due) = (pace * pulse, pace * next)
+
+    // Two right strokes give the pace.
+    key = if at <= 2 { right } else { Key(1 + dice.below(5)) }
+    tap(edit plain, key, now)
+    tap(edit corrected, key, now)
+    expect progress(corrected) == progress(plain)
+
+    end = if next_key == right { (now + due + 1) / 2 } else { due }
+    times = [now + 45, now + dice.below(end - now), end - 1]
+    time = times[dice.below(3)]
+    for counted in now..due by pace {
+      _ = plain.advance(counted)
+      _ = corrected.advance(counted)
+      if key != right and max(now + 45, counted) <= time < min(end, counted + pace) {
+        _ = plain.advance(time)
+        tap(edit corrected, right, time)
+        expect corrected.trail.notes.last()?.stroke.is_stray == false
+      }
+
+      expect progress(corrected) == progress(plain)
+    }
   }
 }
