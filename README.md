@@ -102,6 +102,18 @@ To check them all, run `stet prove --thorough` and `stet test --thorough --scrip
   - **A dropped note is passed over.** If you strike the key of your stroke after next, within half
     a pulse of its time, your partner joins you there and the notes between are gaps. If your next
     stroke has that key too, it counts as that one.
+  - **A slip can be corrected.** If a wrong key has taken a pulse, and your following stroke is the
+    key that you missed, that's a correction, however late it comes. It sounds, takes no pulse,
+    leaves the pace alone and isn't marked as wrong. The slip keeps its mark and any gap, and your
+    clean run stays at 0. For damping, it's a stroke like any other. A slip has one at most.
+    - The rule for a dropped note comes first.
+    - If your next stroke has that key too, it's a correction only before halfway from the slip to
+      when that stroke is due, at your partner's pace.
+    - A key that comes less than 45 ms after a correction takes no pulse either, unless you're
+      carrying on. That's your next stroke's key from halfway on, or the rule for a dropped note.
+    - **This is a guess at what you meant,** from just the key and its time. If you meant that key
+      for your next stroke, your partner still waits for that stroke. A correction that falls under
+      either exception, or comes after a second wrong stroke, can still put you a stroke ahead.
   - **The pace** opens at 500 ms a pulse, and stays between 60 and 1,500. Your first two strokes set
     it. Each later one pulls it half of the way to yours, but slows it by a quarter at most.
   - **A break doesn't change the pace.** That's a stroke which is over three seconds later than your

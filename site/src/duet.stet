@@ -191,11 +191,20 @@ spec fn has_answered(before: Duet, after: Duet, key: Key, now: Time, cues: [Cue]
 fn Duet.answer(edit self, key: Key, now: Time) -> List<Cue> {
   claim has_answered(old self, self, key, now, result)
 
+  // A key that takes no pulse, such as a correction, adds no gap and leaves you no clean run.
+  claim if @follower?.beat == old @follower?.beat {
+    @trail.gaps == old @trail.gaps
+      and @trail.tally.gaps == old @trail.tally.gaps
+      and @trail.tally.run == 0
+  }
+
   before = copy @follower?.beat
+  mends_slip = @follower?.missed == key
   pulse = @hear(key, now) else {
     // Until you begin, the river waits at your first stroke.
     latest = before?.pulse else (@follower?.next_stroke() else 0) - 1
-    return @sound(Stroke { player: :you, key, pulse: latest, time: now, is_stray: true })
+    is_stray = not mends_slip
+    return @sound(Stroke { player: :you, key, pulse: latest, time: now, is_stray, mends_slip })
   }
 
   @hurry(before?.pulse else pulse - 1, pulse, now) + @land(key, Beat { pulse, time: now })

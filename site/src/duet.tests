@@ -212,7 +212,11 @@ test "however you play, each note of the figure that has gone by was struck or i
   for pulse in first..=(duet.follower?.beat?.pulse else -1) {
     for key in duet.chord_at(pulse) {
       is_struck = duet.trail.notes.any(note => {
-        note.stroke.pulse == pulse and note.stroke.key == key and not note.stroke.is_stray
+        stroke = note.stroke
+        stroke.pulse == pulse
+          and stroke.key == key
+          and not stroke.is_stray
+          and not stroke.mends_slip
       })
 
       expect is_struck != duet.trail.gaps.has(Gap { pulse, key })
@@ -268,7 +272,7 @@ test "in any figure and at any pace, you go on after a correction just as you wo
 ) {
   set_time_limit(2m)
   var plain = Duet(figure_with(length, notes), part), dice = random.new(seed)
-  var corrected = copy plain
+  var corrected = copy plain, corrected_at = 0, missed: Key? = none
   yours = List
     .filled_by(5 * length, pulse => pulse)
     .filter_map(pulse => plain.key_at(pulse, part).map(key => (pulse, key)))
@@ -276,8 +280,10 @@ test "in any figure and at any pace, you go on after a correction just as you wo
     ((pulse, right), (next, next_key)) = (yours[at - 1], yours[at])
     (now, due) = (pace * pulse, pace * next)
 
-    // Two right strokes give the pace.
-    key = if at <= 2 { right } else { Key(1 + dice.below(5)) }
+    // Two right strokes give the pace. A slip mustn't be a correction itself, or at once with one.
+    drawn = Key(1 + dice.below(5))
+    key = if at <= 2 or missed == drawn or now - corrected_at < 45 { right } else { drawn }
+    missed = if key == right { none } else { right }
     tap(edit plain, key, now)
     tap(edit corrected, key, now)
     expect progress(corrected) == progress(plain)
@@ -291,10 +297,46 @@ test "in any figure and at any pace, you go on after a correction just as you wo
       if key != right and max(now + 45, counted) <= time < min(end, counted + pace) {
         _ = plain.advance(time)
         tap(edit corrected, right, time)
+        corrected_at = time
         expect corrected.trail.notes.last()?.stroke.is_stray == false
       }
 
       expect progress(corrected) == progress(plain)
     }
   }
+}
+
+// The low part is 2 . 1 . over and over. Key 3 has just taken pulse 4 from key 2, at 2,000.
+fn slipped() -> Duet {
+  var duet = Duet(Preset.rain.figure(), :low)
+  tap(edit duet, 2, 0)
+  tap(edit duet, 1, 1000)
+  _ = duet.strike(3, 2000)
+  duet
+}
+
+test "the wrong key has to be stopped within 0.7 seconds of its correction" {
+  var duet = slipped()
+  expect told(duet.strike(2, 2300)) == ["2300 you 2"]
+  _ = duet.advance(3000)
+  expect duet.trail.tally == Tally { gaps: 1 }
+  _ = duet.advance(3001)
+  expect duet.trail.tally == Tally { gaps: 1, left_ringing: 1 }
+}
+
+test "a slip or its correction may be two keys at once" {
+  var duet = slipped()
+  tap(edit duet, 4, 2020)
+  tap(edit duet, 2, 2300)
+  tap(edit duet, each(1, 2, 3), 2344)
+  expect duet.follower?.beat == Beat { pulse: 4, time: 2000 } and duet.trail.tally.gaps == 1
+  tap(edit duet, 1, 2345)
+  expect duet.follower?.beat == Beat { pulse: 6, time: 2345 }
+}
+
+test "a slip can't be corrected once you've gone on" {
+  var duet = slipped()
+  tap(edit duet, each(1, 3), 3000)
+  tap(edit duet, 2, 3300)
+  expect duet.follower?.beat == Beat { pulse: 8, time: 3300 }
 }

@@ -31,9 +31,13 @@ pub type Follower {
   pub readonly pace: Pace = opening_pace,
   // The latest pulse that has sounded. There's none until you begin.
   pub readonly beat: Beat? = none,
+  pub readonly is_pace_set: Bool = false,
   // Your latest stroke that fell on a pulse.
   pub readonly your_beat: Beat? = none,
-  pub readonly is_pace_set: Bool = false,
+  // The key that was due on that pulse, if a wrong one took it and you haven't struck it since.
+  pub readonly missed: Key? = none,
+  // When your latest stroke began, whether or not it fell on a pulse.
+  pub readonly struck_at: Time? = none,
 }
   // Your partner is never behind your latest stroke, and doesn't begin without you.
   claim if @your_beat is some(yours) { @beat is some(beat) and yours.pulse <= beat.pulse }
@@ -53,6 +57,8 @@ pub spec fn Follower.is_as(self, earlier: Follower) -> Bool {
     and @pace == earlier.pace
     and @your_beat == earlier.your_beat
     and @is_pace_set == earlier.is_pace_set
+    and @missed == earlier.missed
+    and @struck_at == earlier.struck_at
 }
 
 pub fn Follower.set_pace(edit self, pace: Pace) { @pace = pace }
@@ -137,15 +143,25 @@ pub fn Follower.step(edit self, now: Time, lead: Int) -> Beat? {
 }
 
 // Returns the pulse that your stroke falls on. Once you've begun, a wrong key takes its pulse just
-// as the right one would, so a slip doesn't stop the music.
+// as the right one would, so a slip doesn't stop the music. Its correction takes none.
 pub fn Follower.hear(edit self, key: Key, now: Time) -> Int? {
   spec reached = old @beat?.pulse else -1
+  spec is_at_once = old @struck_at is some(time) and now - time < 45
   claim @split == old @split and @part == old @part
   claim if result is some(pulse) {
     @beat == Beat { pulse, time: now } and @your_beat == @beat
   } else {
-    identical(self, old self)
+    identical(self, Follower { ..old self, missed: @missed, struck_at: @struck_at })
   }
+
+  // A slip can be put right just once, and only until you take another pulse.
+  claim @missed == match result {
+    some(pulse) => if @your_key(pulse) == key { none } else { @your_key(pulse) }
+    none => if old @missed == key { none } else { old @missed }
+  }
+
+  // A stroke of several keys is timed from the one that took its pulse, or else from its first.
+  claim @struck_at == if result is none and is_at_once { old @struck_at } else { some(now) }
 
   // A stroke never takes the music back, or falls on one of your rests.
   claim if result is some(pulse) {
@@ -153,7 +169,7 @@ pub fn Follower.hear(edit self, key: Key, now: Time) -> Int? {
   }
 
   // Only the right key begins, and two keys at once are one stroke. Otherwise it falls on your next
-  // stroke, unless you've dropped that one and carried on in time.
+  // stroke, unless you've dropped that one and carried on in time, or it's part of a correction.
   claim match (old @stroke_after(reached), old @your_beat) {
     (none, _) => result is none
     (some(next), none) => result == if @your_key(next) == key { some(next) } else { none }
@@ -161,7 +177,15 @@ pub fn Follower.hear(edit self, key: Key, now: Time) -> Int? {
     (some(next), some(previous)) => old @stroke_after(next) is some(after) and {
       due = previous.time + (after - previous.pulse) * old @pace
       carries_on = @your_key(after) == key and 2 * (now - due).abs() <= old @pace
-      result == if carries_on and @your_key(next) != key { after } else { next }
+      is_early = 2 * (now - previous.time) < (next - previous.pulse) * old @pace
+      corrects = (old @missed == key or is_at_once) and (@your_key(next) != key or is_early)
+      if carries_on and @your_key(next) != key {
+        result == after
+      } else if corrects {
+        result is none
+      } else {
+        result == next
+      }
     }
   }
 
@@ -187,24 +211,42 @@ pub fn Follower.hear(edit self, key: Key, now: Time) -> Int? {
     if 60 <= yours <= 1500 { @is_pace_set and is_toward(old @pace, yours, @pace) }
   }
 
-  pulse = try @pulse_for(key, now)
+  pulse = @pulse_for(key, now) else {
+    if @missed == key { @missed = none }
+    if not @is_second_key(now) { @struck_at = now }
+    return none
+  }
+
   stroke = Beat { pulse, time: now }
   if @your_beat is some(previous) { @follow(previous, stroke) }
   @beat = stroke
   @your_beat = stroke
+  @missed = if @your_key(pulse) == key { none } else { @your_key(pulse) }
+  @struck_at = now
   pulse
+}
+
+// Whether a key that's struck now is one with your latest stroke.
+fn Follower.is_second_key(self, now: Time) -> Bool {
+  @struck_at is some(time) and now - time < fumble_time
 }
 
 fn Follower.pulse_for(self, key: Key, now: Time) -> Int? {
   next = try @next_stroke()
   previous = @your_beat else return if @your_key(next) == key { next } else { none }
   if now - previous.time < fumble_time { return none }
-  if @your_key(next) == key { return next }
+
+  // The key that you missed is a correction, along with any other that comes at once with it.
+  may_correct = @missed == key or @is_second_key(now)
+  if @your_key(next) == key {
+    is_before_halfway = 2 * (now - previous.time) < (next - previous.pulse) * @pace
+    return if may_correct and is_before_halfway { none } else { next }
+  }
 
   // If you drop a note and carry on in time, your partner finds you at the one after.
   after = try @stroke_after(next)
   is_in_time = @lateness(previous, Beat { pulse: after, time: now }).abs() <= @pace / 2
-  if @your_key(after) == key and is_in_time { after } else { next }
+  if @your_key(after) == key and is_in_time { after } else if may_correct { none } else { next }
 }
 
 fn Follower.lateness(self, previous: Beat, stroke: Beat) -> Int {

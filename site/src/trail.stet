@@ -14,7 +14,15 @@ const most_kept = 80
 // A place in the figure, in pulses. It's between two pulses for most of the time.
 pub type Place = F64
 
-pub data Stroke { player: Player, key: Key, pulse: Int, time: Time, is_stray: Bool = false }
+pub data Stroke {
+  player: Player,
+  key: Key,
+  pulse: Int,
+  time: Time,
+  is_stray: Bool = false,
+  // It's the key that a wrong one stood in for. That isn't stray, but it doesn't begin a run.
+  mends_slip: Bool = false,
+}
 
 pub data Note {
   id: Int,
@@ -57,7 +65,7 @@ pub fn Trail.strike(edit self, stroke: Stroke) {
   }
 
   if stroke.player == :you {
-    @tally.run = if stroke.is_stray { 0 } else { @tally.run + 1 }
+    @tally.run = if stroke.is_stray or stroke.mends_slip { 0 } else { @tally.run + 1 }
   }
 
   @notes.push(Note { id: @next_id, stroke })
