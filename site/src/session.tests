@@ -92,3 +92,33 @@ test "the key of your next stroke is a correction only before halfway there" {
   play(tab, touches, end: time)
   expect tally(tab) == expected and lit(tab) == [next]
 }
+
+const two_at_once: List<List<Touch>> = [
+  [hit(3, 2000), hit(2, 2020)],
+  [hit(3, 2000), hit(2, 2044)],
+  [hit(2, 2000), hit(3, 2020)],
+]
+
+test "two keys at once cost no gap and no key left ringing, in either order" {
+  tab = open_rain()
+  play(tab, other_strokes + stops + two_at_once[each(0..3)], end: 7000)
+  expect tally(tab) == "120 / 5 / 0 / 0"
+}
+
+test "of two keys at once, the right one shows as played and the wrong one is to be stopped" {
+  tab = open_rain()
+  play(tab, other_strokes + stops + two_at_once[each(0..3)], end: 2100)
+  expect tab.count(css(".gap")) == 0 and tab.count(css(".you .struck[cx='138'][cy='-184']")) == 1
+  expect_only_key_3_crossed(tab)
+  expect tab.texts(css(".to-stop .numeral")) == ["3"]
+  expect tally(tab) == "120 / 0 / 0 / 0"
+}
+
+test "of two keys at once, the help stops the wrong one" {
+  tab = open_rain()
+  tab.click("Stop my keys for me")
+  play(tab, other_strokes + two_at_once[each(0..3)], end: 2100)
+  expect tab.texts(css(".ringing .numeral")) == ["2"]
+  expect heard().filter(sound => sound.starts_with("you stop"))
+    == ["you stop 2", "you stop 1", "you stop 3"]
+}
