@@ -340,3 +340,59 @@ test "a slip can't be corrected once you've gone on" {
   tap(edit duet, 2, 3300)
   expect duet.follower?.beat == Beat { pulse: 8, time: 3300 }
 }
+
+fn your_ringing_keys(duet: Duet) -> List<Key> {
+  duet.trail.ringing(:you).map(note => note.stroke.key)
+}
+
+test "in any figure and order, wrong keys at once with the right one cost you only your run" (
+  length: Length,
+  notes: List<(u8, Key)>,
+  part: Part,
+  pace: Pace,
+  is_helped: Bool,
+  seed: u32,
+) {
+  set_time_limit(2m)
+  var clean = Duet(figure_with(length, notes), part), dice = random.new(seed)
+  var clumsy = copy clean
+  for pulse in 0..3 * length {
+    now = pace * pulse
+    _ = clean.advance(now)
+    _ = clumsy.advance(now)
+    right = clean.key_at(pulse, part) else continue
+    var others = [1, 2, 3, 4, 5].map(key => Key(key)).filter(key => key != right)
+    dice.shuffle(edit others)
+    wrong = others[..1 + dice.below(2)]
+
+    // Only the right key begins, so it has to come first if both duets are to begin together.
+    var struck = [right] + wrong
+    if clean.has_begun() { dice.shuffle(edit struck) }
+    tap(edit clean, right, now)
+    delays = [0, dice.below(45), 44]
+    for at, key in struck {
+      time = now + delays[at]
+      expect keys_struck(clumsy.strike(key, time), time).has(key)
+      stroke = clumsy.trail.ringing(:you).last()?.stroke else panic("the key is ringing")
+      expect if key == right {
+        not stroke.is_stray and stroke.pulse == pulse
+      } else {
+        stroke.is_stray
+      }
+
+      if is_helped { _ = clumsy.damp_all_but(key, time) }
+    }
+
+    stop_time = now + min(pace - 1, 700)
+    if not is_helped {
+      for key in others { _ = clumsy.damp(key, stop_time) }
+    }
+
+    _ = clean.advance(stop_time)
+    _ = clumsy.advance(stop_time)
+    expect your_ringing_keys(clumsy) == [right]
+    expect clumsy.trail.tally == Tally { gaps: clean.trail.tally.gaps }
+    expect clumsy.trail.gaps == clean.trail.gaps
+    expect clumsy.follower?.beat == clean.follower?.beat and clumsy.pace() == clean.pace()
+  }
+}
