@@ -98,7 +98,9 @@ To check them all, run `stet prove --thorough` and `stet test --thorough --scrip
   After that, a wrong key takes its pulse and leaves a gap, unless your partner has that note too.
   If you come in early, the notes that you hurried past are gaps.
   - **Two keys at once are one stroke.** A key that comes less than 45 ms after your stroke sounds,
-    and ends your clean run, but takes no pulse.
+    and ends your clean run, but takes no pulse. The right key for that pulse shows as played, and
+    is no gap, whichever came first. The wrong one is still marked. It's the first key that decides
+    which pulse that is, so the rule for a dropped note looks only at that one.
   - **A dropped note is passed over.** If you strike the key of your stroke after next, within half
     a pulse of its time, your partner joins you there and the notes between are gaps. If your next
     stroke has that key too, it counts as that one.
@@ -121,7 +123,9 @@ To check them all, run `stet prove --thorough` and `stet test --thorough --scrip
 - **Being held up.** If a pulse is over 100 ms late, your partner goes on from there without
   catching up. A stroke that has waited 400 ms for the speaker isn't played.
 - **Left ringing.** A key counts as left ringing if it still sounds 0.7 seconds after you strike
-  another, or when you strike again after that.
+  another, or when you strike again after that. In a duet, two keys at once are one stroke here too,
+  at the time of the first. The right one may ring on, or the last if both are wrong. The other and
+  the key before have the usual time, and they're the ones that the help stops.
 - **Overtones** are as far apart as the pitches, so the whole sound has one shimmer. A real pair's
   would beat faster.
 

@@ -188,26 +188,44 @@ spec fn has_answered(before: Duet, after: Duet, key: Key, now: Time, cues: [Cue]
       + stroke_on(was.split, before.part, :partner, pulse, now)
 }
 
+// The gap that a wrong key has just left, if this is the right key and it comes at once.
+spec fn gap_filled(duet: Duet, key: Key, now: Time) -> Gap? {
+  follower = try duet.follower
+  slip = try follower.your_beat
+  gap = Gap { pulse: slip.pulse, key }
+  is_filled = follower.missed == key and now - slip.time < 45 and duet.trail.gaps.has(gap)
+  if is_filled { gap } else { none }
+}
+
 fn Duet.answer(edit self, key: Key, now: Time) -> List<Cue> {
   claim has_answered(old self, self, key, now, result)
 
   // A key that takes no pulse, such as a correction, adds no gap and leaves you no clean run.
   claim if @follower?.beat == old @follower?.beat {
-    @trail.gaps == old @trail.gaps
-      and @trail.tally.gaps == old @trail.tally.gaps
+    filled = gap_filled(old self, key, now)
+    @trail.gaps == old @trail.gaps.filter(gap => gap != filled)
+      and @trail.tally.gaps == old @trail.tally.gaps - (if filled is none { 0 } else { 1 })
       and @trail.tally.run == 0
   }
 
   before = copy @follower?.beat
   mends_slip = @follower?.missed == key
-  pulse = @hear(key, now) else {
-    // Until you begin, the river waits at your first stroke.
-    latest = before?.pulse else (@follower?.next_stroke() else 0) - 1
-    is_stray = not mends_slip
-    return @sound(Stroke { player: :you, key, pulse: latest, time: now, is_stray, mends_slip })
+  is_second_key = @follower?.is_second_key(now) else false
+  if @hear(key, now) is some(landed) {
+    return @hurry(before?.pulse else landed - 1, landed, now)
+      + @land(key, Beat { pulse: landed, time: now }, is_second_key)
   }
 
-  @hurry(before?.pulse else pulse - 1, pulse, now) + @land(key, Beat { pulse, time: now })
+  // Until you begin, the river waits at your first stroke.
+  var pulse = before?.pulse else (@follower?.next_stroke() else 0) - 1
+  if mends_slip and is_second_key and @follower?.your_beat is some(slip) {
+    // At a fast pace, your partner may have cued the next pulse already.
+    pulse = slip.pulse
+    @trail.fill(Gap { pulse, key })
+  }
+
+  is_stray = not mends_slip
+  @sound(Stroke { player: :you, key, pulse, time: now, is_stray, mends_slip, is_second_key })
 }
 
 // Whatever you've hurried past between these two pulses is lost, except for the gong.
@@ -236,11 +254,12 @@ fn Duet.hurry(edit self, from: Int, to: Int, now: Time) -> List<Cue> {
   cues + @gong_at(to, now)
 }
 
-// Stops each of your keys but this one, as your other hand would.
-pub fn Duet.damp_all_but(edit self, key: Key, now: Time) -> List<Cue> {
+// Stops each of your keys but the one that may ring on, as your other hand would.
+pub fn Duet.damp_for_you(edit self, now: Time) -> List<Cue> {
   claim only_trail_differs(old self, self) and soundings(result) == []
 
-  @stop_others(:you, key, @place(now), now)
+  latest = @trail.your_stroke else return []
+  @stop_others(:you, latest.key, @place(now), now)
 }
 
 pub fn Duet.damp(edit self, key: Key, now: Time) -> List<Cue> {
@@ -259,7 +278,7 @@ fn Duet.hear(edit self, key: Key, now: Time) -> Int? {
 }
 
 // Your stroke on its pulse, along with your partner's.
-fn Duet.land(edit self, key: Key, beat: Beat) -> List<Cue> {
+fn Duet.land(edit self, key: Key, beat: Beat, is_second_key: Bool) -> List<Cue> {
   claim only_trail_differs(old self, self)
   claim if @follower is some(follower) {
     soundings(result)
@@ -290,7 +309,7 @@ fn Duet.land(edit self, key: Key, beat: Beat) -> List<Cue> {
     if not is_played { @trail.miss(Gap { pulse: beat.pulse, key: due }) }
   }
 
-  @sound(Stroke { player: :you, key, pulse: beat.pulse, time: beat.time, is_stray })
+  @sound(Stroke { player: :you, key, pulse: beat.pulse, time: beat.time, is_stray, is_second_key })
     + @play_for(:partner, beat)
 }
 

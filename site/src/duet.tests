@@ -152,7 +152,7 @@ test "a clean round is counted in the strokes of your own part" {
     (1, Key(4)), (3, Key(4)), (4, Key(3)), (6, Key(3)), (7, Key(5)), (9, Key(4)),
   ] {
     _ = duet.strike(key, 500 * pulse)
-    _ = duet.damp_all_but(key, 500 * pulse)
+    _ = duet.damp_for_you(500 * pulse)
     speeds.push(duet.clean_round_speed())
   }
 
@@ -213,10 +213,8 @@ test "however you play, each note of the figure that has gone by was struck or i
     for key in duet.chord_at(pulse) {
       is_struck = duet.trail.notes.any(note => {
         stroke = note.stroke
-        stroke.pulse == pulse
-          and stroke.key == key
-          and not stroke.is_stray
-          and not stroke.mends_slip
+        is_correction = stroke.mends_slip and not stroke.is_second_key
+        stroke.pulse == pulse and stroke.key == key and not stroke.is_stray and not is_correction
       })
 
       expect is_struck != duet.trail.gaps.has(Gap { pulse, key })
@@ -365,9 +363,10 @@ test "in any figure and order, wrong keys at once with the right one cost you on
     dice.shuffle(edit others)
     wrong = others[..1 + dice.below(2)]
 
-    // Only the right key begins, so it has to come first if both duets are to begin together.
+    // The right key comes first until your partner has your pace. Before that, a wrong one wouldn't
+    // begin, or might be in time for a dropped note.
     var struck = [right] + wrong
-    if clean.has_begun() { dice.shuffle(edit struck) }
+    if clean.pace() is not none { dice.shuffle(edit struck) }
     tap(edit clean, right, now)
     delays = [0, dice.below(45), 44]
     for at, key in struck {
@@ -380,7 +379,7 @@ test "in any figure and order, wrong keys at once with the right one cost you on
         stroke.is_stray
       }
 
-      if is_helped { _ = clumsy.damp_all_but(key, time) }
+      if is_helped { _ = clumsy.damp_for_you(time) }
     }
 
     stop_time = now + min(pace - 1, 700)
@@ -395,4 +394,52 @@ test "in any figure and order, wrong keys at once with the right one cost you on
     expect clumsy.trail.gaps == clean.trail.gaps
     expect clumsy.follower?.beat == clean.follower?.beat and clumsy.pace() == clean.pace()
   }
+}
+
+test "of two keys at once, the wrong one and the key before have 0.7 seconds, or until your next" {
+  (first, second) = each((Key(3), Key(2)), (Key(2), Key(3)))
+
+  // The key before is your stroke before, or else a stray one before you begin.
+  var duet = Duet(Preset.rain.figure(), :low)
+  if each(true, false) { tap(edit duet, 2, 0) }
+  for (key, time) in [(Key(1), 1000), (first, 2000), (second, 2040)] { _ = duet.strike(key, time) }
+
+  var hurried = copy duet
+  _ = hurried.strike(5, 2085)
+  expect hurried.trail.tally.left_ringing == 2
+  _ = duet.advance(2700)
+  expect duet.trail.tally.left_ringing == 0
+  _ = duet.advance(each(2701, 9000))
+  expect duet.trail.notes.filter(note => note.is_left_ringing).map(note => note.stroke.key)
+    == [1, 3]
+}
+
+test "of two wrong keys at once, the last rings on and the gap stays" {
+  var duet = slipped()
+  _ = duet.strike(4, 2020)
+  expect told(duet.damp_for_you(2020)) == ["2020 you stop 3"]
+  expect duet.trail.tally == Tally { gaps: 1 }
+}
+
+test "a wrong key at once with a correction is the one that's stopped" {
+  var duet = slipped()
+  for (key, time) in [(Key(2), 2300), (Key(1), 2320)] { _ = duet.strike(key, time) }
+  expect told(duet.damp_for_you(2320)) == ["2320 you stop 3", "2320 you stop 1"]
+  expect duet.trail.tally == Tally { gaps: 1 }
+}
+
+test "a right key that bounces fills just its own gap, and leaves nothing to correct" {
+  var duet = slipped()
+  for (key, time) in [(Key(3), 3000), (Key(1), 3010), (Key(1), 3020)] { tap(edit duet, key, time) }
+  expect duet.trail.gaps == [Gap { pulse: 4, key: 2 }] and duet.trail.tally == Tally { gaps: 1 }
+  tap(edit duet, 1, 3300)
+  expect duet.follower?.beat == Beat { pulse: 8, time: 3300 }
+}
+
+test "the first of two keys at once decides whether you've dropped a note" {
+  (first, second, pulse) = each((Key(2), Key(1), 4), (Key(1), Key(2), 2))
+  var duet = Duet(Preset.rain.figure(), :low)
+  for (key, time) in [(Key(2), 0), (first, 1750), (second, 1770)] { tap(edit duet, key, time) }
+  expect duet.follower?.beat == Beat { pulse, time: 1750 }
+  expect duet.trail.gaps.all(gap => gap.pulse < pulse)
 }

@@ -42,6 +42,13 @@ pub type Follower {
   // Your partner is never behind your latest stroke, and doesn't begin without you.
   claim if @your_beat is some(yours) { @beat is some(beat) and yours.pulse <= beat.pulse }
   claim if @part is not none and @your_beat is none { @beat is none }
+  // A slip that can still be put right is your latest stroke, and it missed your part's key there.
+  claim if @missed is not none {
+    @your_beat is some(slip)
+      and @struck_at == slip.time
+      and @part is some(part)
+      and @missed == @split.at(slip.pulse).key_of(part)
+  }
 
 pub fn Follower.new(take split: Split, part: Part) -> Follower { Follower { split, part } }
 
@@ -217,17 +224,18 @@ pub fn Follower.hear(edit self, key: Key, now: Time) -> Int? {
     return none
   }
 
+  right = @your_key(pulse)
   stroke = Beat { pulse, time: now }
   if @your_beat is some(previous) { @follow(previous, stroke) }
   @beat = stroke
   @your_beat = stroke
-  @missed = if @your_key(pulse) == key { none } else { @your_key(pulse) }
+  @missed = if right == key { none } else { right }
   @struck_at = now
   pulse
 }
 
 // Whether a key that's struck now is one with your latest stroke.
-fn Follower.is_second_key(self, now: Time) -> Bool {
+pub fn Follower.is_second_key(self, now: Time) -> Bool {
   @struck_at is some(time) and now - time < fumble_time
 }
 

@@ -34,7 +34,7 @@ pub fn strike(key: Key) {
   before = @duet.place(@now)
   Speaker.play(@duet.strike(key, @now))
   @lag += @duet.place(@now) - before
-  if saved.is_helped { Speaker.play(@duet.damp_all_but(key, @now)) } else { keep_record() }
+  if saved.is_helped { Speaker.play(@duet.damp_for_you(@now)) } else { keep_record() }
 }
 
 fn keep_record() {

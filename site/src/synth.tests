@@ -160,3 +160,11 @@ test "a stop can't overtake a stroke that was cued ahead, but your stroke doesn'
   _ = record(edit synth, 0.3)
   expect synth.voices.map(voice => voice.bronze) == [:key(3)]
 }
+
+// The help does this to a wrong key that comes just after the right one.
+test "a key that's stopped as it's struck is still heard" {
+  var synth = struck(:strike(:you, 3))
+  synth.cue(:damp(:you, 3), 0.0)
+  expect peak(record(edit synth, 0.2)) > 0.1
+  expect peak(record(edit synth, 0.01)) == 0.0
+}

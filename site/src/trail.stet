@@ -22,12 +22,14 @@ pub data Stroke {
   is_stray: Bool = false,
   // It's the key that a wrong one stood in for. That isn't stray, but it doesn't begin a run.
   mends_slip: Bool = false,
+  // It came at once with your key before it, so they're one stroke for damping.
+  is_second_key: Bool = false,
 }
 
 pub data Note {
   id: Int,
   stroke: Stroke,
-  // The first other key that this player struck while the note was ringing.
+  // This player's stroke that the note has to make way for. It's the first on another key.
   followed_by: Stroke? = none,
   stopped_at: Place? = none,
   is_left_ringing: Bool = false,
@@ -44,6 +46,8 @@ pub type Trail {
   pub readonly notes: List<Note> = [],
   pub readonly gaps: List<Gap> = [],
   pub readonly tally: Tally = Tally {},
+  // Your latest stroke. If that was several keys at once, this has the one that may ring on.
+  pub readonly your_stroke: Stroke? = none,
   next_id: Int = 0,
 }
 
@@ -54,25 +58,40 @@ pub fn Trail.ringing(self, player: Player) -> List<Note> {
 }
 
 pub fn Trail.strike(edit self, stroke: Stroke) {
+  whole = @whole_stroke(stroke)
   for edit note in @notes {
     if not note.is_ringing() or note.stroke.player != stroke.player { continue }
-    if note.followed_by is not none { leave_ringing(edit note, edit @tally) }
+    if note.followed_by is not none and not stroke.is_second_key {
+      leave_ringing(edit note, edit @tally)
+    }
+
     if note.stroke.key == stroke.key {
       note.stopped_at = F64(stroke.pulse)
-    } else if note.followed_by is none {
-      note.followed_by = stroke
+    } else if note.followed_by is none and note.stroke.key != whole.key {
+      note.followed_by = whole
     }
   }
 
   if stroke.player == :you {
+    @your_stroke = whole
     @tally.run = if stroke.is_stray or stroke.mends_slip { 0 } else { @tally.run + 1 }
   }
 
-  @notes.push(Note { id: @next_id, stroke })
+  followed_by = if stroke.key == whole.key { none } else { some(whole) }
+  @notes.push(Note { id: @next_id, stroke, followed_by })
   @next_id += 1
   if @notes.size > most_kept and @notes.find_where(note => not note.is_ringing()) is some(oldest) {
     _ = @notes.remove(oldest)
   }
+}
+
+// Keys at once count as one stroke, at the time of the first. Its key is the right one, or else the
+// last.
+fn Trail.whole_stroke(self, stroke: Stroke) -> Stroke {
+  if not stroke.is_second_key { return stroke }
+  earlier = @your_stroke else panic("a second key follows a first")
+  if stroke.is_stray and not earlier.is_stray { return earlier }
+  Stroke { ..stroke, time: earlier.time }
 }
 
 pub fn Trail.damp(edit self, player: Player, key: Key, place: Place) {
@@ -90,6 +109,12 @@ pub fn Trail.miss(edit self, gap: Gap) {
   if @gaps.size > most_kept { _ = @gaps.remove(0) }
   @tally.gaps += 1
   @tally.run = 0
+}
+
+// The note was played after all. It wasn't a gap if your partner had it too.
+pub fn Trail.fill(edit self, gap: Gap) {
+  if @gaps.has(gap) { @tally.gaps -= 1 }
+  @gaps.retain(other => other != gap)
 }
 
 // Lets old notes die away, and marks those that should have been stopped by now.
