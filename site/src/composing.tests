@@ -185,3 +185,25 @@ test "after a broken link, the link that's copied names the figure on show" {
   tab.click("Copy a link to this figure")
   expect tab.copied() == "https://page.test/?figure=1-4-2-4-3-0-3-5"
 }
+
+fn tab_with(notations: [Text]) -> BrowserTab {
+  tab = open_blank_tab()
+  quoted = notations.map(notation => "\"{notation}\"").join(",")
+  tab.store(:local, "bronze-pairs-shelf", "\{\"notations\":[{quoted}]}")
+  tab.visit("/")
+  tab
+}
+
+const three_figures: List<Text> = ["1-5-0-0", "2-5-0-0-0", "3-5-0-0-0-0"]
+
+test "after Undo, all of your figures have their old numbers, even on a reload" {
+  tab = tab_with(three_figures)
+  tab.click("Remove your figure 2")
+  tab.click("Undo")
+  for _ in 0..2 {
+    expect tab.texts(css("[aria-labelledby=own] small")) == ["4 pulses", "5 pulses", "6 pulses"]
+    tab.reload()
+  }
+
+  expect own_figures() == three_figures
+}
