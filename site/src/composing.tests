@@ -207,3 +207,23 @@ test "after Undo, all of your figures have their old numbers, even on a reload" 
 
   expect own_figures() == three_figures
 }
+
+test "Undo restores the list, whichever figure was removed, and even if two are alike" {
+  figures: List<Text> = ["1-5-0-0", "2-5-0-0", "1-5-0-0", "3-5-0-0", "4-5-0-0"]
+
+  // What can't be read isn't listed, so a figure's number isn't always its place in storage.
+  tab = tab_with(if each(false, true) { ["unreadable"] + figures } else { figures })
+  tab.click("Remove your figure {each(1..6)}")
+  tab.click("Undo")
+  expect own_figures() == figures
+}
+
+test "whatever another tab has made of the list, Undo adds the figure at its place or the end" {
+  changed: List<Text> = ["1-0-0-0", "2-0-0-0", "3-0-0-0", "4-0-0-0"]
+  (size, place) = each((0, 0), (1, 1), (2, 2), (3, 2), (4, 2))
+  tab = tab_with(three_figures)
+  tab.click("Remove your figure 3")
+  tab_with(changed[..size]).close()
+  tab.click("Undo")
+  expect own_figures() == changed[..place] + [three_figures[2]] + changed[place..size]
+}
