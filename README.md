@@ -30,7 +30,8 @@ needs https or localhost.
   line, under which you see gaps, wrong keys, and keys that were left ringing.
 - **Listen** plays both parts. **Stop my keys for me** does your damping while you learn a part.
 - Change any note in the grid to make your own figure, of 4 to 16 pulses. It's kept under **Your
-  figures** until you remove it. The address names the figure, so you can send it to a friend.
+  figures** until you remove it. Undo returns it to its place, or to the end if the list is now too
+  short for that. The address names the figure, so you can send it to a friend.
   Pulses that you cut off come back as you lengthen it, until you open another figure or leave.
 - The browser remembers the shimmer, the help, your figures, and your fastest clean round of each
   preset without help. Switching the help, in any tab, starts the duet over.
@@ -58,7 +59,7 @@ These are **proved**, for every figure, part, pace and rate that the page allows
   it's at the rate that it was last given (`synth.stet`).
 - The filter for stale cues drops only strokes and gongs, and never a stop (`cues.stet`).
 - Adding, changing or removing a figure leaves all of your other figures in the list that's to be
-  saved (`shelf.stet`).
+  saved. Removing one and putting it straight back gives the same list (`shelf.stet`).
 
 The proofs stop at the cues, the pitches and that list. Apart from the splitter's, they cover only
 the calls that return. These are **only tested**:

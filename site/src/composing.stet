@@ -52,8 +52,10 @@ pub fn lengthen() {
 pub action remove(own: Figure) {
   overlap if running
 
-  saved.remove_figure(own)
-  if await toasts.show_with_button("Removed that figure.", "Undo") { saved.add_figure(own) }
+  place = saved.remove_figure(own)
+  if await toasts.show_with_button("Removed that figure.", "Undo") {
+    saved.put_back_figure(own, place)
+  }
 }
 
 pub action copy_link() {

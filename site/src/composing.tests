@@ -133,7 +133,7 @@ test "removing a figure takes just that one, and Undo brings it back beside any 
   expect own_figures() == ["2-3-4-2-4-3-2-4-0"]
   tab.click("Key 5 on pulse 9")
   tab.click("Undo")
-  expect own_figures() == ["2-3-4-2-4-3-2-4-5", "1-4-2-4-3-0-3-5-0"]
+  expect own_figures() == ["1-4-2-4-3-0-3-5-0", "2-3-4-2-4-3-2-4-5"]
 }
 
 test "the one figure that an earlier version saved is still yours, until you remove it" {

@@ -20,10 +20,24 @@ pub fn Shelf.add(edit self, figure: Figure) {
   if is_yours(figure) { @notations.push(figure.notation()) }
 }
 
-pub fn Shelf.remove(edit self, figure: Figure) {
+// Returns the place that it had, or the end if it had gone already.
+pub fn Shelf.remove(edit self, figure: Figure) -> Size {
   claim keeps_the_rest(old @notations, @notations, figure.notation())
+  claim if old @notations.has(figure.notation()) {
+    old @notations == @notations[..result] + [figure.notation()] + @notations[result..]
+  }
 
-  if @notations.find(figure.notation()) is some(at) { _ = @notations.remove(at) }
+  at = @notations.find(figure.notation()) else return @notations.size
+  _ = @notations.remove(at)
+  at
+}
+
+// It goes at the end if the list is now too short for its place.
+pub fn Shelf.put_back(edit self, figure: Figure, place: Size) {
+  spec at = min(place, old @notations.size)
+  claim @notations == (old @notations)[..at] + [figure.notation()] + (old @notations)[at..]
+
+  @notations.insert(min(place, @notations.size), figure.notation())
 }
 
 // The new figure takes the old one's place if that was yours, and otherwise goes at the end.
@@ -34,7 +48,7 @@ pub fn Shelf.change(edit self, from: Figure, to: Figure) {
   if is_yours(to) and @notations.find(from.notation()) is some(at) {
     @notations[at] = to.notation()
   } else {
-    @remove(from)
+    _ = @remove(from)
     @add(to)
   }
 }
