@@ -112,3 +112,14 @@ test "every tooltip on the page is on a control that Tab reaches" {
   expect tab.count(css("[data-tip]")) >= 3
   expect tab.texts(css("[data-tip]:is(:not(button, input), [tabindex='-1'])")) == []
 }
+
+// A line through just one point draws nothing.
+const drawn = ":is(circle, polyline[points*=' '])"
+
+test "the sketch of a figure with one stroke each has a mark in each color" {
+  tab = open_tab("/?figure=1-0-0-0-0-0-0-0")
+  tab.click("Key 3 on pulse 2")
+  for player in ["you", "partner"] {
+    expect tab.count(css("[aria-label='Your figure 1'] .{player}{drawn}")) == 1
+  }
+}
