@@ -1,3 +1,4 @@
+import json
 import test_tabs { BrowserTab, css, open_tab, wait }
 import ./listening { Ear, heard, play_stones }
 import ./speaker { Speaker }
@@ -121,5 +122,28 @@ test "the sketch of a figure with one stroke each has a mark in each color" {
   tab.click("Key 3 on pulse 2")
   for player in ["you", "partner"] {
     expect tab.count(css("[aria-label='Your figure 1'] .{player}{drawn}")) == 1
+  }
+}
+
+test "in every short figure, a sketch marks just the parts that play, and no dot hides another" {
+  set_time_limit(2m)
+  words: List<Text> = ["0", "1", "5"]
+  notations =
+    List.filled_by(80, at => [1, 3, 9, 27].map(unit => words[(at + 1) / unit % 3]).join("-"))
+  tab = open_tab("/")
+  tab.store(:local, "bronze-pairs-shelf", "\{\"notations\":{json.encode(notations)}}")
+  for at, notation in notations {
+    split = splitter.split(figure.written(notation)) else continue
+    var dots = List<(Text?, Text?)>()
+    for (part, player) in [(Part.low, "you"), (Part.high, "partner")] {
+      mark = "[aria-label='Your figure {at + 1}'] .{player}{drawn}"
+      plays = split.pulses.any(strokes => strokes.key_of(part) is not none)
+      expect (notation, tab.count(css(mark))) == (notation, if plays { 1 } else { 0 })
+      if tab.count(css("{mark}[r]")) > 0 {
+        dots.push((tab.attribute(css(mark), "cx"), tab.attribute(css(mark), "cy")))
+      }
+    }
+
+    expect Set.of(dots).size == dots.size
   }
 }
