@@ -18,14 +18,22 @@ p { margin-top: 6px; color: var(--faint-ink); font-size: 13px; }
 .choice:hover { background: #ffffff0c; }
 .choice[aria-pressed="true"] { background: #d8a8481c; box-shadow: inset 0 0 0 1px #d8a84877; }
 
-.sketch { flex: none; width: 56px; height: 36px; }
+.sketch { flex: none; width: 56px; height: 36px; overflow: visible; }
 .flag, .blank { display: grid; place-items: center; font-size: 20px; }
 .flag { color: var(--ringing); }
 .blank { color: var(--faint-ink); }
 
-polyline { fill: none; stroke-width: 2; stroke-linecap: round; stroke-linejoin: round; }
-.you { stroke: var(--you); }
-.partner { stroke: var(--partner); }
+polyline {
+  fill: none;
+  stroke: currentColor;
+  stroke-width: 2;
+  stroke-linecap: round;
+  stroke-linejoin: round;
+}
+
+circle { fill: currentColor; }
+.you { color: var(--you); }
+.partner { color: var(--partner); }
 
 .words { display: grid; flex: 1; grid-template-columns: 1fr auto; align-items: baseline; }
 .record { color: var(--gold); font-size: 12px; }

@@ -1,7 +1,7 @@
 // The lists of figures. Each has a small picture of how it's split.
 import icons { Icon }
 import ./composing
-import ./currents
+import ./currents { Bead }
 import ./figure { Figure }
 import ./library { Preset, blank_figure }
 import ./parts { Part, Split }
@@ -64,12 +64,7 @@ view Choice(title: Str, about: Str, figure: Figure, record: Int? = none) {
       <span class="sketch blank"><Icon name={icons.pencil}/></span>
     } else if @split is some(split) {
       <svg class="sketch" viewBox="0 0 56 36" aria-hidden="true">
-        for part in Part.all {
-          <polyline
-            class={if part == session.duet.part { "you" } else { "partner" }}
-            points={sketch(split, part)}
-          />
-        }
+        for part in Part.all { <PartSketch split={split} part={part}/> }
       </svg>
     } else {
       <span class="sketch flag"><Icon name={icons.flag}/></span>
@@ -82,10 +77,23 @@ view Choice(title: Str, about: Str, figure: Figure, record: Int? = none) {
   </button>
 }
 
-// A line through a part's strokes, with time running to the right.
-fn sketch(split: Split, part: Part) -> Text {
-  step = 50.0 / F64(split.size() - 1)
-  currents.beads(split, part, 0, split.size())
-    .map(bead => "{(3.0 + F64(bead.pulse) * step).to_fixed(1)},{39 - 7 * bead.key}")
-    .join(" ")
+// A line through a part's strokes, with time running to the right, or a dot if it has just one.
+view PartSketch(split: Split, part: Part) {
+  live strokes = currents.beads(split, part, 0, split.size())
+  live player: Literal = if part == session.duet.part { "you" } else { "partner" }
+
+  if @strokes is [only] {
+    // On a shared note the parts keep to either side, so that both can be seen.
+    aside = if not split.at(only.pulse).is_shared() { 0 } else if part == :low { 2 } else { -2 }
+    <circle class={@player} cx={sketch_x(split, only)} cy={sketch_y(only) + aside} r="2.5"/>
+  } else {
+    points = @strokes.map(bead => "{sketch_x(split, bead).to_fixed(1)},{sketch_y(bead)}")
+    <polyline class={@player} points={points.join(" ")}/>
+  }
 }
+
+fn sketch_x(split: Split, bead: Bead) -> F64 {
+  3.0 + F64(bead.pulse) * (50.0 / F64(split.size() - 1))
+}
+
+fn sketch_y(bead: Bead) -> Int { 39 - 7 * bead.key }

@@ -120,8 +120,9 @@ const drawn = ":is(circle, polyline[points*=' '])"
 test "the sketch of a figure with one stroke each has a mark in each color" {
   tab = open_tab("/?figure=1-0-0-0-0-0-0-0")
   tab.click("Key 3 on pulse 2")
-  for player in ["you", "partner"] {
-    expect tab.count(css("[aria-label='Your figure 1'] .{player}{drawn}")) == 1
+  for (player, height) in [("you", "32"), ("partner", "18")] {
+    mark = css("[aria-label='Your figure 1'] .{player}{drawn}")
+    expect tab.count(mark) == 1 and tab.attribute(mark, "cy") == height
   }
 }
 
