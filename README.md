@@ -10,18 +10,6 @@ invented, and each is a pair of bars that are tuned slightly apart. It synthesiz
 It's written in Stet, whose pages are experimental, and has been tried only in Chromium. Its sound
 needs https or localhost.
 
-## Questions for the owner
-
-- **May the players swap parts each round?** `14-2-2-2` is flagged, since each part has to repeat
-  with the figure. It could be played with parts that are two rounds long.
-- **Should there be a count-in?** Your partner can't know your pace until your second stroke. So if
-  you start at over about 250 pulses a minute, a note of theirs can count as a gap, though you kept
-  time.
-- **Should two keys at once favor the right one?** The first takes the pulse. If that's the wrong
-  one, the right note is marked as a gap, though it sounded less than 45 ms later.
-- **Should a sample note show as ringing?** The grid and the shimmer's slider each sound a key that
-  isn't part of the duet. It's left to die away, and neither the keys nor the river show it.
-
 ## Playing
 
 - **Strike** with `H` `J` `K` `L` `;`, and **stop** the key before with `A` `S` `D` `F` `G`. Those
@@ -34,7 +22,8 @@ needs https or localhost.
   short for that. The address names the figure, so you can send it to a friend.
   Pulses that you cut off come back as you lengthen it, until you open another figure or leave.
 - The browser remembers the shimmer, the help, your figures, and your fastest clean round of each
-  preset without help. Switching the help, in any tab, starts the duet over.
+  preset without help. Switching the help, in any tab, starts the duet over. Two tabs that save
+  within milliseconds of each other may lose one save.
 
 ## The rules
 
@@ -91,13 +80,15 @@ To check them all, run `stet prove --thorough` and `stet test --thorough --scrip
 ## What the brief left open
 
 - **What can't be split.** Single notes can always be shared out, so a pulse may have several keys,
-  and each player has one mallet. Both parts repeat with the figure, so a figure is flagged even if
-  the players could manage it by swapping parts each time round.
+  and each player has one mallet. The players don't swap parts, and both parts repeat with the
+  figure. So `14-2-2-2` is flagged, though it could be played by swapping each time round.
 - **Which split.** The low part keeps to the low keys where it can, and a key in the very middle is
   shared. That's a preference, and never a reason to flag a figure.
 - **Following.** Your partner starts at your first right key, and waits at each of your strokes.
   After that, a wrong key takes its pulse and leaves a gap, unless your partner has that note too.
   If you come in early, the notes that you hurried past are gaps.
+  - **There's no count-in.** Your partner can't know your pace until your second stroke, so a fast
+    start can lose notes of theirs. Those are real gaps.
   - **Two keys at once are one stroke.** A key that comes less than 45 ms after your stroke sounds,
     and ends your clean run, but takes no pulse. The right key for that pulse shows as played, and
     is no gap, whichever came first. The wrong one is still marked. It's the first key that decides
@@ -127,6 +118,8 @@ To check them all, run `stet prove --thorough` and `stet test --thorough --scrip
   another, or when you strike again after that. In a duet, two keys at once are one stroke here too,
   at the time of the first. The right one may ring on, or the last if both are wrong. The other and
   the key before have the usual time, and they're the ones that the help stops.
+- **Sample notes,** from the grid and the shimmer's slider, are no part of the duet. They're left to
+  die away, and don't show as ringing.
 - **Overtones** are as far apart as the pitches, so the whole sound has one shimmer. A real pair's
   would beat faster.
 

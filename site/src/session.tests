@@ -1,4 +1,4 @@
-// Slips, as the page shows them. Times are in milliseconds from your first stroke.
+// How the page takes what you play. Times are in milliseconds from your first stroke.
 import test_tabs { BrowserTab, css, open_tab, wait }
 import ./hands { Hand, letter_of }
 import ./listening { Ear, heard }
@@ -121,4 +121,12 @@ test "of two keys at once, the help stops the wrong one" {
   expect tab.texts(css(".ringing .numeral")) == ["2"]
   expect heard().filter(sound => sound.starts_with("you stop"))
     == ["you stop 2", "you stop 1", "you stop 3"]
+}
+
+test "a sample note sounds, but doesn't show as ringing" {
+  tab = open_tab("/")
+  if each(true, false) { tab.click("Key 5 on pulse 6") } else { tab.type("Shimmer rate", "80") }
+  wait(500ms)
+  expect heard().any(sound => sound.starts_with("you"))
+  expect tab.count(css(".key.ringing")) == 0 and tab.count(css(".played")) == 0
 }
