@@ -40,7 +40,11 @@ These are **proved**, for every figure, part, pace and rate that the page allows
 - Your key is cued the moment that you strike it. If it falls on a pulse, your partner's note there
   is cued with it, and no other key.
 - Which pulse your stroke falls on, as "Following" says below. It never takes the music back, or
-  falls on one of your rests (`follower.stet`).
+  falls on one of your rests (`follower.stet`). So your partner never plays a pulse twice.
+- A correction never moves the music on, changes the pace or adds a gap. It leaves the slip's gap,
+  and your clean run at 0.
+- If a pulse's right key comes less than 45 ms after a wrong key took it, that note is no gap, and
+  comes off the tally. Every other gap stays.
 - Your first two strokes set the pace, later ones move it toward yours and never beyond, and a break
   leaves it alone. No pace from 60 to 1,500 ms a pulse is taken for a break.
 - The two bars of every pair, and of the gong, are tuned apart by exactly the chosen rate, and no
@@ -64,14 +68,17 @@ the calls that return. These are **only tested**:
 - That your partner stops each key at the next one, and not before.
 - That once your partner has your steady pace, the whole figure is heard on time, on generated
   figures and paces. How far each stroke moves the pace.
-- That every note that has gone by was struck or is a gap. Each of the two steps that mark gaps is
-  proved to mark just the missed notes, but that they add up is tested.
+- That every note that has gone by was struck or is a gap. The steps that mark and fill gaps are
+  each proved to touch just the right notes, but that they add up is tested.
+- That you go on after a correction just as you would without it. Which keys are marked as wrong,
+  and which of two keys at once has to be stopped.
 - That the reason given for a flag is true, on every rhythm of four to six pulses and on generated
   longer ones.
 - That the keys, the tally, the coach and the next two pulses are in sight, at 61 sizes of window
   from 320 by 320 up, with phones held both ways. The smallest have no room for what was played.
 - That a figure reads back as it was written, which that list relies on.
-- Keys left ringing, records, saving, links, and that nothing else panics.
+- Keys left ringing, records, saving, the Undo button, sketches, links, and that nothing else
+  panics.
 
 Nobody has judged the sound by ear.
 
@@ -106,8 +113,8 @@ To check them all, run `stet prove --thorough` and `stet test --thorough --scrip
     - A key that comes less than 45 ms after a correction takes no pulse either, unless you're
       carrying on. That's your next stroke's key from halfway on, or the rule for a dropped note.
     - **This is a guess at what you meant,** from just the key and its time. If you meant that key
-      for your next stroke, your partner still waits for that stroke. A correction that falls under
-      either exception, or comes after a second wrong stroke, can still put you a stroke ahead.
+      for your next stroke, your partner still waits for that stroke. A correction that's taken for
+      your next stroke or a dropped note, or follows a second wrong stroke, still puts you ahead.
   - **The pace** opens at 500 ms a pulse, and stays between 60 and 1,500. Your first two strokes set
     it. Each later one pulls it half of the way to yours, but slows it by a quarter at most.
   - **A break doesn't change the pace.** That's a stroke which is over three seconds later than your

@@ -112,6 +112,7 @@ pub fn Duet.is_still(self, now: Time) -> Bool {
 // Plays the pulses that have fallen due.
 pub fn Duet.advance(edit self, now: Time) -> List<Cue> {
   claim has_counted(old self, self, now, result) and is_caught_up(self, now)
+  claim @trail.gaps == old @trail.gaps and @trail.tally.gaps == old @trail.tally.gaps
 
   var cues = List<Cue>()
   while @step(now) is some(beat) {
@@ -169,6 +170,8 @@ pub fn Duet.strike(edit self, key: Key, now: Time) -> List<Cue> {
       and result == counted + answered
   }
 
+  claim has_forgiven(old self, self, key, now)
+
   @advance(now) + @answer(key, now)
 }
 
@@ -188,6 +191,15 @@ spec fn has_answered(before: Duet, after: Duet, key: Key, now: Time, cues: [Cue]
       + stroke_on(was.split, before.part, :partner, pulse, now)
 }
 
+// A key that takes no pulse, such as a correction, adds no gap and leaves you no clean run.
+spec fn has_forgiven(before: Duet, after: Duet, key: Key, now: Time) -> Bool {
+  if after.follower?.your_beat != before.follower?.your_beat { return true }
+  filled = gap_filled(before, key, now)
+  after.trail.gaps == before.trail.gaps.filter(gap => gap != filled)
+    and after.trail.tally.gaps == before.trail.tally.gaps - (if filled is none { 0 } else { 1 })
+    and after.trail.tally.run == 0
+}
+
 // The gap that a wrong key has just left, if this is the right key and it comes at once.
 spec fn gap_filled(duet: Duet, key: Key, now: Time) -> Gap? {
   follower = try duet.follower
@@ -198,15 +210,7 @@ spec fn gap_filled(duet: Duet, key: Key, now: Time) -> Gap? {
 }
 
 fn Duet.answer(edit self, key: Key, now: Time) -> List<Cue> {
-  claim has_answered(old self, self, key, now, result)
-
-  // A key that takes no pulse, such as a correction, adds no gap and leaves you no clean run.
-  claim if @follower?.beat == old @follower?.beat {
-    filled = gap_filled(old self, key, now)
-    @trail.gaps == old @trail.gaps.filter(gap => gap != filled)
-      and @trail.tally.gaps == old @trail.tally.gaps - (if filled is none { 0 } else { 1 })
-      and @trail.tally.run == 0
-  }
+  claim has_answered(old self, self, key, now, result) and has_forgiven(old self, self, key, now)
 
   before = copy @follower?.beat
   mends_slip = @follower?.missed == key

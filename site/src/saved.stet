@@ -41,7 +41,9 @@ fn shelf_with(notation: Str) -> Shelf {
 // Returns the place to put it back in.
 pub fn remove_figure(own: Figure) -> Size { @own_shelf.change(it => it.remove(own)) }
 
-pub fn put_back_figure(own: Figure, place: Size) { @own_shelf.change(it => it.put_back(own, place)) }
+pub fn put_back_figure(own: Figure, place: Size) {
+  @own_shelf.change(it => it.put_back(own, place))
+}
 
 pub fn change_figure(from: Figure, to: Figure) { @own_shelf.change(it => it.change(from, to)) }
 
