@@ -25,6 +25,52 @@ needs https or localhost.
   preset without help. Switching the help, in any tab, starts the duet over. Two tabs that save
   within milliseconds of each other may lose one save.
 
+## Trials
+
+In a trial your partner holds the pace for four rounds, and then you get a report.
+
+- **Starting.** Choose one of Listen's nine speeds, and press **Start a trial**. That choice is
+  separate from Listen's, starts at 120 and is remembered. There's no trial of a flagged figure, or
+  of a part with no strokes. Four clicks count you in, two pulses apart, from a second after you
+  press. The figure begins two pulses after the last. Your partner never waits or follows, and a
+  gong, alone, ends the trial where a fifth round would begin.
+- **Playing.** Each key sounds at once, and belongs to the nearest pulse, or the later if it's just
+  halfway. Nothing is taken for a correction or a dropped note.
+  - Your part's key there plays that note, once. It's **on time** within a quarter of a pulse,
+    inclusive, and otherwise **early** or **late**. The river says which.
+  - Any other is a **wrong key**. It ends your clean run, but you can still play the note.
+  - A note that's unplayed when its pulse is no longer the nearest is **missed**. That ends your
+    clean run, and is a gap unless your partner has that note too.
+  - A key whose pulse is outside the four rounds counts for nothing. It's never left ringing, and
+    doesn't change whether another key is.
+  - The lit key is that of your first note that's neither played nor missed. Damping and the help
+    work as in a duet, and keys less than 45 ms after the first of them are one stroke for damping.
+    The tally starts afresh, and stops at the closing gong.
+- **The report** counts your notes, in all and for each of your pulses, and your wrong keys and keys
+  left ringing. Unless every note was on time, it names your weakest pulse, which is the first with
+  the fewest on time. A **pass** has no missed note, wrong key or key left ringing, and at least
+  three quarters of your notes on time. The report gives each reason for not passing.
+  - It offers another trial at its speed, and after a pass, one at the next. Either becomes your
+    chosen speed.
+  - It takes the river's place, and the keys still sound under it. Closing it starts the duet over.
+    Whatever else starts the duet over closes it too, but choosing a speed doesn't.
+- **Progress.** The browser remembers your fastest pass without help, for each part of each preset.
+  The list shows it as "passed", for the part that you've chosen. Trials never change your "best".
+- **Giving up.** Stop, Start over, Listen, or changing the figure, your part, the trial's speed or
+  the help abandons a trial, with no report and no pass. The last two do so from any tab. So does a
+  hold-up that makes a pulse over 100 ms late, even a silent one or one of the count-in, and the
+  page says why. Hiding the tab is such a hold-up. Changing the shimmer abandons nothing, and sounds
+  no sample note in a trial.
+- **A slow speaker makes you seem late.** Your keys are timed by the page's clock, with no allowance
+  for how long the sound takes to reach you. If you play by ear, all of that delay counts as
+  lateness. A wireless speaker can take 200 ms, and on time is within 125 ms at 120, and 20 at 750.
+
+These must always hold:
+
+- In a trial, nothing that you strike or damp changes what your partner plays, or when.
+- A report counts each note of your four rounds exactly once: on time, early, late or missed.
+- Only a finished pass without help changes your fastest pass, and never lowers it.
+
 ## The rules
 
 These are **proved**, for every figure, part, pace and rate that the page allows:
