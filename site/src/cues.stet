@@ -3,12 +3,13 @@ import ./tuning { Key }
 
 pub type Player = you | partner
 
-pub type Gesture = strike(player: Player, key: Key) | damp(player: Player, key: Key) | gong | hush
+// A click counts you in to a trial.
+pub type Gesture = strike(player: Player, key: Key) | damp(player: Player, key: Key) | gong | click | hush
 
 pub fn Gesture.player(self) -> Player? {
   match self {
     :strike(player, _) | :damp(player, _) => player
-    :gong | :hush => none
+    :gong | :click | :hush => none
   }
 }
 
@@ -30,7 +31,7 @@ pub fn still_due(cues: [Cue], now: Time) -> List<Cue> {
   }
 
   cues.filter(cue => match cue.gesture {
-    :strike(_, _) | :gong => cue.time > now - stale_time
+    :strike(_, _) | :gong | :click => cue.time > now - stale_time
     :damp(_, _) | :hush => true
   })
 }

@@ -11,6 +11,7 @@ fn told(cues: [Cue]) -> List<Text> {
     :strike(player, key) => "{cue.time} {player.name} {key}"
     :damp(player, key) => "{cue.time} {player.name} stop {key}"
     :gong => "{cue.time} gong"
+    :click => "{cue.time} click"
     :hush => "{cue.time} hush"
   })
 }

@@ -18,6 +18,7 @@ pub fn heard() -> List<Text> {
     :strike(player, key) => "{player.name} {key}"
     :damp(player, key) => "{player.name} stop {key}"
     :gong => "gong"
+    :click => "click"
     :hush => "hush"
   }))
 }

@@ -20,10 +20,15 @@ const gong_modes: List<Mode> = [
   Mode { ratio: 2.98, level: 0.018, fade: 0.5 },
 ]
 
+// A click is a dry tick, as of wood. It's far higher and shorter than a key, and has no pair.
+const click_pitch = 1600.0
+const click_level = 0.45
+
 // These are in seconds.
 const key_attack = 0.001
 const gong_attack = 0.02
 const damped_fade = 0.018
+const click_fade = 0.007
 
 const inaudible = 0.00005
 
@@ -47,6 +52,8 @@ pub type Synth {
   seconds: F64 = 0.0,
   voices: List<Voice> = [],
   waiting: List<Waiting> = [],
+  // How many seconds old the click is, while one sounds.
+  click_age: F64? = none,
 }
 
 pub fn Synth.new(sample_rate: F64, shimmer: Shimmer) -> Synth { Synth { sample_rate, shimmer } }
@@ -86,6 +93,7 @@ pub fn Synth.fill(edit self, edit block: [F32]) {
 
   for edit voice in @voices { voice.add_to(edit block, @shimmer, 1.0 / @sample_rate) }
   @voices.retain(voice => not voice.tones.is_empty())
+  if @click_age is some(age) { @click_age = add_click(edit block, age, 1.0 / @sample_rate) }
 
   // This rounds off the peaks, so that many keys at once can't clip.
   for edit sample in block { sample = sample / (1.0 + sample * sample).sqrt() }
@@ -97,6 +105,7 @@ fn Synth.perform(edit self, gesture: Gesture) {
     :strike(player, key) => @strike(:key(key), player, key_modes)
     :damp(player, key) => @damp(:key(key), player)
     :gong => @strike(:gong, none, gong_modes)
+    :click => @click_age = 0.0
     :hush => @hush()
   }
 }
@@ -154,6 +163,21 @@ fn Tone.next_sample(edit self, lower_turn: F64, upper_turn: F64, decay: F64) -> 
 
   // One bar is a little softer, so the pair never falls quite silent.
   @level * ((tau * @lower_phase).sin() + 0.75 * (tau * @upper_phase).sin())
+}
+
+// Returns the click's age after this block, or none once it has died away.
+fn add_click(edit block: [F32], age: F64, step: F64) -> F64? {
+  frames = block.size / 2
+  for frame in 0..frames {
+    seconds = age + F64(frame) * step
+    level = click_level * (-seconds / click_fade).exp()
+    if level <= inaudible { return none }
+    sample = F32(level * (tau * click_pitch * seconds).sin())
+    block[2 * frame] += sample
+    block[2 * frame + 1] += sample
+  }
+
+  age + F64(frames) * step
 }
 
 // You sit a little to the left, and your partner to the right.

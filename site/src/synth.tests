@@ -168,3 +168,18 @@ test "a key that's stopped as it's struck is still heard" {
   expect peak(record(edit synth, 0.2)) > 0.1
   expect peak(record(edit synth, 0.01)) == 0.0
 }
+
+test "a click is as loud as a key, but has no key's pitch and is over at once" {
+  var synth = struck(:click)
+  heard = record(edit synth, 0.07)
+  expect peak(heard) > 0.3 and strength(heard, 1600.0) > 0.015
+  for center in [432.0, 466.0, 512.0, 644.0, 688.0] { expect strength(heard, center) < 0.002 }
+  expect peak(record(edit synth, 0.1)) == 0.0
+}
+
+test "a hush takes back a click that was cued" {
+  var synth = Synth(test_rate, 60)
+  synth.cue(:click, 0.03)
+  synth.cue(:hush, 0.0)
+  expect peak(record(edit synth, 0.1)) == 0.0
+}
