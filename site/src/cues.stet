@@ -18,6 +18,9 @@ pub type Time = Int
 
 pub data Cue { gesture: Gesture, time: Time }
 
+// Your partner's notes are cued this many milliseconds ahead, so they needn't fall on a frame.
+pub const lead = 30
+
 // A stroke that has waited this many milliseconds for the sound to start is dropped.
 const stale_time = 400
 

@@ -1,5 +1,5 @@
 // You and your partner at the keys. Each method says what happens next, and returns its sounds.
-import ./cues { Cue, Player, Time }
+import ./cues { Cue, Player, Time, lead }
 import ./figure { Figure }
 import ./follower { Beat, Follower, Pace }
 import ./parts { Part, Strokes, is_split_of }
@@ -9,9 +9,6 @@ import ./score {
 import ./splitter
 import ./trail { Gap, Place, Stroke, Trail }
 import ./tuning { Key }
-
-// Your partner's notes are cued this many milliseconds ahead, so they needn't fall on a frame.
-const lead = 30
 
 pub type Duet {
   pub readonly figure: Figure,

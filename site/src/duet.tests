@@ -1,20 +1,11 @@
 import random
 import ./figure { written }
 import ./library { Preset }
+import ./listening { told }
 import ./trail { Tally }
 
 // The low part is 1 . 2 . 3 . 3 . and the high part is . 4 . 4 3 . 3 5.
 fn stones(part: Part = :low) -> Duet { Duet(Preset.stones.figure(), part) }
-
-fn told(cues: [Cue]) -> List<Text> {
-  cues.map(cue => match cue.gesture {
-    :strike(player, key) => "{cue.time} {player.name} {key}"
-    :damp(player, key) => "{cue.time} {player.name} stop {key}"
-    :gong => "{cue.time} gong"
-    :click => "{cue.time} click"
-    :hush => "{cue.time} hush"
-  })
-}
 
 test "your partner fills your rests, shares the middle key and damps as a player should" {
   var duet = stones()

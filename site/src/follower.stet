@@ -20,7 +20,7 @@ const break_time = 3000
 const fumble_time = 45
 
 // If the page has been held up for longer than this, your partner goes on without catching up.
-const longest_lag = 100
+pub const longest_lag = 100
 
 pub data Beat { pulse: Int, time: Time }
 

@@ -1,6 +1,6 @@
 // Lets a page test hear what the page plays.
 import test_tabs { BrowserTab, wait }
-import ./cues { Cue }
+import ./cues { Cue, Gesture }
 import ./speaker { Speaker }
 import ./tuning { Shimmer, keys }
 
@@ -12,16 +12,23 @@ pub Ear is Speaker {
   fn tune(self, _shimmer: Shimmer) {}
 }
 
-// Every sound so far, as in "you 1", "partner stop 4" or "gong".
-pub fn heard() -> List<Text> {
-  Speaker.play.calls.flat_map(call => call.args.cues.map(cue => match cue.gesture {
+fn name_of(gesture: Gesture) -> Text {
+  match gesture {
     :strike(player, key) => "{player.name} {key}"
     :damp(player, key) => "{player.name} stop {key}"
     :gong => "gong"
     :click => "click"
     :hush => "hush"
-  }))
+  }
 }
+
+// Every sound so far, as in "you 1", "partner stop 4" or "gong".
+pub fn heard() -> List<Text> {
+  Speaker.play.calls.flat_map(call => call.args.cues.map(cue => name_of(cue.gesture)))
+}
+
+// Each cue with its time, as in "500 partner 4".
+pub fn told(cues: [Cue]) -> List<Text> { cues.map(cue => "{cue.time} {name_of(cue.gesture)}") }
 
 // The keys that have been struck, in a figure's notation, for a pulse of this many milliseconds.
 pub fn heard_figure(pace: Int) -> Text {

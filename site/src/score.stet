@@ -1,5 +1,5 @@
-// What the duet ought to sound, for duet.stet's claims. None of this runs, and it shares no helper
-// with the code that it judges.
+// What the duet ought to sound, for the claims of duet.stet and pacer.stet. None of this runs, and
+// it shares no helper with the code that it judges.
 import ./cues { Cue, Gesture, Player }
 import ./parts { Part, Split, Strokes }
 import ./tuning { Key }
@@ -68,6 +68,30 @@ pub spec fn passage(
 
   if to <= from { return [] }
   passage(split, yours, from, to - 1, time - pace, pace) + written_pulse(split, yours, to, time)
+}
+
+// A pulse of a trial, without you. Four rounds come between the count-in and the closing gong.
+pub spec fn trial_pulse(split: Split, yours: Part, pulse: Int, time: Int) -> [Sounding] {
+  size = split.figure.pulses.size
+  if pulse < 0 {
+    if pulse % 2 == 0 { [Sounding { gesture: :click, time }] } else { [] }
+  } else if pulse < 4 * size {
+    gong_on(size, pulse, time) + stroke_on(split, yours, :partner, pulse, time)
+  } else {
+    [Sounding { gesture: :gong, time }]
+  }
+}
+
+// A trial's pulses from `from` up to but not including `to`, if pulse 0 is at `top`.
+pub spec fn trial_passage(
+  split: Split,
+  yours: Part,
+  from: Int,
+  to: Int,
+  top: Int,
+  pace: Int,
+) -> [Sounding] {
+  range_list(from, to).flat_map(pulse => trial_pulse(split, yours, pulse, top + pulse * pace))
 }
 
 pub spec fn strikes(sounds: [Sounding], key: Key, time: Int) -> Bool {
