@@ -17,7 +17,7 @@ const opening_pace: Pace = 500
 const break_time = 3000
 
 // Two keys that are struck within this time are one clumsy stroke.
-const fumble_time = 45
+pub const fumble_time = 45
 
 // If the page has been held up for longer than this, your partner goes on without catching up.
 pub const longest_lag = 100

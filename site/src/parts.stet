@@ -53,6 +53,10 @@ pub fn Split.new(take figure: Figure, take pulses: List<Strokes>) -> Split {
 
 pub fn Split.size(self) -> Int { @pulses.size }
 
+pub fn Split.has_strokes(self, part: Part) -> Bool {
+  @pulses.any(strokes => strokes.key_of(part) is not none)
+}
+
 // Pulses are counted on from one round to the next, and back before the first.
 pub fn Split.at(self, pulse: Int) -> Strokes { @pulses[pulse.floor_mod(@pulses.size)] }
 

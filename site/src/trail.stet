@@ -14,6 +14,14 @@ const most_kept = 80
 // A place in the figure, in pulses. It's between two pulses for most of the time.
 pub type Place = F64
 
+// What became of one of your notes in a trial.
+pub table Verdict | label: Str {
+  on_time         | "on time"
+  early           | "early"
+  late            | "late"
+  missed          | "missed"
+}
+
 pub data Stroke {
   player: Player,
   key: Key,
@@ -24,6 +32,8 @@ pub data Stroke {
   mends_slip: Bool = false,
   // It came at once with your key before it, so they're one stroke for damping.
   is_second_key: Bool = false,
+  // In a trial, a stroke that plays its note is on time, early or late.
+  verdict: Verdict? = none,
 }
 
 pub data Note {
@@ -33,6 +43,8 @@ pub data Note {
   followed_by: Stroke? = none,
   stopped_at: Place? = none,
   is_left_ringing: Bool = false,
+  // It was struck outside a trial's four rounds, and makes way for nothing.
+  is_outside: Bool = false,
 }
 
 pub fn Note.is_ringing(self) -> Bool { @stopped_at is none }
@@ -67,7 +79,7 @@ pub fn Trail.strike(edit self, stroke: Stroke) {
 
     if note.stroke.key == stroke.key {
       note.stopped_at = F64(stroke.pulse)
-    } else if note.followed_by is none and note.stroke.key != whole.key {
+    } else if note.followed_by is none and note.stroke.key != whole.key and not note.is_outside {
       note.followed_by = whole
     }
   }
@@ -78,7 +90,22 @@ pub fn Trail.strike(edit self, stroke: Stroke) {
   }
 
   followed_by = if stroke.key == whole.key { none } else { some(whole) }
-  @notes.push(Note { id: @next_id, stroke, followed_by })
+  @keep(Note { id: @next_id, stroke, followed_by })
+}
+
+// This rings as any other stroke does, but it has no effect on the tally, now or later.
+pub fn Trail.strike_outside(edit self, stroke: Stroke) {
+  for edit note in @notes {
+    if note.is_outside and note.is_ringing() and note.stroke.key == stroke.key {
+      note.stopped_at = F64(stroke.pulse)
+    }
+  }
+
+  @keep(Note { id: @next_id, stroke, is_outside: true })
+}
+
+fn Trail.keep(edit self, latest: Note) {
+  @notes.push(latest)
   @next_id += 1
   if @notes.size > most_kept and @notes.find_where(note => not note.is_ringing()) is some(oldest) {
     _ = @notes.remove(oldest)
@@ -111,6 +138,8 @@ pub fn Trail.miss(edit self, gap: Gap) {
   @tally.run = 0
 }
 
+pub fn Trail.end_run(edit self) { @tally.run = 0 }
+
 // The note was played after all. It wasn't a gap if your partner had it too.
 pub fn Trail.fill(edit self, gap: Gap) {
   if @gaps.has(gap) { @tally.gaps -= 1 }
@@ -119,14 +148,23 @@ pub fn Trail.fill(edit self, gap: Gap) {
 
 // Lets old notes die away, and marks those that should have been stopped by now.
 pub fn Trail.age(edit self, now: Time, place: Place) {
+  @mark_left_ringing(now)
+  @fade(now, place)
+}
+
+pub fn Trail.mark_left_ringing(edit self, now: Time) {
   for edit note in @notes {
     if not note.is_ringing() { continue }
     faded = note.stroke.time + ring_time
     if note.followed_by is some(next) and next.time + time_to_damp < min(now, faded) {
       leave_ringing(edit note, edit @tally)
     }
+  }
+}
 
-    if now >= faded { note.stopped_at = place }
+pub fn Trail.fade(edit self, now: Time, place: Place) {
+  for edit note in @notes {
+    if note.is_ringing() and now >= note.stroke.time + ring_time { note.stopped_at = place }
   }
 }
 

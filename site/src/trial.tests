@@ -1,0 +1,119 @@
+// Times are in milliseconds from the start of the trial.
+import ./library { Preset }
+import ./listening { told }
+import ./splitter
+import ./trail { Tally }
+
+// Your part is 1 . 2 . 3 . 3 . from 5,000, with a pulse every 500.
+fn stones(is_helped: Bool = false) -> Trial {
+  Trial(splitter.split(Preset.stones.figure()) else panic("it splits"), :low, 500, is_helped, 0)
+}
+
+// Lets frames go by until this time.
+fn wait_until(edit trial: Trial, now: Time) {
+  for frame in trial.pacer.time_of(trial.pacer.next_pulse - 1) / 50..=now / 50 {
+    _ = trial.advance(50 * frame)
+  }
+
+  _ = trial.advance(now)
+}
+
+fn hit(edit trial: Trial, key: Key, now: Time) -> List<Text> {
+  wait_until(edit trial, now)
+  told(trial.strike(key, now))
+}
+
+fn ringing_keys(trial: Trial) -> List<Key> {
+  trial.trail.ringing(:you).map(note => note.stroke.key)
+}
+
+test "a note is on time within a quarter of a pulse, and can be played within half of one" {
+  cases: List<(Time, Verdict)> = [
+    (5749, :missed), (5750, :early), (5874, :early), (5875, :on_time),
+    (6125, :on_time), (6126, :late), (6249, :late), (6250, :missed),
+  ]
+  for (time, verdict) in cases {
+    var trial = stones()
+    expect hit(edit trial, 2, time) == ["{time} you 2"]
+    wait_until(edit trial, 6250)
+    expect trial.verdicts[2] == verdict
+      and trial.wrong_keys == if verdict == :missed { 1 } else { 0 }
+  }
+}
+
+test "a wrong key ends your run, and the note can still be played, once" {
+  var trial = stones(is_helped: true)
+  _ = hit(edit trial, 1, 5000)
+  _ = hit(edit trial, 4, 5980)
+  expect trial.trail.tally.run == 0 and trial.next_key() == 2
+  _ = hit(edit trial, 2, 6100)
+  expect trial.trail.tally.run == 1 and trial.next_key() == 3
+  _ = hit(edit trial, 2, 6200)
+  wait_until(edit trial, 6500)
+  expect trial.trail.tally == Tally {} and trial.wrong_keys == 2 and trial.verdicts[2] == :on_time
+}
+
+test "a missed note ends your run, and is a gap unless your partner has it too" {
+  var trial = stones()
+  wait_until(edit trial, 5249)
+  expect trial.next_key() == 1 and trial.trail.gaps == []
+  wait_until(edit trial, 5250)
+  expect trial.next_key() == 2 and trial.trail.gaps == [Gap { pulse: 0, key: 1 }]
+  _ = hit(edit trial, 2, 6000)
+  wait_until(edit trial, 7249)
+  expect trial.trail.tally == Tally { run: 1, gaps: 1 }
+  wait_until(edit trial, 7250)
+  expect trial.trail.tally == Tally { gaps: 1 } and trial.verdicts[4] == :missed
+}
+
+test "keys in the count-in are never left ringing, though the help stops them" {
+  is_helped = each(true, false)
+  var trial = stones(is_helped)
+  for (key, time) in [(Key(3), 2000), (Key(4), 3000), (Key(5), 4749), (Key(1), 4760)] {
+    _ = hit(edit trial, key, time)
+  }
+
+  wait_until(edit trial, 5900)
+  expect trial.trail.tally == Tally { run: 1 } and trial.wrong_keys == 0
+  expect ringing_keys(trial) == if is_helped { [1] } else { [3, 4, 5, 1] }
+}
+
+test "a key is left ringing only if its time is up before the closing gong" {
+  (time, left_ringing) = each((20_299, 1), (20_300, 0))
+  var trial = stones()
+  _ = hit(edit trial, 3, 20_000)
+  _ = hit(edit trial, 4, time)
+
+  // This one is outside the four rounds, so it neither stops key 3 nor counts against it.
+  _ = hit(edit trial, each(1, 3), 20_750)
+  wait_until(edit trial, 20_990)
+  expect not trial.is_finished
+  _ = trial.advance(22_000)
+  expect trial.is_finished and not trial.is_still()
+  _ = trial.advance(24_750)
+  expect trial.trail.tally.left_ringing == left_ringing and trial.is_still()
+}
+
+test "of two keys at once, the help stops the wrong one" {
+  (first, second) = each((Key(2), Key(4)), (Key(4), Key(2)))
+  var trial = stones(is_helped: true)
+  _ = hit(edit trial, first, 6000)
+  expect hit(edit trial, second, 6044) == ["6044 you {second}", "6044 you stop 4"]
+  expect ringing_keys(trial) == [2]
+}
+
+test "two keys are one stroke for damping only if they're less than 45 ms apart" {
+  (time, left_ringing) = each((6044, 0), (6045, 1))
+  var trial = stones()
+  _ = hit(edit trial, 1, 5000)
+  _ = hit(edit trial, 2, 6000)
+  _ = hit(edit trial, 4, time)
+  expect trial.trail.tally.left_ringing == left_ringing
+}
+
+test "a trial that's held up never finishes" {
+  var trial = stones()
+  wait_until(edit trial, 20_900)
+  expect trial.advance(21_101) == [] and trial.advance(30_000) == []
+  expect trial.pacer.is_held_up and not trial.is_finished
+}
