@@ -1,15 +1,10 @@
 // How the page takes what you play. Times are in milliseconds from your first stroke.
 import test_tabs { BrowserTab, css, open_tab, wait }
-import ./hands { Hand, letter_of }
+import ./hands { letter_of }
 import ./listening { Ear, heard }
+import ./touches { Touch, hit, stop }
 
 with test_tabs, Speaker = Ear {}
-
-data Touch { hand: Hand, number: Key, time: Time }
-
-fn hit(key: Key, time: Time) -> Touch { Touch { hand: :strikes, number: key, time } }
-
-fn stop(key: Key, time: Time) -> Touch { Touch { hand: :damps, number: key, time } }
 
 // The low part is 2 . 1 . over and over, and the high part is . 4 . 4 . 5.
 fn open_rain() -> BrowserTab {

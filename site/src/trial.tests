@@ -1,13 +1,10 @@
 // Times are in milliseconds from the start of the trial.
-import ./library { Preset }
 import ./listening { told }
-import ./splitter
+import ./touches { trial_of }
 import ./trail { Tally }
 
 // Your part is 1 . 2 . 3 . 3 . from 5,000, with a pulse every 500.
-fn stones(is_helped: Bool = false) -> Trial {
-  Trial(splitter.split(Preset.stones.figure()) else panic("it splits"), :low, 500, is_helped, 0)
-}
+fn stones(is_helped: Bool = false) -> Trial { trial_of(:stones, :low, 500, is_helped) }
 
 // Lets frames go by until this time.
 fn wait_until(edit trial: Trial, now: Time) {
