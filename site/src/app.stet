@@ -10,6 +10,7 @@ import ./legend { Legend }
 import ./playing { Playing }
 import ./river { River }
 import ./speaker { Speaker, SynthSpeaker }
+import ./starter { Starter }
 import ./transport { Transport }
 import ./tuner { Tuner }
 
@@ -48,7 +49,7 @@ view Page() {
         </p>
       }
     </header>
-    <section class="stage" aria-label="Play">
+    <section class="stage" id="stage" aria-label="Play">
       <Transport/>
       <Coach/>
       <div class="water"><River/></div>
@@ -58,6 +59,7 @@ view Page() {
     <div class="settings">
       <Editor/>
       <Playing/>
+      <Starter/>
       <Tuner/>
       <OwnFigures/>
       <Legend/>

@@ -1,10 +1,12 @@
 // What to do next.
+import icons { Icon }
 import ./hands { Hand, letter_of }
+import ./pacer { Pacer, click_pulses, rounds }
 import ./saved
 import ./session
 import ./tuning { Key }
 
-live left_ringing = session.duet.trail.ringing(:you).first_where(note => note.is_left_ringing)
+live left_ringing = session.trail.ringing(:you).first_where(note => note.is_left_ringing)
 
 pub view Coach() {
   <div class="coach" role="status">
@@ -22,6 +24,8 @@ pub view Coach() {
         <KeyName hand={:damps} number={note.stroke.key}/>
         " with your other hand. It's still ringing."
       </p>
+    } else if session.trial is some(trial) {
+      <InTrial pacer={trial.pacer}/>
     } else if not session.duet.has_begun() and session.duet.next_key() is some(key) {
       <p>
         "Strike "
@@ -35,10 +39,32 @@ pub view Coach() {
     } else {
       <p>"Strike the lit key, and stop the one before it."</p>
     }
+    if session.trial is not none {
+      <button on.click={session.start_over()}><Icon name={icons.square}/>"Stop"</button>
+    }
   </div>
   <p class="sr-only" aria-live="polite">
-    if session.duet.has_begun() and session.duet.next_key() is some(key) { "Next is key {key}." }
+    if (session.duet.has_begun() or session.trial is not none) and session.next_key is some(key) {
+      "Next is key {key}."
+    }
   </p>
+}
+
+view InTrial(pacer: Pacer) {
+  live clicks = click_pulses.count(pulse => pacer.time_of(pulse) <= session.now)
+  live round =
+    ((session.now - pacer.top).floor_div(pacer.pace * pacer.split.size()) + 1).clamp(0, rounds)
+
+  if @round == 0 {
+    <p class="count-in">
+      "Get ready."
+      for click in 1..=click_pulses.size {
+        <span class.clicked={click <= @clicks} aria-hidden="true">"{click}"</span>
+      }
+    </p>
+  } else {
+    <p><b>"Round {@round} of {rounds}."</b> " Keep your partner's pace."</p>
+  }
 }
 
 view KeyName(hand: Hand, number: Key) {

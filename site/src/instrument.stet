@@ -25,12 +25,12 @@ pub view Instrument() {
 
 view BronzeKey(number: Key) {
   live pair = pair_of(:key(number), saved.shimmer)
-  live note = session.duet.trail.ringing(:you).first_where(note => note.stroke.key == number)
+  live note = session.trail.ringing(:you).last_where(note => note.stroke.key == number)
 
   <div
     class="key"
     id="key-{number}"
-    class.next={session.duet.next_key() == number}
+    class.next={session.next_key == number}
     class.ringing={@note is not none}
     class.to-stop={@note?.followed_by is not none}
     class.left-ringing={@note?.is_left_ringing else false}

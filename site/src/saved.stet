@@ -2,8 +2,10 @@
 import json { Json }
 import storage
 import ./figure { Figure }
+import ./follower { Pace }
 import ./library { Preset }
 import ./shelf { Shelf }
+import ./speeds { paces }
 import ./tuning { Shimmer, usual_shimmer }
 
 data Settings { shimmer: Shimmer = usual_shimmer, is_helped: Bool = false }
@@ -15,9 +17,15 @@ data Records { speeds: Map<Text, Int> = Map() }
 
 Records is Json
 
+data TrialChoice { pace: Pace = 500 } where paces.has(pace)
+
+TrialChoice is Json
+
 live settings = storage.slot("bronze-pairs-settings", Settings {})
 
 live records = storage.slot("bronze-pairs-records", Records {})
+
+live trial_choice = storage.slot("bronze-pairs-trial", TrialChoice {})
 
 // An earlier version of the page kept just one figure, which is the first on the shelf.
 live only_figure = storage.slot("bronze-pairs-figure", "")
@@ -27,10 +35,15 @@ live own_shelf = storage.slot("bronze-pairs-shelf", shelf_with(@only_figure.valu
 pub live own_figures = @own_shelf.value.figures()
 pub live shimmer: Shimmer = @settings.value.shimmer
 pub live is_helped = @settings.value.is_helped
+pub live trial_pace: Pace = @trial_choice.value.pace
 
 pub fn set_shimmer(rate: Shimmer) { @settings.change(it => it.shimmer = rate) }
 
 pub fn set_helped(is_on: Bool) { @settings.change(it => it.is_helped = is_on) }
+
+pub fn set_trial_pace(pace: Pace) {
+  if pace != @trial_pace { @trial_choice.set(TrialChoice { pace }) }
+}
 
 fn shelf_with(notation: Str) -> Shelf {
   var first = Shelf()

@@ -1,4 +1,5 @@
-// The duet that's on the page, and the clock that drives it.
+// The duet or the trial that's on the page, and the clock that drives it.
+import widgets/toasts
 import ./clock
 import ./cues { Cue, Time }
 import ./duet { Duet }
@@ -9,25 +10,40 @@ import ./library { Preset, preset_of }
 import ./parts { Part }
 import ./saved
 import ./speaker { Speaker }
+import ./speeds { paces }
+import ./trial { Trial }
 import ./tuning { Key }
 
 const glide_time = 50.0
 
-// These make from 120 to 750 pulses a minute.
-pub const listening_paces: List<Pace> = [500, 400, 300, 250, 200, 150, 120, 100, 80]
-
 pub var duet = Duet(Preset.stones.figure(), :low)
 pub var now: Time = 0
 pub var listening_speed = 5
+
+// While there's a trial, running or finished, it takes your keys and the duet waits at its top.
+pub var trial: Trial? = none
 
 // An early stroke moves the duet on at a jump. The picture falls this many pulses behind, and then
 // glides after it.
 var lag = 0.0
 
 pub live flaw = if @duet.follower is none { some(flaw_of(@duet.figure)) } else { none }
-pub live place = @duet.place(@now) - @lag
+pub live place = @trial?.pacer.place(@now) else (@duet.place(@now) - @lag)
+pub live trail = @trial?.trail else @duet.trail
+pub live next_key = if @trial is some(trial) { trial.next_key() } else { @duet.next_key() }
+pub live is_still = @trial?.is_still() else @duet.is_still(@now)
+pub live can_start_trial = @duet.follower?.split.has_strokes(@duet.part) else false
 
 pub fn strike(key: Key) {
+  advance_trial()
+  if edit @trial is some(trial) {
+    Speaker.play(trial.strike(key, @now))
+  } else {
+    strike_in_duet(key)
+  }
+}
+
+fn strike_in_duet(key: Key) {
   if @duet.is_listening() { toggle_listening() }
   @now = clock.now()
   Speaker.play(@duet.advance(@now))
@@ -43,8 +59,34 @@ fn keep_record() {
 }
 
 pub fn damp(key: Key) {
+  advance_trial()
+  Speaker.play(
+    if edit @trial is some(trial) { trial.damp(key, @now) } else { @duet.damp(key, @now) }
+  )
+}
+
+// For a part that can have one.
+pub fn start_trial(pace: Pace) {
+  split = @duet.follower?.split else panic("a flagged figure has no trial")
+  saved.set_trial_pace(pace)
+  begin(@duet.figure, @duet.part, false)
+  @trial = Trial(split, @duet.part, pace, saved.is_helped, @now)
+}
+
+// Reads the clock, and brings any trial up to it. One that was held up is gone afterward.
+fn advance_trial() {
   @now = clock.now()
-  Speaker.play(@duet.damp(key, @now))
+  edit running = @trial else return
+  cues = running.advance(@now)
+  if not cues.is_empty() { Speaker.play(cues) }
+  if running.pacer.is_held_up {
+    start_over()
+    toasts.show(
+      "The trial was abandoned: the page was held up, so your partner couldn't keep the pace.",
+      kind: :warning,
+      duration: 15s,
+    )
+  }
 }
 
 // Sounds a key without its being part of the duet.
@@ -62,13 +104,14 @@ pub fn toggle_listening() { begin(@duet.figure, @duet.part, not @duet.is_listeni
 
 pub fn set_listening_speed(speed: Int) {
   @listening_speed = speed
-  @duet.set_pace(listening_paces[speed])
+  @duet.set_pace(paces[speed])
 }
 
 fn begin(take figure: Figure, part: Part, is_listening: Bool) {
   @now = clock.now()
   @duet = Duet(figure, part)
-  if is_listening { @duet.listen(listening_paces[@listening_speed], @now) }
+  @trial = none
+  if is_listening { @duet.listen(paces[@listening_speed], @now) }
   @lag = 0.0
   Speaker.play([Cue { gesture: :hush, time: @now }])
 }
@@ -82,13 +125,22 @@ task start_over_as_help_changes {
   }
 }
 
+task abandon_trial_as_speed_changes {
+  loop {
+    await until @trial is some(trial)
+      and not trial.is_finished
+      and trial.pacer.pace != saved.trial_pace
+    start_over()
+  }
+}
+
 task keep_time {
-  run while @lag != 0.0 or not @duet.is_still(@now)
+  run while @lag != 0.0 or not @is_still
 
   loop {
     _ = await Window.next_frame()
     glide(clock.now() - @now)
-    @now = clock.now()
+    advance_trial()
     cues = @duet.advance(@now)
     if not cues.is_empty() { Speaker.play(cues) }
   }

@@ -1,8 +1,7 @@
 // How the page takes what you play. Times are in milliseconds from your first stroke.
 import test_tabs { BrowserTab, css, open_tab, wait }
-import ./hands { letter_of }
 import ./listening { Ear, heard }
-import ./touches { Touch, hit, stop }
+import ./touches { Touch, hit, play, stop }
 
 with test_tabs, Speaker = Ear {}
 
@@ -11,19 +10,6 @@ fn open_rain() -> BrowserTab {
   tab = open_tab("/?figure={Preset.rain.notation}")
   tab.set_frame_rate(20)
   tab
-}
-
-fn play(tab: BrowserTab, touches: [Touch], end: Time) {
-  var reached = 0
-  for touch in touches.filter(touch => touch.time <= end).sorted_by(touch => touch.time) {
-    wait(Duration.from_ms(touch.time - reached))
-    reached = touch.time
-    before = heard().size
-    tab.press(letter_of(touch.hand, touch.number).lower_ascii())
-    if touch.hand == :strikes { expect heard()[before..].has("you {touch.number}") }
-  }
-
-  wait(Duration.from_ms(end - reached))
 }
 
 // The low part at a stroke a second, but for the one at 2,000.

@@ -1,8 +1,10 @@
 // What the hands do in a test, and whole trials that are made of that.
+import test_tabs { BrowserTab, wait }
 import ./cues { Cue, Time }
 import ./follower { Pace }
-import ./hands { Hand }
+import ./hands { Hand, letter_of }
 import ./library { Preset }
+import ./listening { heard }
 import ./parts { Part }
 import ./splitter
 import ./trial { Trial }
@@ -56,4 +58,18 @@ pub fn play_out(edit trial: Trial, touches: [Touch], frame: Int = 100) -> List<C
   }
 
   cues
+}
+
+// Plays the page's keys from now until `end`, and checks that each stroke sounds at once.
+pub fn play(tab: BrowserTab, touches: [Touch], end: Time) {
+  var reached = 0
+  for touch in touches.filter(touch => touch.time <= end).sorted_by(touch => touch.time) {
+    wait(Duration.from_ms(touch.time - reached))
+    reached = touch.time
+    before = heard().size
+    tab.press(letter_of(touch.hand, touch.number).lower_ascii())
+    if touch.hand == :strikes { expect heard()[before..].has("you {touch.number}") }
+  }
+
+  wait(Duration.from_ms(end - reached))
 }

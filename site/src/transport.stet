@@ -2,10 +2,13 @@
 import icons { Icon }
 import ./follower { pulses_a_minute }
 import ./session
+import ./speeds { paces }
 
 pub view Transport() {
-  live tally = session.duet.trail.tally
-  live pace = session.duet.pace().map(pace => "{pulses_a_minute(pace)}") else "–"
+  live tally = session.trail.tally
+  live pace = (session.trial.map(trial => trial.pacer.pace) else session.duet.pace()).map(
+    pace => "{pulses_a_minute(pace)}"
+  ) else "–"
 
   <div class="transport">
     <dl class="tally">
@@ -22,7 +25,7 @@ pub view Transport() {
         aria-label="Listening speed"
         aria-valuetext="{@pace} pulses a minute"
         min="0"
-        max={session.listening_paces.size - 1}
+        max={paces.size - 1}
         value={session.listening_speed}
         on.input={session.set_listening_speed(value)}
       />

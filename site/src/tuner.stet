@@ -23,7 +23,7 @@ fn retune(tenths: Int) {
 action keep_a_key_ringing() {
   skip if running
 
-  if session.duet.is_still(session.now) { session.audition(3) }
+  if session.is_still { session.audition(3) }
   await sleep(1500ms)
 }
 
