@@ -16,9 +16,8 @@
 
 .coach:has(button) { grid-template-columns: 1fr auto; column-gap: 8px; }
 
-.count-in { display: flex; flex-wrap: wrap; gap: 4px 6px; align-items: center; justify-content: center; }
-.count-in span { width: 26px; border-radius: 50%; box-shadow: inset 0 0 0 1px #ffffff38; color: var(--faint-ink); line-height: 26px; }
-.count-in .clicked { background: var(--ink); color: var(--night); font-weight: 700; }
+.count-in span { display: inline-block; width: 11px; height: 11px; margin-left: 7px; border: 1px solid var(--faint-ink); rotate: 45deg; }
+.count-in .clicked { border-color: var(--ink); background: var(--ink); box-shadow: 0 0 8px var(--ink); }
 
 @media (hover: none) {
   .letter { display: none; }

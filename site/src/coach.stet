@@ -58,9 +58,7 @@ view InTrial(pacer: Pacer) {
   if @round == 0 {
     <p class="count-in">
       "Get ready."
-      for click in 1..=click_pulses.size {
-        <span class.clicked={click <= @clicks} aria-hidden="true">"{click}"</span>
-      }
+      for click in 0..click_pulses.size { <span class.clicked={click < @clicks}></span> }
     </p>
   } else {
     <p><b>"Round {@round} of {rounds}."</b> " Keep your partner's pace."</p>

@@ -17,11 +17,12 @@ table Cell | description: Str {
 live size = session.duet.figure.size()
 live flawed = session.flaw?.pulses(session.duet.figure) else []
 
-live playing = if session.duet.has_begun() {
-  some((session.place.round().to_int() else 0).floor_mod(@size))
-} else {
-  none
-}
+live nearest = session.place.round().to_int() else 0
+
+live is_playing =
+  session.trial.map(trial => 0 <= @nearest < trial.pacer.end()) else session.duet.has_begun()
+
+live playing = if @is_playing { some(@nearest.floor_mod(@size)) } else { none }
 
 // Tab stops at just one cell, and the arrow keys go on from there.
 var cursor: (Int, Key) = (0, 1)

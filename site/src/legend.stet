@@ -18,7 +18,8 @@ pub view Legend() {
       }
     </ul>
     <p>
-      "The notes flow down to the line, and wait there for you. Under it is what was played, with a tail for as long as each key rang."
+      "The notes flow down to the line, and wait there for you. Under it is what was played, with a tail for as long as each key rang. "
+      "In a trial they don't wait, and each of yours says whether it was on time, early or late."
     </p>
   </section>
 }

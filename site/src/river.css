@@ -23,6 +23,9 @@ text { font-family: var(--font-sans); text-anchor: middle; dominant-baseline: ce
 .gong { stroke: #d8a84866; stroke-dasharray: 1 6; stroke-width: 1.5; }
 .gong-label { fill: #d8a848b0; font: italic 13px var(--font-heading); dominant-baseline: auto; }
 
+.click { stroke: var(--ink); stroke-width: 3; stroke-dasharray: 12 10; opacity: 0.6; }
+.click-label { fill: var(--ink); font: italic 19px var(--font-heading); }
+
 .past { fill: #0a0b10; opacity: 0.7; }
 .now { stroke: #f3e9d8; stroke-width: 1.5; opacity: 0.7; }
 
@@ -47,6 +50,10 @@ text { font-family: var(--font-sans); text-anchor: middle; dominant-baseline: ce
 .tail { stroke: currentColor; stroke-width: 7; opacity: 0.5; }
 .overhang { stroke: var(--ringing); stroke-width: 11; filter: drop-shadow(0 0 6px var(--ringing)); }
 .stray { stroke: var(--ink); stroke-width: 2.5; }
+.outside { opacity: 0.35; }
+
+.timing { fill: var(--you); stroke: var(--night); stroke-width: 4; paint-order: stroke; font-size: 16px; }
+.timing.off { fill: var(--ink); font-weight: 700; }
 
 .gap { fill: var(--night); stroke: var(--ink); stroke-width: 1.5; stroke-dasharray: 3 4; }
 .gap-label { fill: var(--ink); font-size: 10px; }

@@ -3,8 +3,9 @@
 import ./cues { Player }
 import ./currents { beads, lane_width, lane_x, part_x, place_y, pulse_height, pulse_y }
 import ./flaws { Flaw }
-import ./follower { Follower }
 import ./hands { letter_of }
+import ./pacer { click_pulses }
+import ./parts { Split }
 import ./session
 import ./trail { Note }
 import ./tuning { keys }
@@ -23,6 +24,25 @@ live current_pulse = session.place.floor().to_int() else 0
 live first_pulse = @current_pulse - pulses_behind
 live end_pulse = @current_pulse + pulses_ahead
 
+// A duet goes round for ever, but a trial's currents have a beginning and an end.
+fn flows_on(pulse: Int) -> Bool {
+  trial = session.trial else return true
+  0 <= pulse < trial.pacer.end()
+}
+
+// The first pulse that's still to come. In a trial, that's only for your partner.
+live next_pulse = if session.trial is some(trial) {
+  trial.pacer.next_pulse
+} else {
+  session.duet.follower?.beat.map(beat => beat.pulse + 1) else @next_stroke else 0
+}
+
+live next_stroke = if session.trial is some(trial) {
+  trial.next_stroke()
+} else {
+  session.duet.follower?.next_stroke()
+}
+
 pub view River() {
   <svg
     class="river"
@@ -37,7 +57,7 @@ pub view River() {
     <g class="flowing" transform="translate(0 {(line_y - place_y(session.place)).to_fixed(1)})">
       <PulseLines/>
       if session.duet.follower is some(follower) {
-        for player in Player.all { <Current follower={follower} player={player}/> }
+        for player in Player.all { <Current split={follower.split} player={player}/> }
       }
     </g>
     <rect class="past" y={line_y} width={width} height={height - line_y}/>
@@ -45,7 +65,7 @@ pub view River() {
     <g transform="translate(0 {(line_y - place_y(session.place)).to_fixed(1)})">
       if session.flaw is some(flaw) { <Unsplit flaw={flaw}/> }
       <Played/>
-      if session.duet.follower is some(follower) { <ToCome follower={follower}/> }
+      if session.duet.follower is some(follower) { <ToCome split={follower.split}/> }
     </g>
   </svg>
 }
@@ -53,19 +73,24 @@ pub view River() {
 view PulseLines() {
   for pulse in @first_pulse..@end_pulse {
     y = pulse_y(pulse)
-    is_gong = pulse % session.duet.figure.size() == 0
+    is_gong = pulse % session.duet.figure.size() == 0 and (flows_on(pulse) or flows_on(pulse - 1))
     <line class="pulse" class.gong={is_gong} y1={y} x2={width} y2={y}/>
+    if session.trial is not none and click_pulses.find(pulse) is some(at) {
+      <line class="click" y1={y} x2={width} y2={y}/>
+      <text class="click-label" x={width / 2.0} y={y - 13.0}>"click {at + 1}"</text>
+    }
     if is_gong {
       <text class="gong-label" x={2.0 * lane_width} y={y - 6.0}>"gong"</text>
     }
   }
 }
 
-view Current(follower: Follower, player: Player) {
+view Current(split: Split, player: Player) {
   // A current comes from a stroke that's out of sight, and goes on to another.
-  live margin = follower.split.size()
+  live margin = split.size()
   live part = session.duet.part_of(player)
-  live strokes = beads(follower.split, @part, @first_pulse - @margin, @end_pulse + @margin)
+  live strokes = beads(split, @part, @first_pulse - @margin, @end_pulse + @margin)
+    .filter(bead => flows_on(bead.pulse))
 
   <g class="current {player.name}">
     <path class="glow" d={currents.strand(@strokes, @part, 0.0)}/>
@@ -76,22 +101,30 @@ view Current(follower: Follower, player: Player) {
   </g>
 }
 
-view ToCome(follower: Follower) {
+view ToCome(split: Split) {
   live yours = session.duet.part
-  live from = follower.beat.map(beat => beat.pulse + 1) else follower.next_stroke() else 0
+
+  // In a trial, your note can still be played just after its pulse.
+  live from = min(@next_pulse, @next_stroke else @next_pulse)
 
   for pulse in @from..@end_pulse {
-    strokes = follower.split.at(pulse)
+    if not flows_on(pulse) { continue }
+    strokes = split.at(pulse)
     y = pulse_y(pulse)
-    if strokes.is_shared() and strokes.low is some(key) {
+    your_key = if session.trial is some(trial) {
+      trial.key_to_play(pulse)
+    } else {
+      strokes.key_of(@yours)
+    }
+    if strokes.is_shared() and your_key is some(key) {
       <rect class="shared" x={lane_x(key) - 30.0} y={y - 18.0} width="60" height="36" rx="18"/>
     }
-    if strokes.key_of(@yours.other()) is some(key) {
+    if pulse >= @next_pulse and strokes.key_of(@yours.other()) is some(key) {
       <circle class="bead partner" cx={part_x(@yours.other(), key)} cy={y} r="7.5"/>
     }
-    if strokes.key_of(@yours) is some(key) {
+    if your_key is some(key) {
       x = part_x(@yours, key)
-      if follower.next_stroke() == pulse { <circle class="halo" cx={x} cy={y} r="20"/> }
+      if @next_stroke == pulse { <circle class="halo" cx={x} cy={y} r="20"/> }
       <circle class="bead you" cx={x} cy={y} r="13"/>
       <text class="letter" x={x} y={y}>{letter_of(:strikes, key)}</text>
     }
@@ -116,12 +149,12 @@ view Unsplit(flaw: Flaw) {
 }
 
 view Played() {
-  live notes = session.duet.trail.notes.filter(note => {
+  live notes = session.trail.notes.filter(note => {
     (note.stopped_at else F64(@current_pulse)) >= F64(@first_pulse)
   })
 
   for note in @notes key note.id { <PlayedNote note={note}/> }
-  for gap in session.duet.trail.gaps key (gap.pulse, gap.key) {
+  for gap in session.trail.gaps key (gap.pulse, gap.key) {
     if gap.pulse < @first_pulse { continue }
     (x, y) = (lane_x(gap.key), pulse_y(gap.pulse))
     <circle class="gap" cx={x} cy={y} r="14"/>
@@ -135,7 +168,7 @@ view PlayedNote(note: Note) {
   live y = pulse_y(note.stroke.pulse)
   live end_y = min(place_y(note.stopped_at else session.place), @y)
 
-  <g class="played {note.stroke.player.name}">
+  <g class="played {note.stroke.player.name}" class.outside={note.is_outside}>
     <line class="tail" x1={@x} y1={@y} x2={@x} y2={@end_y}/>
     if note.is_left_ringing and note.followed_by is some(next) {
       <line class="overhang" x1={@x} y1={max(pulse_y(next.pulse), @end_y)} x2={@x} y2={@end_y}/>
@@ -145,6 +178,11 @@ view PlayedNote(note: Note) {
     } else {
       <circle class="splash" cx={@x} cy={@y} r="10"/>
       <circle class="struck" cx={@x} cy={@y} r="8"/>
+    }
+    if note.stroke.verdict is some(verdict) {
+      <text class="timing" class.off={verdict != :on_time} x={@x} y={@y + 21.0}>
+        {verdict.label}
+      </text>
     }
   </g>
 }

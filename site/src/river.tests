@@ -1,6 +1,7 @@
 import test_tabs { BrowserTab, css, open_tab, wait }
 import ./listening { Ear }
 import ./speaker { Speaker }
+import ./touches { damped, hit, play }
 
 with test_tabs, Speaker = Ear {}
 
@@ -94,4 +95,45 @@ test "after an early stroke, the river glides on to your next one" {
   wait(1s)
   expect tab.attribute(css(".flowing"), "transform") == "translate(0 874.0)"
   expect lanes(tab, ".gap", 3) == ".4."
+}
+
+fn start_trial() -> BrowserTab {
+  tab = open_tab("/")
+  tab.set_frame_rate(10)
+  tab.click("Start a trial")
+  tab
+}
+
+test "a trial's river begins with the clicks, and has no notes until the gong" {
+  tab = start_trial()
+  expect tab.attribute(css(".flowing"), "transform") == "translate(0 230.0)"
+  expect tab.texts(css(".click-label")) == ["click 1", "click 2", "click 3", "click 4"]
+  for y in [368, 276, 184, 92] { expect tab.count(css(".click[y1='{y}']")) == 1 }
+  expect tab.count(css("line.gong")) == 1 and tab.count(css("line.gong[y1='0']")) == 1
+  expect lanes(tab, ".bead.you", 6) == "1.2.3." and tab.count(css(".bead")) == 6
+  expect tab.attribute(css(".current.you .glow"), "d")?.starts_with("M 38 0 ") == true
+  play(tab, [hit(5, 4000)], end: 4100)
+  expect tab.count(css(".outside")) == 1 and tab.count(css(".stray, .timing, .column.playing")) == 0
+}
+
+test "a trial's river ends at the closing gong" {
+  tab = start_trial()
+  wait(20_100ms)
+  expect tab.count(css(".bead")) == 2 and tab.count(css(".bead.you[cy='-1380']")) == 1
+  expect tab.count(css("line.gong")) == 1 and tab.count(css("line.gong[y1='-1472']")) == 1
+  expect tab.texts(css(".column.playing small")) == ["7"]
+}
+
+test "in a trial, the river says how each note was timed, and shows it until it's played or missed" {
+  tab = start_trial()
+  play(tab, damped([hit(1, 4800), hit(2, 6100)]), end: 7200)
+  expect tab.texts(css(".timing")) == ["early", "on time"]
+  expect lanes(tab, ".bead.you", 8) == "....3.3." and lanes(tab, ".halo", 8) == "....3..."
+  expect lanes(tab, ".bead.partner", 8) == "......35"
+  play(tab, damped([hit(3, 0), hit(4, 500), hit(3, 600)]), end: 600)
+  expect tab.texts(css(".timing")) == ["early", "on time", "late", "early"]
+    and tab.count(css(".stray")) == 1
+  expect lanes(tab, ".bead.you", 9) == "........1" and lanes(tab, ".you .struck", 8) == "1.2.3.3."
+  wait(1500ms)
+  expect lanes(tab, ".gap", 9) == "........1" and lanes(tab, ".halo", 11) == "..........2"
 }

@@ -37,9 +37,8 @@ test "your partner counts you in and plays the same, whether you play or not" {
 test "the clicks are seen, and then the rounds" {
   tab = start()
   wait(500ms)
-  for clicks in ["", "1", "12", "123", "1234"] {
-    expect tab.texts(css(".clicked")).join("") == clicks
-      and tab.has_text(css(".coach"), "Get ready.")
+  for clicks in 0..=4 {
+    expect tab.count(css(".clicked")) == clicks and tab.has_text(css(".coach"), "Get ready.")
     wait(1s)
   }
 
