@@ -67,6 +67,7 @@ main {
   display: flex;
   flex-direction: column;
   height: clamp(520px, 100svh - 40px, 1000px);
+  scroll-margin: 8px;
 }
 
 .settings { grid-area: settings; display: grid; gap: 22px; align-content: start; font-size: 14px; }
@@ -114,6 +115,6 @@ main {
   }
   .stage > .transport { grid-area: transport; }
   .stage > .coach { grid-area: coach; }
-  .stage > .water { grid-area: water; }
+  .stage > .water, .stage > .report { grid-area: water; }
   .stage > .instrument { grid-area: keys; }
 }

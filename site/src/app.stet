@@ -8,7 +8,10 @@ import ./hands
 import ./instrument { Instrument }
 import ./legend { Legend }
 import ./playing { Playing }
+import ./report { report_of }
+import ./report_card { ReportCard }
 import ./river { River }
+import ./session
 import ./speaker { Speaker, SynthSpeaker }
 import ./starter { Starter }
 import ./transport { Transport }
@@ -51,8 +54,12 @@ view Page() {
     </header>
     <section class="stage" id="stage" aria-label="Play">
       <Transport/>
-      <Coach/>
-      <div class="water"><River/></div>
+      if session.trial is some(trial) and report_of(trial) is some(report) {
+        <ReportCard report={report} pace={trial.pacer.pace}/>
+      } else {
+        <Coach/>
+        <div class="water"><River/></div>
+      }
       <Instrument/>
     </section>
     <Chooser/>

@@ -128,6 +128,47 @@ test "the page fits any small window, from 320 by 320 up" {
   expect faults == []
 }
 
+fn is_in_sight(tab: BrowserTab, part: Str, height: Int) -> Bool {
+  frame = tab.bounding_box(css(part))
+  frame.y >= 0.0 and frame.y + frame.height <= F64(height)
+}
+
+test "a trial and its report come into sight by themselves, with the keys clear" {
+  set_time_limit(3m)
+  (width, height) = each((360, 640), (375, 550), (568, 320), (820, 1100))
+
+  // Ten strokes is the most that a part can have.
+  tab = open_tab("/?figure=14-2-3-14-2-3-25-3-4-25-3-4-14-2-3-0")
+  tab.resize(width, height)
+  tab.set_frame_rate(10)
+  tab.type("Trial speed", "8")
+  tab.click("Start a trial")
+  wait(1700ms)
+  for part in [".transport", ".coach", ".coach button", ".instrument"] {
+    expect is_in_sight(tab, part, height)
+  }
+
+  keys = tab.bounding_box(css(".instrument"))
+  for letter in ["h", "l"] { tab.press(letter) }
+  tab.scroll_by(css(".coach"), 0.0, 2000.0)
+  wait(5500ms)
+  for part in [".report header", ".reasons", ".report table", ".facts", ".instrument"] {
+    expect is_in_sight(tab, part, height)
+  }
+
+  (now, table) = (tab.bounding_box(css(".instrument")), tab.bounding_box(css(".report table")))
+  expect (now.x, now.width, now.height) == (keys.x, keys.width, keys.height)
+  expect not tab.bounding_box(css(".facts")).overlaps(now) and table.width <= now.width
+  expect not tab.overflows_horizontally(css("html"))
+  tab.tap("Strike key 3")
+  expect heard().last() == "you 3" and tab.count(css(".report")) == 1
+
+  tab.click("Another trial")
+  expect is_in_sight(tab, ".coach", height) and is_in_sight(tab, ".instrument", height)
+  tab.press("j")
+  expect heard().last() == "you 2"
+}
+
 test "nothing breaks under random use" {
   set_time_limit(2m)
   tab = open_tab("/")

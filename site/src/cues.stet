@@ -4,7 +4,12 @@ import ./tuning { Key }
 pub type Player = you | partner
 
 // A click counts you in to a trial.
-pub type Gesture = strike(player: Player, key: Key) | damp(player: Player, key: Key) | gong | click | hush
+pub type Gesture =
+  | strike(player: Player, key: Key)
+  | damp(player: Player, key: Key)
+  | gong
+  | click
+  | hush
 
 pub fn Gesture.player(self) -> Player? {
   match self {

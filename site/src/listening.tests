@@ -61,6 +61,7 @@ pub fn play_stones(tab: BrowserTab, strokes: Int, apart: Duration) {
 pub fn heard_in_trial() -> List<Text> {
   cues = Speaker.play.calls.flat_map(call => call.args.cues)
   last_click = cues.find_last_where(cue => cue.gesture == :click) else return []
-  start = cues[..last_click].find_last_where(cue => cue.gesture == :hush) else panic("a trial begins with a hush")
+  start = cues[..last_click].find_last_where(cue => cue.gesture == :hush)
+    else panic("a trial begins with a hush")
   told(cues[start + 1..].map(cue => Cue { ..cue, time: cue.time - cues[start].time }))
 }

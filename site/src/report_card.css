@@ -1,0 +1,41 @@
+.report {
+  display: flex;
+  flex: 1;
+  flex-direction: column;
+  gap: 4px;
+  justify-content: center;
+  min-height: 0;
+  padding-block: 6px;
+  outline: none;
+  container-type: size;
+}
+
+header { display: flex; gap: 6px; align-items: center; }
+header button { flex: none; }
+h2 { flex: 1; color: var(--ink); font: clamp(15px, 5cqw, 26px)/1.1 var(--font-heading); letter-spacing: 0; text-transform: none; }
+.passed h2 { color: var(--you); }
+
+/* This is closer set in a small window, and scrolls in the smallest. */
+.findings {
+  --room: clamp(0px, 3.5cqh - 6px, 9px);
+  display: grid;
+  grid-auto-rows: max-content;
+  grid-template-columns: minmax(0, 1fr);
+  gap: calc(2px + var(--room));
+  min-height: 0;
+  overflow-y: auto;
+  font-size: clamp(12px, 3.6cqw, 14px);
+  line-height: 1.3;
+}
+
+.reasons { color: var(--ringing); }
+
+.findings :global(:is(table, tr, th, td)) { height: auto; background: none; font-size: inherit; line-height: inherit; }
+.findings :global(:is(th, td)) { padding: var(--room) 4px; }
+.findings :global(td:has(.weakest)) { background: #ff6b8b28; }
+.zero { color: var(--faint-ink); }
+
+.facts { display: flex; flex-wrap: wrap; gap: 0 12px; margin: 0; }
+.facts div { display: flex; gap: 5px; }
+.facts dt { margin: 0; color: var(--faint-ink); font-size: inherit; font-weight: 400; }
+.facts dd { margin: 0; font-weight: 700; }
