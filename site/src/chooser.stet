@@ -20,6 +20,7 @@ pub view Chooser() {
             about={preset.about}
             figure={preset.figure()}
             record={saved.record_of(preset)}
+            pass={saved.pass_of(preset, session.duet.part)}
           />
         </li>
       }
@@ -50,14 +51,20 @@ pub view OwnFigures() {
   </section>
 }
 
-view Choice(title: Str, about: Str, figure: Figure, record: Int? = none) {
+view Choice(title: Str, about: Str, figure: Figure, record: Int? = none, pass: Int? = none) {
   live split = splitter.split(figure)
+  live tips = [
+    record.map(speed => "Your fastest clean round without help: {speed} pulses a minute"),
+    pass.map(
+      speed => "Your fastest trial passed without help, in the {session.duet.part.name} part: {speed} pulses a minute"
+    ),
+  ].filter_map(tip => tip)
 
   <button
     class="plain choice"
     aria-label={title}
     aria-pressed={session.duet.figure == figure}
-    data-tip={record.map(speed => "Your fastest clean round without help: {speed} pulses a minute")}
+    data-tip={if @tips.is_empty() { none } else { some(@tips.join(". ")) }}
     on.click={composing.open(figure)}
   >
     if figure.is_silent() {
@@ -71,7 +78,10 @@ view Choice(title: Str, about: Str, figure: Figure, record: Int? = none) {
     }
     <span class="words">
       <b>{title}</b>
-      if record is some(speed) { <span class="record">"best {speed}"</span> }
+      <span class="speeds">
+        if pass is some(speed) { <span class="pass">"passed {speed}"</span> }
+        if record is some(speed) { <span class="record">"best {speed}"</span> }
+      </span>
       <small>{about}</small>
     </span>
   </button>

@@ -33,7 +33,7 @@ h2 { flex: 1; color: var(--ink); font: clamp(15px, 5cqw, 26px)/1.1 var(--font-he
 .findings :global(:is(table, tr, th, td)) { height: auto; background: none; font-size: inherit; line-height: inherit; }
 .findings :global(:is(th, td)) { padding: var(--room) 4px; }
 .findings :global(td:has(.weakest)) { background: #ff6b8b28; }
-.zero { color: var(--faint-ink); }
+.zero, .unkept { color: var(--faint-ink); }
 
 .facts { display: flex; flex-wrap: wrap; gap: 0 12px; margin: 0; }
 .facts div { display: flex; gap: 5px; }

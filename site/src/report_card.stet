@@ -5,6 +5,7 @@ import icons { Icon }
 import extra/data_table
 import ./follower { Pace, pulses_a_minute }
 import ./report { Fault, Report }
+import ./saved
 import ./session
 import ./speeds { faster_than }
 import ./trail { Verdict }
@@ -54,6 +55,8 @@ pub view ReportCard(report: Report, pace: Pace) {
     <div class="findings">
       if not report.is_pass() {
         <p class="reasons">{report.faults().map(fault => reason(fault, report)).join(" ")}</p>
+      } else if saved.is_helped {
+        <p class="unkept">"Your keys were stopped for you, so the list doesn't keep this pass."</p>
       }
       <Counts report={report}/>
       <dl class="facts">

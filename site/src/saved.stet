@@ -4,8 +4,11 @@ import storage
 import ./figure { Figure }
 import ./follower { Pace }
 import ./library { Preset }
+import ./parts { Part }
+import ./passes { Passes, preset_passed }
 import ./shelf { Shelf }
 import ./speeds { paces }
+import ./trial { Trial }
 import ./tuning { Shimmer, usual_shimmer }
 
 data Settings { shimmer: Shimmer = usual_shimmer, is_helped: Bool = false }
@@ -26,6 +29,8 @@ live settings = storage.slot("bronze-pairs-settings", Settings {})
 live records = storage.slot("bronze-pairs-records", Records {})
 
 live trial_choice = storage.slot("bronze-pairs-trial", TrialChoice {})
+
+live fastest_passes = storage.slot("bronze-pairs-passes", Passes())
 
 // An earlier version of the page kept just one figure, which is the first on the shelf.
 live only_figure = storage.slot("bronze-pairs-figure", "")
@@ -67,4 +72,10 @@ pub fn offer_record(preset: Preset, speed: Int) {
 
   // Another tab may have set a better one just now.
   @records.change(it => it.speeds[preset.name] = max(speed, it.speeds.get(preset.name) else 0))
+}
+
+pub fn pass_of(preset: Preset, part: Part) -> Int? { @fastest_passes.value.fastest(preset, part) }
+
+pub fn offer_pass(trial: Trial) {
+  if preset_passed(trial) is not none { @fastest_passes.change(it => it.offer(trial)) }
 }

@@ -76,10 +76,11 @@ pub fn start_trial(pace: Pace) {
 // Reads the clock, and brings any trial up to it. One that was held up is gone afterward.
 fn advance_trial() {
   @now = clock.now()
-  edit running = @trial else return
-  cues = running.advance(@now)
+  was_finished = copy (@trial?.is_finished else return)
+  cues = if edit @trial is some(trial) { trial.advance(@now) } else { [] }
   if not cues.is_empty() { Speaker.play(cues) }
-  if running.pacer.is_held_up {
+  if @trial is some(trial) and trial.is_finished and not was_finished { saved.offer_pass(trial) }
+  if @trial is some(trial) and trial.pacer.is_held_up {
     start_over()
     toasts.show(
       "The trial was abandoned: the page was held up, so your partner couldn't keep the pace.",
