@@ -8,6 +8,12 @@ import ./tuning { Key }
 
 live left_ringing = session.trail.ringing(:you).first_where(note => note.is_left_ringing)
 
+// Your hands may play on after a hold-up, and begin a duet before you've read why the trial ended.
+const time_to_read = 10_000
+
+live tells_of_hold_up = session.held_up_at is some(time)
+  and (not session.duet.has_begun() or session.now < time + time_to_read)
+
 pub view Coach() {
   <div class="coach" role="status">
     if session.flaw is some(flaw) {
@@ -18,6 +24,10 @@ pub view Coach() {
       <p>"This figure has no notes yet. Add some in its grid."</p>
     } else if session.duet.is_listening() {
       <p>"Two parts make one melody. Strike a key to take yours from the top."</p>
+    } else if @tells_of_hold_up {
+      <p class="warning">
+        <b>"The trial was abandoned."</b> " The page was held up, so your partner lost the pace."
+      </p>
     } else if @left_ringing is some(note) {
       <p class="warning">
         "Stop "

@@ -1,5 +1,4 @@
 // The duet or the trial that's on the page, and the clock that drives it.
-import widgets/toasts
 import ./clock
 import ./cues { Cue, Time }
 import ./duet { Duet }
@@ -22,6 +21,9 @@ pub var listening_speed = 5
 
 // While there's a trial, running or finished, it takes your keys and the duet waits at its top.
 pub var trial: Trial? = none
+
+// When a hold-up abandoned a trial, if that's how this duet came about.
+pub var held_up_at: Time? = none
 
 // An early stroke moves the duet on at a jump. The picture falls this many pulses behind, and then
 // glides after it.
@@ -82,11 +84,7 @@ fn advance_trial() {
   if @trial is some(trial) and trial.is_finished and not was_finished { saved.offer_pass(trial) }
   if @trial is some(trial) and trial.pacer.is_held_up {
     start_over()
-    toasts.show(
-      "The trial was abandoned: the page was held up, so your partner couldn't keep the pace.",
-      kind: :warning,
-      duration: 15s,
-    )
+    @held_up_at = @now
   }
 }
 
@@ -112,6 +110,7 @@ fn begin(take figure: Figure, part: Part, is_listening: Bool) {
   @now = clock.now()
   @duet = Duet(figure, part)
   @trial = none
+  @held_up_at = none
   if is_listening { @duet.listen(paces[@listening_speed], @now) }
   @lag = 0.0
   Speaker.play([Cue { gesture: :hush, time: @now }])

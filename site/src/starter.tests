@@ -132,7 +132,7 @@ test "each way of giving up ends the trial" {
 
   wait(20s)
   expect heard().last() == "hush" and tally(tab) == "– / 0 / 0 / 0"
-  expect tab.has_text(css(".coach"), "to begin") and tab.count(css(".toast")) == 0
+  expect tab.has_text(css(".coach"), "to begin")
 }
 
 test "a new shimmer leaves the trial running, and sounds no sample note" {
@@ -141,6 +141,8 @@ test "a new shimmer leaves the trial running, and sounds no sample note" {
   wait(2s)
   expect heard() == ["hush", "click", "click"]
 }
+
+const held_up = "The trial was abandoned. The page was held up, so your partner lost the pace."
 
 test "a hold-up abandons the trial, and the page says why even as you play on" {
   tab = start()
@@ -153,5 +155,19 @@ test "a hold-up abandons the trial, and the page says why even as you play on" {
   expect heard_in_trial().filter(sound => sound.contains("partner")).last() == "9500 partner 4"
   expect heard().join(", ").ends_with("hush, gong, you 1")
   wait(5s)
-  expect tab.has_text(css(".toast"), "The trial was abandoned: the page was held up")
+  expect tab.texts(css(".coach")) == [held_up]
+  wait(5s)
+  tab.press("j")
+  expect tab.has_text(css(".coach"), "Strike the lit key")
+}
+
+test "the reason for a hold-up stays until you go on" {
+  tab = start()
+  tab.hide()
+  wait(1m)
+  tab.show()
+  wait(1m)
+  expect tab.texts(css(".coach")) == [held_up] and heard() == ["hush", "hush"]
+  tab.click("Start a trial")
+  expect tab.has_text(css(".coach"), "Get ready.")
 }
