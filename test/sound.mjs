@@ -225,6 +225,28 @@ const scenes = {
     return page
   },
 
+  async "a trial's clicks are heard and its partner plays on alone, until a hold-up"(open) {
+    const page = await begin(open, { shimmer: 20, figure: "1-4-2-5-3-0" })
+    await page.click("Start a trial")
+    for (let click = 1; click <= 4; click++) {
+      const from = await page.ask("ear.length()")
+      for (const pulse of [1, 2]) await page.wait(500)
+      await page.until(`click ${click}`, () => page.ask(`ear.peakSince(${from}) > 0.2`))
+      await page.hearSilence()
+      assert.ok(await page.ask(`ear.strength(1600, 10, ear.onset(1600, ${from})) > 0.02`), "that wasn't a click")
+    }
+
+    for (const pulse of [[], ["gong"], [4], [], [5]]) {
+      await page.wait(500)
+      for (const name of pulse) await page.hear(name)
+    }
+
+    await page.wait(601)
+    await page.hearSilence()
+    assert.match(await page.ask("document.querySelector('.coach').innerText"), /held up/)
+    return page
+  },
+
   async "a page that's held up drops a late stroke, but still stops a key"(open) {
     const page = await begin(open, { shimmer: 20 })
     await page.press("l")
