@@ -107,5 +107,10 @@ pub fn Report.is_pass(self) -> Bool {
       and @left_ringing <= 0
       and 4 * @count(:on_time) >= 3 * @notes())
 
+  // Nobody is praised for a trial in which a note went unplayed.
+  claim if result {
+    every line in @lines { not line.verdicts.has(:missed) }
+  }
+
   @faults().is_empty()
 }

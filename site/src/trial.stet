@@ -4,7 +4,7 @@ import ./follower { Pace, fumble_time }
 import ./pacer { Pacer }
 import ./parts { Part, Split }
 import ./score { key_for }
-import ./trail { Gap, Stroke, Trail, Verdict }
+import ./trail { Gap, Stroke, Tally, Trail, Verdict }
 import ./tuning { Key, keys }
 
 pub type Trial {
@@ -52,6 +52,9 @@ spec fn goes_on_from(before: Trial, after: Trial) -> Bool {
 
 pub fn Trial.new(take split: Split, part: Part, pace: Pace, is_helped: Bool, now: Time) -> Trial {
   require split.has_strokes(part)
+  claim identical(result.pacer, Pacer(split, part, pace, now)) and result.is_helped == is_helped
+  claim every verdict in result.verdicts { verdict is none }
+  claim result.wrong_keys == 0 and result.trail.tally == Tally {} and not result.is_finished
 
   pacer = Pacer(split, part, pace, now)
   Trial { pacer, is_helped, verdicts: List.filled(pacer.end(), none) }
@@ -65,6 +68,9 @@ pub fn Trial.key_to_play(self, pulse: Int) -> Key? {
 
 // The pulse of your first note that's neither played nor missed.
 pub fn Trial.next_stroke(self) -> Int? {
+  claim if result is some(next) { is_to_play(self, next) }
+  claim every pulse in 0..(result else @verdicts.size) { not is_to_play(self, pulse) }
+
   for pulse in 0..@verdicts.size {
     if @key_to_play(pulse) is not none { return pulse }
   }
@@ -72,7 +78,15 @@ pub fn Trial.next_stroke(self) -> Int? {
   none
 }
 
-pub fn Trial.next_key(self) -> Key? { @key_to_play(try @next_stroke()) }
+spec fn is_to_play(trial: Trial, pulse: Int) -> Bool {
+  trial.verdicts.get(pulse) is some(none) and written_key(trial.pacer, pulse) is not none
+}
+
+pub fn Trial.next_key(self) -> Key? {
+  claim result == if @next_stroke() is some(next) { written_key(@pacer, next) } else { none }
+
+  @key_to_play(try @next_stroke())
+}
 
 // Whether nothing more will happen until you play.
 pub fn Trial.is_still(self) -> Bool {
