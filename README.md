@@ -17,6 +17,7 @@ needs https or localhost.
 - Your notes are the amber current and your partner's are the turquoise one. They flow down to a
   line, under which you see gaps, wrong keys, and keys that were left ringing.
 - **Listen** plays both parts. **Stop my keys for me** does your damping while you learn a part.
+- **Start a trial** has your partner hold the pace, and tells you how you kept it. See below.
 - Change any note in the grid to make your own figure, of 4 to 16 pulses. It's kept under **Your
   figures** until you remove it. Undo returns it to its place, or to the end if the list is now too
   short for that. The address names the figure, so you can send it to a friend.
@@ -33,7 +34,7 @@ In a trial your partner holds the pace for four rounds, and then you get a repor
   separate from Listen's, starts at 120 and is remembered. There's no trial of a flagged figure, or
   of a part with no strokes. Four clicks count you in, two pulses apart, from a second after you
   press. The figure begins two pulses after the last. Your partner never waits or follows, and a
-  gong, alone, ends the trial where a fifth round would begin.
+  gong, alone, ends the trial where a fifth round would begin. Pressing it again starts afresh.
 - **Playing.** Each key sounds at once, and belongs to the nearest pulse, or the later if it's just
   halfway. Nothing is taken for a correction or a dropped note.
   - Your part's key there plays that note, once. It's **on time** within a quarter of a pulse,
@@ -45,7 +46,8 @@ In a trial your partner holds the pace for four rounds, and then you get a repor
     doesn't change whether another key is.
   - The lit key is that of your first note that's neither played nor missed. Damping and the help
     work as in a duet, and keys less than 45 ms after the first of them are one stroke for damping.
-    The tally starts afresh, and stops at the closing gong.
+    If two of those play notes, the later may ring on. The tally starts afresh, and stops at the
+    closing gong.
 - **The report** counts your notes, in all and for each of your pulses, and your wrong keys and keys
   left ringing. Unless every note was on time, it names your weakest pulse, which is the first with
   the fewest on time. A **pass** has no missed note, wrong key or key left ringing, and at least
@@ -59,8 +61,8 @@ In a trial your partner holds the pace for four rounds, and then you get a repor
 - **Giving up.** Stop, Start over, Listen, or changing the figure, your part, the trial's speed or
   the help abandons a trial, with no report and no pass. The last two do so from any tab. So does a
   hold-up that makes a pulse over 100 ms late, even a silent one or one of the count-in, and the
-  page says why. Hiding the tab is such a hold-up. Changing the shimmer abandons nothing, and sounds
-  no sample note in a trial.
+  page says why, for ten seconds or until you play on, whichever is later. Hiding the tab is such a
+  hold-up. Changing the shimmer abandons nothing, and sounds no sample note in a trial.
 - **A slow speaker makes you seem late.** Your keys are timed by the page's clock, with no allowance
   for how long the sound takes to reach you. If you play by ear, all of that delay counts as
   lateness. A wireless speaker can take 200 ms, and on time is within 125 ms at 120, and 20 at 750.
@@ -79,14 +81,14 @@ These are **proved**, for every figure, part, pace and rate that the page allows
 - Neither part has more than two strokes in a row without a rest, even where the figure comes round.
 - The splitter always answers, and refuses a figure only if there's no such split at all
   (`splitter.stet`). A duet has no parts only for such a figure.
-- Each pulse that the page counts by itself is cued once, in order, with just the figure's notes and
-  the gong at the top. They're one pace apart, unless the page was held up. Listen plays both parts.
-  Otherwise your partner plays every pulse that's due, and never passes a stroke of yours
-  (`duet.stet`, against `score.stet`).
-- Your key is cued the moment that you strike it. If it falls on a pulse, your partner's note there
-  is cued with it, and no other key.
-- Which pulse your stroke falls on, as "Following" says below. It never takes the music back, or
-  falls on one of your rests (`follower.stet`). So your partner never plays a pulse twice.
+- Outside a trial, each pulse that the page counts by itself is cued once, in order, with just the
+  figure's notes and the gong at the top. They're one pace apart, unless the page was held up.
+  Listen plays both parts. Otherwise your partner plays every pulse that's due, and never passes a
+  stroke of yours (`duet.stet`, against `score.stet`).
+- Your key is cued the moment that you strike it. If it falls on a pulse of a duet, your partner's
+  note there is cued with it, and no other key.
+- Which pulse your stroke falls on in a duet, as "Following" says below. It never takes the music
+  back, or falls on one of your rests (`follower.stet`). So your partner never plays a pulse twice.
 - A correction never moves the music on, changes the pace or adds a gap. It leaves the slip's gap,
   and your clean run at 0.
 - If a pulse's right key comes less than 45 ms after a wrong key took it, that note is no gap, and
@@ -96,19 +98,35 @@ These are **proved**, for every figure, part, pace and rate that the page allows
 - The two bars of every pair, and of the gong, are tuned apart by exactly the chosen rate, and no
   pair comes near its neighbor (`tuning.stet`). Whenever the synthesizer looks up a pair's pitches,
   it's at the rate that it was last given (`synth.stet`).
-- The filter for stale cues drops only strokes and gongs, and never a stop (`cues.stet`).
+- The filter for stale cues drops only strokes, gongs and clicks, and never a stop (`cues.stet`).
 - Adding, changing or removing a figure leaves all of your other figures in the list that's to be
   saved. Removing one and putting it straight back gives the same list (`shelf.stet`).
+- A trial's clicks, gongs and partner's strokes are each cued once, for just their time. Your
+  partner gives up exactly when a pulse is over 100 ms late, and that trial never finishes
+  (`pacer.stet`). Nothing that you strike or damp changes any cue of your partner's (`trial.stet`).
+- In a trial, which pulse a key belongs to, whether it's wrong, whether a note is on time, early,
+  late or missed, and which key is to be lit. A note's verdict never changes, and nor does the tally
+  once the trial has finished.
+- Only a finished trial has a report. It counts each note of your four rounds exactly once, under
+  its own pulse. Its weakest pulse, its reasons and its pass follow from its counts as "Trials" says
+  (`report.stet`). Finding the keys that were left ringing is only tested.
+- Only a finished pass without help changes a fastest pass, just for that preset and part, and never
+  to a lower one (`passes.stet`). Telling which preset it is, and its speed, is only tested.
 
-The proofs stop at the cues, the pitches and that list. Apart from the splitter's, they cover only
-the calls that return. These are **only tested**:
+The proofs stop at the cues, the pitches, the report and what's to be saved. Apart from the
+splitter's, they cover only the calls that return. These are **only tested**:
 
-- That the page passes the duet your keys and the time, and passes its cues and the rate to the
-  speaker. That it draws the parts that were found, and shows the flag for a refused figure.
+- That the page passes the duet or the trial your keys and the time, and its cues and the rate to
+  the speaker. That it draws the parts that were found, and shows the flag for a refused figure.
+- That the page tells a trial whether you have help, abandons it when it should, and shows its
+  clicks, timings, report and pass. That a trial and its report come into sight, at four sizes of
+  window. In the smallest windows, the report scrolls.
+- In a trial, the clean run, the gaps and the help, and that keys outside the four rounds change no
+  report. Reports and gaps are compared with a plain model, on generated playing of the presets.
 - That the real speaker plays those cues. test/sound.mjs records the built page, and hears both
-  players, the gong, the stops, a new rate on a ringing key, and a cue that waits for its time. It
-  also holds the sound, as a phone call does, and hears no stale stroke afterward. It measures how
-  loud the room's echo is, and nothing else about it.
+  players, the gong, the clicks, the stops, a new rate on a ringing key, and a cue that waits for
+  its time. It also holds the sound, as a phone call does, and hears no stale stroke afterward. It
+  measures how loud the room's echo is, and nothing else about it.
 - That the sound really swells at the chosen rate. Tests count the swells in the samples of both
   players' keys and of the gong, at three rates, and after a new rate is chosen.
 - That your partner stops each key at the next one, and not before.
@@ -120,8 +138,8 @@ the calls that return. These are **only tested**:
   and which of two keys at once has to be stopped.
 - That the reason given for a flag is true, on every rhythm of four to six pulses and on generated
   longer ones.
-- That the keys, the tally, the coach and the next two pulses are in sight, at 61 sizes of window
-  from 320 by 320 up, with phones held both ways. The smallest have no room for what was played.
+- That a duet's keys, tally, coach and next two pulses are in sight, at 61 sizes of window from 320
+  by 320 up, with phones held both ways. The smallest have no room for what was played.
 - That a figure reads back as it was written, which that list relies on.
 - Keys left ringing, records, saving, the Undo button, sketches, links, and that nothing else
   panics.
@@ -137,9 +155,9 @@ To check them all, run `stet prove --thorough` and `stet test --thorough --scrip
   figure. So `14-2-2-2` is flagged, though it could be played by swapping each time round.
 - **Which split.** The low part keeps to the low keys where it can, and a key in the very middle is
   shared. That's a preference, and never a reason to flag a figure.
-- **Following.** Your partner starts at your first right key, and waits at each of your strokes.
-  After that, a wrong key takes its pulse and leaves a gap, unless your partner has that note too.
-  If you come in early, the notes that you hurried past are gaps.
+- **Following.** Outside a trial, your partner starts at your first right key, and waits at each of
+  your strokes. After that, a wrong key takes its pulse and leaves a gap, unless your partner has
+  that note too. If you come in early, the notes that you hurried past are gaps.
   - **There's no count-in.** Your partner can't know your pace until your second stroke, so a fast
     start can lose notes of theirs. Those are real gaps.
   - **Two keys at once are one stroke.** A key that comes less than 45 ms after your stroke sounds,
@@ -165,8 +183,8 @@ To check them all, run `stet prove --thorough` and `stet test --thorough --scrip
     it. Each later one pulls it half of the way to yours, but slows it by a quarter at most.
   - **A break doesn't change the pace.** That's a stroke which is over three seconds later than your
     partner expected, and too late for even the slowest pace.
-- **Being held up.** If a pulse is over 100 ms late, your partner goes on from there without
-  catching up. A stroke that has waited 400 ms for the speaker isn't played.
+- **Being held up.** If a pulse is over 100 ms late outside a trial, your partner goes on from there
+  without catching up. A stroke that has waited 400 ms for the speaker isn't played.
 - **Left ringing.** A key counts as left ringing if it still sounds 0.7 seconds after you strike
   another, or when you strike again after that. In a duet, two keys at once are one stroke here too,
   at the time of the first. The right one may ring on, or the last if both are wrong. The other and
@@ -182,13 +200,16 @@ It's all in site/src, with each file's tests and styles beside it.
 
 | | |
 |-|-|
-| The rules, which have no vars or views | tuning, figure, parts, splitter, flaws, library, shelf, follower, trail, duet, score, cues, synth, currents, hands |
+| The rules, which have no vars or views | tuning, figure, parts, splitter, flaws, library, shelf, follower, trail, duet, speeds, pacer, trial, report, passes, score, cues, synth, currents, hands |
 | The state | session, saved, composing, speaker, clock |
-| The views | app, instrument, river, coach, transport, chooser, editor, playing, tuner, legend |
+| The views | app, instrument, river, coach, transport, chooser, editor, playing, starter, report_card, tuner, legend |
 
-The page uses Stet's look, icons, toasts, tooltips and list_keys. It leaves out widgets/shortcuts,
-which binds commands to characters, since an instrument needs its keys by their place. The grid of
-notes is just toggles, with nothing to sort or filter, so it isn't an extra/data_table.
+The page uses Stet's look, icons, toasts, tooltips and list_keys, and extra/data_table for the
+report. It leaves out widgets/shortcuts, which binds commands to characters, since an instrument
+needs its keys by their place. The grid of notes is just toggles, with nothing to sort or filter, so
+it isn't a data table. The report isn't a widgets/dialog, which would silence the keys and put its
+buttons under a finger that's still playing. A hold-up isn't told in a toast, which covers a phone's
+pads.
 
 Page tests hear the page through a fake speaker, in listening.tests. The real one doesn't start in a
 page test or under `stet profile`, so test/sound.mjs drives Chromium itself, with the page's clock
