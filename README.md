@@ -18,6 +18,7 @@ needs https or localhost.
   line, under which you see gaps, wrong keys, and keys that were left ringing.
 - **Listen** plays both parts. **Stop my keys for me** does your damping while you learn a part.
 - **Start a trial** has your partner hold the pace, and tells you how you kept it. See below.
+- **Loop** a few pulses to practise just those. See below.
 - Change any note in the grid to make your own figure, of 4 to 16 pulses. It's kept under **Your
   figures** until you remove it. Undo returns it to its place, or to the end if the list is now too
   short for that. The address names the figure, so you can send it to a friend.
@@ -72,6 +73,32 @@ These must always hold:
 - In a trial, nothing that you strike or damp changes what your partner plays, or when.
 - A report counts each note of your four rounds exactly once: on time, early, late or missed.
 - Only a finished pass without help changes your fastest pass, and never lowers it.
+
+## Loops
+
+Under the grid, choose a first and a last pulse by their numbers, and press **Loop**.
+
+- **Which loops you can have.** A loop has at least four pulses and a stroke of yours, and doesn't
+  run past the figure's end. A flagged figure has none. The page says why as you choose, and any
+  loop or trial that you had goes on. The whole figure is the same as no loop.
+- **A loop is refused if it would give either of you three strokes in a row,** where its first pulse
+  follows its last. The page names those pulses. The brief allows no more than two, and handing a
+  note to the other player would change your part. *Open question for the owner:* the request for
+  loops didn't mention this. Should practice be let off that rule?
+- **Playing.** You and your partner keep the strokes that you have in the whole figure. The first
+  pulse follows the last, and has the gong. Listen, the duet and trials all go round the loop, with
+  the river and the lit key, and each time round is a round.
+- **What you see.** The grid shows the whole figure with the loop marked, and it and the report keep
+  the whole figure's pulse numbers. A button above the river names the loop, and clears it.
+- **Ending it.** Choosing or clearing a loop starts over, and abandons any trial. Listen plays on.
+  Opening a figure, even the same one, changing it, taking the other part or reloading clears the
+  loop, and nothing else does. Links name just the whole figure.
+
+These must always hold:
+
+- In a loop, every note is played by whoever has it in the whole figure.
+- A loop never changes the figure or Your figures, and playing one never changes a "best" or a
+  fastest pass. That's so even if its notes are just those of a preset.
 
 ## The rules
 
