@@ -169,6 +169,24 @@ test "a trial and its report come into sight by themselves, with the keys clear"
   expect heard().last() == "you 2"
 }
 
+test "a report doesn't scroll sideways, and nothing lies over its weakest pulse" {
+  set_time_limit(2m)
+  (width, height) = each((390, 800), (844, 390))
+  tab = open_tab("/")
+  tab.resize(width, height)
+  tab.set_frame_rate(10)
+  tab.click("Start a trial")
+  wait(21_100ms)
+  expect not tab.overflows_horizontally(css("html, .report, .findings, .data-table"))
+  (findings, weakest) =
+    (tab.bounding_box(css(".findings")), tab.bounding_box(css(".facts div:last-child")))
+  expect tab.texts(css(".facts div:last-child dt")) == ["Weakest pulse"]
+  expect weakest.y + weakest.height <= findings.y + findings.height
+  for other in [".data-table", ".instrument"] {
+    expect not weakest.overlaps(tab.bounding_box(css(other)))
+  }
+}
+
 test "nothing breaks under random use" {
   set_time_limit(2m)
   tab = open_tab("/")

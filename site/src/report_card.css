@@ -30,6 +30,9 @@ h2 { flex: 1; color: var(--ink); font: clamp(15px, 5cqw, 26px)/1.1 var(--font-he
 
 .reasons { color: var(--ringing); }
 
+/* The table's box would stick out on both sides, and make the findings scroll. */
+.findings :global(.data-table) { margin-inline: 0; padding-inline: 0; }
+
 .findings :global(:is(table, tr, th, td)) { height: auto; background: none; font-size: inherit; line-height: inherit; }
 .findings :global(:is(th, td)) { padding: var(--room) 4px; }
 .findings :global(td:has(.weakest)) { background: #ff6b8b28; }
