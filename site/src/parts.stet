@@ -41,14 +41,22 @@ pub spec fn is_split_of(figure: Figure, pulses: [Strokes]) -> Bool {
     and both_rest(pulses[size - 1], pulses[0], pulses[1])
 }
 
+// Some of a figure's pulses, counted from 0. Both ends are included.
+pub data Span { first: Size, last: Size }
+
 // The page only draws and plays parts that are in one of these.
-pub type Split { pub readonly figure: Figure, pub readonly pulses: List<Strokes> }
+pub type Split {
+  pub readonly figure: Figure,
+  pub readonly pulses: List<Strokes>,
+  // A loop is a short figure of its own, and this is where it lies in the whole one.
+  pub readonly looped: Span?,
+}
   claim is_split_of(@figure, @pulses)
 
-pub fn Split.new(take figure: Figure, take pulses: List<Strokes>) -> Split {
+pub fn Split.new(take figure: Figure, take pulses: List<Strokes>, looped: Span? = none) -> Split {
   proved require is_split_of(figure, pulses)
 
-  Split { figure, pulses }
+  Split { figure, pulses, looped }
 }
 
 pub fn Split.size(self) -> Int { @pulses.size }

@@ -23,7 +23,7 @@ type Middle = Int where 0 <= it <= 10
 const most_awkward = 60
 
 pub fn split(figure: Figure) -> Split? {
-  claim if result is some(found) { found.figure == figure }
+  claim if result is some(found) { found.figure == figure and found.looped is none }
 
   // A figure is refused only if there's no way at all to split it.
   claim if result is none {
