@@ -2,36 +2,88 @@
 import ./cues { Cue, Player, Time, lead }
 import ./figure { Figure }
 import ./follower { Beat, Follower, Pace }
-import ./parts { Part, Strokes, is_split_of }
+import ./loops { is_allowed, is_round_of }
+import ./parts { Part, Span, Split, Strokes, is_split_of }
 import ./score {
   Sounding, gongs, is_in_figure, key_for, passage, soundings, stroke_on, written_pulse,
 }
 import ./splitter
-import ./trail { Gap, Place, Stroke, Trail }
+import ./trail { Gap, Place, Stroke, Tally, Trail }
 import ./tuning { Key }
 
 pub type Duet {
+  // The whole figure and its split, even in a loop. The follower has what you go round.
   pub readonly figure: Figure,
+  pub readonly whole: Split?,
   pub readonly part: Part,
   // There's none for a figure that can't be split. The keys still sound, but nobody joins in.
   pub readonly follower: Follower?,
   pub readonly trail: Trail,
 }
-  // Your partner plays from a split of this very figure, and waits for the part that you took.
-  claim if @follower is some(follower) {
-    follower.split.figure == @figure and (follower.part is none or follower.part == @part)
+  claim (@whole is none) == (@follower is none)
+  // Your partner plays from a split of this very figure, or a loop of that split, and waits for the
+  // part that you took.
+  claim if @follower is some(follower) and @whole is some(whole) {
+    whole.figure == @figure
+      and whole.looped is none
+      and is_round_of(whole, follower.split)
+      and (follower.part is none or follower.part == @part)
   }
   // The page flags a figure that has no follower, and that's only one that can't be split.
   claim if @follower is none {
     every pulses: List<Strokes> { not is_split_of(@figure, pulses) }
   }
+  // Nothing that's played changes the figure, who has its notes, or the loop.
+  claim every method { has_same_music(old self, self) }
+
+spec fn has_same_music(before: Duet, after: Duet) -> Bool {
+  identical(after.figure, before.figure)
+    and identical(after.whole, before.whole)
+    and after.part == before.part
+    and identical(after.follower?.split, before.follower?.split)
+}
 
 pub fn Duet.new(figure: Figure, part: Part) -> Duet {
-  claim result.figure == figure and result.part == part
+  claim result.figure == figure and result.part == part and result.looped() is none
   claim if result.follower is some(follower) { follower.part == part and follower.beat is none }
 
-  follower = splitter.split(figure).map(split => Follower(split, part))
-  Duet { figure, part, follower, trail: Trail() }
+  whole = splitter.split(figure)
+  Duet { figure, whole, part, follower: whole.map(split => Follower(split, part)), trail: Trail() }
+}
+
+// A new duet on just these pulses. It's none if you can't have that loop.
+pub fn Duet.looping(self, span: Span) -> Duet? {
+  claim (result is not none) == (@whole is some(whole) and is_allowed(whole, @part, span))
+  claim if result is some(duet) {
+    is_whole = span.first == 0 and span.last == @figure.pulses.size - 1
+    identical(duet.figure, @figure)
+      and identical(duet.whole, @whole)
+      and duet.part == @part
+      and duet.looped() == (if is_whole { none } else { some(span) })
+      and is_at_top(duet)
+  }
+
+  round = try loops.cut(try @whole, @part, span)
+  Duet { ..self, follower: Follower(round, @part), trail: Trail() }
+}
+
+// A new duet on the same pulses as this one.
+pub fn Duet.afresh(self) -> Duet {
+  claim has_same_music(self, result) and is_at_top(result)
+
+  Duet { ..self, follower: @follower.map(it => Follower(it.split, @part)), trail: Trail() }
+}
+
+spec fn is_at_top(duet: Duet) -> Bool {
+  duet.trail.tally == Tally {}
+    and if duet.follower is some(follower) { follower.part == duet.part and follower.beat is none }
+}
+
+pub fn Duet.looped(self) -> Span? { (try @follower).split.looped }
+
+// What you go round, which is the loop if there's one.
+pub fn Duet.round(self) -> read Figure {
+  if @follower is some(follower) { follower.split.figure } else { @figure }
 }
 
 pub fn Duet.part_of(self, player: Player) -> Part {
@@ -183,7 +235,7 @@ spec fn has_answered(before: Duet, after: Duet, key: Key, now: Time, cues: [Cue]
   if not identical(after.follower, some(follower)) { return false }
   pulse = landed else return soundings(cues) == yours
   soundings(cues)
-    == gongs(before.figure.pulses.size, was.beat?.pulse else pulse - 1, pulse, now)
+    == gongs(was.split.figure.pulses.size, was.beat?.pulse else pulse - 1, pulse, now)
       + yours
       + stroke_on(was.split, before.part, :partner, pulse, now)
 }
@@ -233,7 +285,7 @@ fn Duet.answer(edit self, key: Key, now: Time) -> List<Cue> {
 fn Duet.hurry(edit self, from: Int, to: Int, now: Time) -> List<Cue> {
   proved require from < to
   claim only_trail_differs(old self, self)
-  claim soundings(result) == gongs(@figure.pulses.size, from, to, now)
+  claim soundings(result) == gongs(@round().pulses.size, from, to, now)
 
   // Each of those notes is marked as a gap, and nothing else is.
   claim every pulse in from + 1..to {
@@ -246,7 +298,7 @@ fn Duet.hurry(edit self, from: Int, to: Int, now: Time) -> List<Cue> {
 
   var cues = List<Cue>()
   for skipped in from + 1..to {
-    invariant soundings(cues) == gongs(@figure.pulses.size, from, skipped - 1, now)
+    invariant soundings(cues) == gongs(@round().pulses.size, from, skipped - 1, now)
 
     for lost in @chord_at(skipped) { @trail.miss(Gap { pulse: skipped, key: lost }) }
     cues += @gong_at(skipped, now)
@@ -367,10 +419,12 @@ fn Duet.stop(edit self, player: Player, key: Key, place: Place, time: Time) -> L
 }
 
 fn Duet.gong_at(self, pulse: Int, time: Time) -> List<Cue> {
-  if pulse % @figure.size() == 0 { [Cue { gesture: :gong, time }] } else { [] }
+  if pulse % @round().size() == 0 { [Cue { gesture: :gong, time }] } else { [] }
 }
 
-fn Duet.chord_at(self, pulse: Int) -> List<Key> { @figure.pulses[pulse.floor_mod(@figure.size())] }
+fn Duet.chord_at(self, pulse: Int) -> List<Key> {
+  @round().pulses[pulse.floor_mod(@round().size())]
+}
 
 fn Duet.key_at(self, pulse: Int, part: Part) -> Key? {
   (try @follower).split.at(pulse).key_of(part)

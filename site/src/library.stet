@@ -1,5 +1,6 @@
 // The figures that come with the page, from the easiest on. They're made up, in Balinese styles.
 import ./figure { Figure, written }
+import ./parts { Split }
 
 pub table Preset | title: Str         | notation: Str                       | about: Str {
   stones         | "Stepping stones"  | "1-4-2-4-3-0-3-5"                   | "Take turns, and meet on the middle key."
@@ -21,4 +22,13 @@ pub fn preset_of(figure: Figure) -> Preset? {
   }
 
   none
+}
+
+// The preset that going round this counts for. A loop counts for none, even if it has just the
+// notes of one.
+pub fn preset_played(round: Split) -> Preset? {
+  claim result == if round.looped is none { preset_of(round.figure) } else { none }
+
+  if round.looped is not none { return none }
+  preset_of(round.figure)
 }

@@ -1,5 +1,14 @@
+import ./cues { Cue }
+import ./duet { Duet }
 import ./library { Preset }
+import ./listening { told }
+import ./passes { preset_passed }
+import ./report { report_of }
 import ./splitter
+import ./touches { damped, due_in, play_out }
+import ./trail { Gap }
+import ./trial { Trial }
+import ./tuning { Key }
 
 fn split_of(notation: Str) -> Split {
   splitter.split(figure.written(notation)) else panic("it can't be split")
@@ -53,4 +62,72 @@ test "a loop of any preset is refused just if going round it would be unplayable
         == if is_playable { some("{mine} {theirs}") } else { none }
     }
   }
+}
+
+fn looping(notation: Str, part: Part, first: Int, last: Int) -> Duet {
+  Duet(figure.written(notation), part).looping(pulses(first, last)) else panic("it's refused")
+}
+
+fn trial_of_loop(duet: Duet) -> Trial {
+  Trial(duet.follower?.split else panic("it's flagged"), duet.part, 500, false, 0)
+}
+
+type Playable = Preset where it != :knot
+type Pulse = Int where 0 <= it <= 15
+
+test "Listen, a duet and a trial each sound just the loop's own strokes, and its gong" (
+  preset: Playable,
+  part: Part,
+  ends: (Pulse, Pulse),
+) {
+  whole = split_of(preset.notation)
+  first = ends.0 % (whole.size() - 3)
+  size = 4 + ends.1 % (whole.size() - 3 - first)
+  fresh = Duet(preset.figure(), part).looping(Span { first, last: first + size - 1 }) else return
+
+  var duet = copy fresh, listening = copy fresh, trial = trial_of_loop(fresh)
+  listening.listen(500, 4500)
+  var expected = List<Text>(), in_duet = List<Cue>(), in_listen = List<Cue>()
+  for pulse in 0..4 * size {
+    (now, strokes) = (5000 + 500 * pulse, whole.pulses[first + pulse % size])
+    if pulse % size == 0 { expected.push("{now} gong") }
+    if strokes.key_of(part.other()) is some(key) { expected.push("{now} partner {key}") }
+    in_listen += listening.advance(now)
+    in_duet += duet.advance(now)
+    if strokes.key_of(part) is some(key) {
+      expected.push("{now} you {key}")
+      expect duet.next_key() == key
+      in_duet += duet.strike(key, now)
+    }
+  }
+
+  expect sounds(in_listen) == expected.sorted()
+  due = due_in(trial)
+  expect sounds(play_out(edit trial, due)) == (expected + ["{5000 + 2000 * size} gong"]).sorted()
+
+  // In a duet, your partner starts with you.
+  expect sounds(in_duet) == sounds(in_listen.filter(cue => cue.time >= due[0].time))
+  expect duet.trail.gaps == [] and duet.figure == preset.figure()
+}
+
+fn sounds(cues: [Cue]) -> List<Text> {
+  told(cues.filter(cue => cue.gesture is :gong | :strike(_, _))).sorted()
+}
+
+test "hurrying past the top of a loop sounds its gong, and leaves the loop's own notes as gaps" {
+  var duet = looping(Preset.river.notation, :high, 4, 9)
+  _ = duet.strike(4, 0)
+  _ = duet.advance(500)
+  for (key, time) in [(Key(3), 1000), (Key(5), 1500)] { _ = duet.strike(key, time) }
+  expect sounds(duet.strike(4, 1700)) == ["1700 gong", "1700 you 4"]
+  expect duet.trail.gaps == [Gap { pulse: 6, key: 1 }, Gap { pulse: 7, key: 2 }]
+}
+
+test "a loop that has just a preset's notes is no pass of that preset" {
+  var trial = trial_of_loop(looping("2-{Preset.stones.notation}-0", :low, 2, 9))
+  expect trial.pacer.split.figure == Preset.stones.figure()
+  _ = play_out(edit trial, damped(due_in(trial)))
+  report = report_of(trial) else panic("it isn't finished")
+  expect report.is_pass() and report.lines.map(line => line.pulse + 1) == [2, 4, 6, 8]
+  expect preset_passed(trial) is none
 }

@@ -61,6 +61,11 @@ pub fn Split.new(take figure: Figure, take pulses: List<Strokes>, looped: Span? 
 
 pub fn Split.size(self) -> Int { @pulses.size }
 
+// Where one of these pulses is in the whole figure, in whichever round.
+pub fn Split.in_whole(self, pulse: Int) -> Int {
+  (@looped?.first else 0) + pulse.floor_mod(@pulses.size)
+}
+
 pub fn Split.has_strokes(self, part: Part) -> Bool {
   @pulses.any(strokes => strokes.key_of(part) is not none)
 }

@@ -1,7 +1,7 @@
 // Your fastest pass without help, for each part of each preset.
 import json { Json }
 import ./follower { pulses_a_minute }
-import ./library { Preset, preset_of }
+import ./library { Preset, preset_played }
 import ./parts { Part }
 import ./report { report_of }
 import ./trial { Trial }
@@ -36,13 +36,13 @@ pub fn preset_passed(trial: Trial) -> Preset? {
         and not trial.is_helped
         and report_of(trial) is some(report)
         and report.is_pass() {
-          preset_of(trial.pacer.split.figure)
+          preset_played(trial.pacer.split)
         } else {
           none
         }
 
   if trial.is_helped or not (try report_of(trial)).is_pass() { return none }
-  preset_of(trial.pacer.split.figure)
+  preset_played(trial.pacer.split)
 }
 
 pub fn Passes.offer(edit self, trial: Trial) {
@@ -52,6 +52,8 @@ pub fn Passes.offer(edit self, trial: Trial) {
     is_passed = preset_passed(trial) == preset and trial.pacer.part == part
     @fastest(preset, part) == if is_passed { some(max(speed, was else speed)) } else { was }
   }
+
+  claim if trial.pacer.split.looped is not none { identical(self, old self) }
 
   preset = preset_passed(trial) else return
   speed = pulses_a_minute(trial.pacer.pace)

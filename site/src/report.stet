@@ -3,7 +3,8 @@ import ./pacer { rounds }
 import ./trail { Verdict }
 import ./trial { Trial, written_key }
 
-// One of your pulses, counted from 0, with what became of its note in each round.
+// One of your pulses, counted from 0 in the whole figure, with what became of its note in each
+// round.
 pub data Line { pulse: Int, verdicts: List<Verdict> }
 
 pub fn Line.count(self, verdict: Verdict) -> Int { @verdicts.count(other => other == verdict) }
@@ -33,7 +34,7 @@ pub fn report_of(trial: Trial) -> Report? {
         else panic("a finished trial has judged each note")
     })
 
-    lines.push(Line { pulse, verdicts })
+    lines.push(Line { pulse: split.in_whole(pulse), verdicts })
   }
 
   Report { lines, wrong_keys: trial.wrong_keys, left_ringing: trial.trail.tally.left_ringing }
@@ -41,12 +42,12 @@ pub fn report_of(trial: Trial) -> Report? {
 
 // Each of your pulses before `end` has one line, in order, with its verdicts from the four rounds.
 spec fn lists_your_notes(lines: [Line], trial: Trial, end: Int) -> Bool {
-  size = trial.pacer.split.pulses.size
-  lines.map(line => line.pulse)
+  (size, first) = (trial.pacer.split.pulses.size, trial.pacer.split.looped?.first else 0)
+  lines.map(line => line.pulse - first)
       == range_list(0, end).filter(pulse => written_key(trial.pacer, pulse) is not none)
     and every line in lines {
       line.verdicts.size == 4 and every round in 0..4 {
-        trial.verdicts.get(round * size + line.pulse) == some(some(line.verdicts[round]))
+        trial.verdicts.get(round * size + line.pulse - first) == some(some(line.verdicts[round]))
       }
     }
 }

@@ -5,7 +5,7 @@ import ./duet { Duet }
 import ./figure { Figure }
 import ./flaws { flaw_of }
 import ./follower { Pace }
-import ./library { Preset, preset_of }
+import ./library { Preset, preset_played }
 import ./parts { Part }
 import ./saved
 import ./speaker { Speaker }
@@ -57,7 +57,8 @@ fn strike_in_duet(key: Key) {
 
 fn keep_record() {
   speed = @duet.clean_round_speed() else return
-  if preset_of(@duet.figure) is some(preset) { saved.offer_record(preset, speed) }
+  split = @duet.follower?.split else return
+  if preset_played(split) is some(preset) { saved.offer_record(preset, speed) }
 }
 
 pub fn damp(key: Key) {
