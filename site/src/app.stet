@@ -7,6 +7,7 @@ import ./editor { Editor }
 import ./hands
 import ./instrument { Instrument }
 import ./legend { Legend }
+import ./looper { Looper }
 import ./playing { Playing }
 import ./report { report_of }
 import ./report_card { ReportCard }
@@ -24,9 +25,10 @@ with Speaker = SynthSpeaker {}
 // The synthesizer is loaded ahead of the first stroke, so that it isn't late for it.
 task load_sound { Speaker.switch_on() }
 
+// The page has no field that takes letters, so the keys play wherever the focus is.
 fn press(event: KeyEvent) {
   speaker.wake()
-  if event.ctrl or event.meta or event.alt or event.in_text_field { return }
+  if event.ctrl or event.meta or event.alt { return }
   (hand, key) = hands.touch_of(event.code) else return
   event.prevent_default()
   if not event.repeat { instrument.touch(hand, key) }
@@ -65,6 +67,7 @@ view Page() {
     <Chooser/>
     <div class="settings">
       <Editor/>
+      <Looper/>
       <Playing/>
       <Starter/>
       <Tuner/>

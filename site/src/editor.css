@@ -7,6 +7,10 @@ h2 { flex: 1; }
 .column:first-child { flex: 0 0 14px; }
 .column small { place-self: center; color: var(--faint-ink); font-size: 10px; }
 
+.looped { border-radius: 0; background: #d8a84822; box-shadow: inset 0 2px var(--gold), inset 0 -2px var(--gold); }
+.looped small { color: var(--ink); font-weight: 700; }
+.notes:has(.looped) .column:not(.looped) .cell { opacity: 0.45; }
+
 .playing { background: #ffffff22; }
 .at-fault { border-radius: 0; background: #ff6b8b38; }
 

@@ -22,7 +22,7 @@ live nearest = session.place.round().to_int() else 0
 live is_playing =
   session.trial.map(trial => 0 <= @nearest < trial.pacer.end()) else session.duet.has_begun()
 
-live playing = if @is_playing { some(@nearest.floor_mod(@size)) } else { none }
+live playing = if @is_playing { session.duet.follower?.split.in_whole(@nearest) } else { none }
 
 // Tab stops at just one cell, and the arrow keys go on from there.
 var cursor: (Int, Key) = (0, 1)
@@ -31,7 +31,7 @@ live tab_stop = (min(@cursor.0, @size - 1), @cursor.1)
 
 fn cell_at(pulse: Int, key: Key) -> Cell {
   if not session.duet.figure.pulses[pulse].has(key) { return :silent }
-  strokes = session.duet.follower?.split.at(pulse) else return :unsplit
+  strokes = session.duet.whole?.at(pulse) else return :unsplit
   if strokes.is_shared() { return :shared }
   if strokes.key_of(session.duet.part) == key { :you } else { :partner }
 }
@@ -99,7 +99,12 @@ pub view Editor() {
 }
 
 view Column(pulse: Int) {
-  <div class="column" class.at-fault={@flawed.has(pulse)} class.playing={@playing == pulse}>
+  <div
+    class="column"
+    class.at-fault={@flawed.has(pulse)}
+    class.playing={@playing == pulse}
+    class.looped={session.looped is some(span) and span.first <= pulse <= span.last}
+  >
     for key in reverse keys {
       cell = cell_at(pulse, key)
       <button

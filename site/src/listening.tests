@@ -65,3 +65,10 @@ pub fn heard_in_trial() -> List<Text> {
     else panic("a trial begins with a hush")
   told(cues[start + 1..].map(cue => Cue { ..cue, time: cue.time - cues[start].time }))
 }
+
+// Every cue since the page last started over, with its time from then.
+pub fn heard_since_start() -> List<Text> {
+  cues = Speaker.play.calls.flat_map(call => call.args.cues)
+  start = cues.find_last_where(cue => cue.gesture == :hush) else panic("it hasn't started over")
+  told(cues[start + 1..].map(cue => Cue { ..cue, time: cue.time - cues[start].time }))
+}

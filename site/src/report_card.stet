@@ -55,6 +55,8 @@ pub view ReportCard(report: Report, pace: Pace) {
     <div class="findings">
       if not report.is_pass() {
         <p class="reasons">{report.faults().map(fault => reason(fault, report)).join(" ")}</p>
+      } else if session.looped is not none {
+        <p class="unkept">"That was a loop, so the list doesn't keep this pass."</p>
       } else if saved.is_helped {
         <p class="unkept">"Your keys were stopped for you, so the list doesn't keep this pass."</p>
       }

@@ -73,7 +73,7 @@ pub view River() {
 view PulseLines() {
   for pulse in @first_pulse..@end_pulse {
     y = pulse_y(pulse)
-    is_gong = pulse % session.duet.figure.size() == 0 and (flows_on(pulse) or flows_on(pulse - 1))
+    is_gong = pulse % session.duet.round().size() == 0 and (flows_on(pulse) or flows_on(pulse - 1))
     <line class="pulse" class.gong={is_gong} y1={y} x2={width} y2={y}/>
     if session.trial is not none and click_pulses.find(pulse) is some(at) {
       <line class="click" y1={y} x2={width} y2={y}/>

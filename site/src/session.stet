@@ -6,7 +6,7 @@ import ./figure { Figure }
 import ./flaws { flaw_of }
 import ./follower { Pace }
 import ./library { Preset, preset_played }
-import ./parts { Part }
+import ./parts { Part, Span }
 import ./saved
 import ./speaker { Speaker }
 import ./speeds { paces }
@@ -29,6 +29,7 @@ pub var held_up_at: Time? = none
 // glides after it.
 var lag = 0.0
 
+pub live looped = @duet.looped()
 pub live flaw = if @duet.follower is none { some(flaw_of(@duet.figure)) } else { none }
 pub live place = @trial?.pacer.place(@now) else (@duet.place(@now) - @lag)
 pub live trail = @trial?.trail else @duet.trail
@@ -72,7 +73,7 @@ pub fn damp(key: Key) {
 pub fn start_trial(pace: Pace) {
   split = @duet.follower?.split else panic("a flagged figure has no trial")
   saved.set_trial_pace(pace)
-  begin(@duet.figure, @duet.part, false)
+  begin(@duet.afresh(), false)
   @trial = Trial(split, @duet.part, pace, saved.is_helped, @now)
 }
 
@@ -94,22 +95,34 @@ pub fn audition(key: Key) {
   Speaker.play([Cue { gesture: :strike(:you, key), time: clock.now() }])
 }
 
-pub fn choose(figure: Figure) { begin(figure, @duet.part, @duet.is_listening()) }
+pub fn choose(figure: Figure) { begin(Duet(figure, @duet.part), @duet.is_listening()) }
 
-pub fn take_part(part: Part) { begin(@duet.figure, part, @duet.is_listening()) }
+// Only the other part clears a loop.
+pub fn take_part(part: Part) {
+  if part == @duet.part {
+    start_over()
+  } else {
+    begin(Duet(@duet.figure, part), @duet.is_listening())
+  }
+}
 
-pub fn start_over() { choose(@duet.figure) }
+// For a loop that you can have.
+pub fn choose_loop(span: Span) {
+  begin(@duet.looping(span) else panic("that loop is refused"), @duet.is_listening())
+}
 
-pub fn toggle_listening() { begin(@duet.figure, @duet.part, not @duet.is_listening()) }
+pub fn start_over() { begin(@duet.afresh(), @duet.is_listening()) }
+
+pub fn toggle_listening() { begin(@duet.afresh(), not @duet.is_listening()) }
 
 pub fn set_listening_speed(speed: Int) {
   @listening_speed = speed
   @duet.set_pace(paces[speed])
 }
 
-fn begin(take figure: Figure, part: Part, is_listening: Bool) {
+fn begin(take fresh: Duet, is_listening: Bool) {
   @now = clock.now()
-  @duet = Duet(figure, part)
+  @duet = fresh
   @trial = none
   @held_up_at = none
   if is_listening { @duet.listen(paces[@listening_speed], @now) }
