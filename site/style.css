@@ -109,11 +109,13 @@ main {
     display: grid;
     grid-template:
       "transport water" auto
+      "sign water" auto
       "coach water" minmax(0, 1fr)
       "coach keys" auto / minmax(clamp(140px, 50vw - 80px, 190px), 1fr) minmax(0, 108svh);
     column-gap: 16px;
   }
   .stage > .transport { grid-area: transport; }
+  .stage > .loop-sign { grid-area: sign; }
   .stage > .coach { grid-area: coach; }
   .stage > .water, .stage > .report { grid-area: water; }
   .stage > .instrument { grid-area: keys; }

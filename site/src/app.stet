@@ -7,7 +7,7 @@ import ./editor { Editor }
 import ./hands
 import ./instrument { Instrument }
 import ./legend { Legend }
-import ./looper { Looper }
+import ./looper { LoopSign, Looper }
 import ./playing { Playing }
 import ./report { report_of }
 import ./report_card { ReportCard }
@@ -56,6 +56,7 @@ view Page() {
     </header>
     <section class="stage" id="stage" aria-label="Play">
       <Transport/>
+      <LoopSign/>
       if session.trial is some(trial) and report_of(trial) is some(report) {
         <ReportCard report={report} pace={trial.pacer.pace}/>
       } else {

@@ -84,7 +84,8 @@ test "two fingers can strike and damp at once" {
 fn layout_faults(tab: BrowserTab, height: Int) -> List<Text> {
   var faults = List<Text>()
   if tab.overflows_horizontally(css("html")) { faults.push("the page is too wide") }
-  for part in [".transport", ".coach", ".instrument"] {
+  signs: List<Str> = if tab.count(css(".looped")) > 0 { [".loop-sign"] } else { [] }
+  for part in signs + [".transport", ".coach", ".instrument"] {
     frame = tab.bounding_box(css(part))
     if frame.y < 0.0 or frame.y + frame.height > F64(height) { faults.push("{part} is cut off") }
   }
@@ -105,9 +106,22 @@ fn layout_faults(tab: BrowserTab, height: Int) -> List<Text> {
   faults
 }
 
+// The longest figure, with a loop and then without.
+fn open_long_river() -> BrowserTab {
+  tab = open_tab("/?figure=1-2-4-1-2-4-2-3-5-3-2-5-4-2-4-3")
+  if each(true, false) {
+    tab.type("Last pulse", "12")
+    tab.click("Loop")
+    tab.scroll_by("Loop", 0.0, -5000.0)
+    expect tab.is_visible("Loop 1 to 12")
+  }
+
+  tab
+}
+
 test "the page fits, with the keys in sight and each lane over its key" {
   set_time_limit(2m)
-  tab = open_tab("/?figure=1-2-4-1-2-4-2-3-5-3-2-5-4-2-4-3")
+  tab = open_long_river()
   for (width, height) in screens {
     tab.resize(width, height)
     expect layout_faults(tab, height).map(fault => "{width} by {height}: {fault}") == []
@@ -116,7 +130,7 @@ test "the page fits, with the keys in sight and each lane over its key" {
 
 test "the page fits any small window, from 320 by 320 up" {
   set_time_limit(3m)
-  tab = open_tab("/?figure=1-2-4-1-2-4-2-3-5-3-2-5-4-2-4-3")
+  tab = open_long_river()
   var faults = List<Text>()
   for width in [320, 380, 439, 440, 490, 539, 540] {
     for height in [320, 360, 420, 421, 480, 559] {
@@ -167,6 +181,25 @@ test "a trial and its report come into sight by themselves, with the keys clear"
   expect is_in_sight(tab, ".coach", height) and is_in_sight(tab, ".instrument", height)
   tab.press("j")
   expect heard().last() == "you 2"
+}
+
+test "on a phone, a finger can choose a loop, see it through a trial and its report, and clear it" {
+  set_time_limit(2m)
+  (width, height) = each((360, 640), (568, 320))
+  tab = open_tab("/")
+  tab.resize(width, height)
+  tab.set_frame_rate(10)
+  tab.type("Last pulse", "6")
+  tab.type("Trial speed", "8")
+  for label in ["Loop", "Start a trial"] { tab.tap(label) }
+  for (time, beside) in [(2s, ".coach"), (2s, ".report")] {
+    wait(time)
+    expect is_in_sight(tab, ".loop-sign", height) and is_in_sight(tab, ".instrument", height)
+    expect not tab.bounding_box(css(".loop-sign")).overlaps(tab.bounding_box(css(beside)))
+  }
+
+  tab.tap("Clear the loop 1 to 6")
+  expect tab.count(css(".loop-sign, .looped, .report")) == 0
 }
 
 test "a report doesn't scroll sideways, and nothing lies over its weakest pulse" {

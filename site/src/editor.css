@@ -12,6 +12,7 @@ h2 { flex: 1; }
 .notes:has(.looped) .column:not(.looped) .cell { opacity: 0.45; }
 
 .playing { background: #ffffff22; }
+.looped.playing { background: #ffe2a844; }
 .at-fault { border-radius: 0; background: #ff6b8b38; }
 
 .cell { display: grid; place-items: center; width: 100%; min-width: 0; min-height: 0; padding: 0; background: none; }

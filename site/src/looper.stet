@@ -1,4 +1,4 @@
-// Where you choose a loop.
+// Where you choose a loop, and the sign on the stage that clears it.
 import icons { Icon }
 import ./figure { fewest_pulses }
 import ./loops { Refusal }
@@ -70,4 +70,16 @@ view End(label: Str, size: Int, edit pulse: Size) {
   >
     for number in 1..=size { <option value={number}>"{number}"</option> }
   </select>
+}
+
+pub view LoopSign() {
+  if session.looped is some(span) {
+    <button
+      class="plain loop-sign"
+      aria-label="Clear the loop {numbers(span)}"
+      on.click={session.clear_loop()}
+    >
+      <Icon name={icons.repeat}/><span>"Loop {numbers(span)}"</span><Icon name={icons.x}/>
+    </button>
+  }
 }

@@ -45,7 +45,13 @@ fn river_strokes(from: Int, rounds: Int, fives_late_by: Int = 0) -> List<Touch> 
   }))
 }
 
-fn marked(tab: BrowserTab) -> Text { tab.texts(css(".looped small")).join(" ") }
+fn marked(tab: BrowserTab) -> Text {
+  // The stage has a sign just when the grid has a loop.
+  numbers = tab.texts(css(".looped small"))
+  expect tab.texts(css(".loop-sign"))
+    == if numbers is [first, ..] { ["Loop {first} to {numbers[numbers.size - 1]}"] } else { [] }
+  numbers.join(" ")
+}
 
 fn tally(tab: BrowserTab) -> Text { tab.texts(css(".tally dd")).join(" / ") }
 
@@ -121,6 +127,41 @@ test "a loop that has just a preset's notes sets no best and no pass" {
   tab.click("Start a trial")
   play(tab, damped(due_in(trial_of(:stones, :low, 500))), end: 21_100)
   expect tab.texts(css("#outcome")) == ["Passed at 120"] and tab.count(css(".record, .pass")) == 0
+}
+
+test "clearing a loop starts over on the whole figure, and the loop has changed nothing" {
+  tab = open_page()
+  tab.store(:local, "bronze-pairs-shelf", `{"notations":["1-2-3-4"]}`)
+  address = tab.address()
+  choose(tab, 1, 6)
+  expect tab.count(css("#cell-4-3.cell-shared")) == 1 and tab.address() == address
+  play(tab, damped(List.filled_by(6, at => hit(at % 3 + 1, 1000 * at))), end: 5100)
+  expect tally(tab) == "120 / 6 / 0 / 0"
+  tab.click("Clear the loop 1 to 6")
+  expect tally(tab) == "– / 0 / 0 / 0" and marked(tab) == "" and tab.value("Last pulse") == "8"
+  play_stones(tab, strokes: 3, apart: 1s)
+  expect lit(tab) == ["3"] and tab.address() == address
+  expect tab.stored(:local, "bronze-pairs-shelf") == `{"notations":["1-2-3-4"]}`
+}
+
+test "clearing a loop during a trial gives no closing gong and no report" {
+  tab = stones_loop()
+  tab.click("Start a trial")
+  wait(16_500ms)
+  tab.click("Clear the loop 1 to 6")
+  wait(10s)
+  expect heard().last() == "hush" and heard().count(sound => sound == "gong") == 4
+  expect tab.count(css(".report")) == 0
+}
+
+test "the keyboard alone can choose a loop and clear it" {
+  tab = open_page()
+  tab.press_in("Key 1 on pulse 1", "tab")
+  for key in ["down", "tab", "up", "up", "tab", "enter"] { tab.press(key) }
+  expect marked(tab) == "2 3 4 5 6"
+  tab.press_in("Listen", "tab")
+  for key in ["enter", "h"] { tab.press(key) }
+  expect marked(tab) == "" and heard().join(", ").ends_with("hush, gong, you 1")
 }
 
 test "the page says why you can't have a loop" {

@@ -111,6 +111,8 @@ pub fn choose_loop(span: Span) {
   begin(@duet.looping(span) else panic("that loop is refused"), @duet.is_listening())
 }
 
+pub fn clear_loop() { choose(@duet.figure) }
+
 pub fn start_over() { begin(@duet.afresh(), @duet.is_listening()) }
 
 pub fn toggle_listening() { begin(@duet.afresh(), not @duet.is_listening()) }
