@@ -1,4 +1,4 @@
-import test_tabs { BrowserTab, css, open_tab, wait }
+import test_tabs { BrowserTab, css, open_blank_tab, open_tab, wait }
 import ./listening { Ear, heard }
 
 with test_tabs, Speaker = Ear {}
@@ -205,7 +205,9 @@ test "on a phone, a finger can choose a loop, see it through a trial and its rep
 test "a report doesn't scroll sideways, and nothing lies over its weakest pulse" {
   set_time_limit(2m)
   (width, height) = each((390, 800), (844, 390))
-  tab = open_tab("/")
+  tab = open_blank_tab()
+  if each(true, false) { tab.add_touch_screen() }
+  tab.visit("/")
   tab.resize(width, height)
   tab.set_frame_rate(10)
   tab.click("Start a trial")

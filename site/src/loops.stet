@@ -24,6 +24,13 @@ pub spec fn is_round_of(whole: Split, round: Split) -> Bool {
     }
 }
 
+// However long a loop goes round, each player has just what the grid shows them on that pulse.
+pub proof fn you_practise_your_real_part(whole: Split, round: Split, pulse: i32, part: Part) {
+  require is_round_of(whole, round) and round.looped is not none
+  claim round.looped is some(span) and span.first <= round.in_whole(pulse) <= span.last
+  claim round.at(pulse).key_of(part) == whole.pulses[round.in_whole(pulse)].key_of(part)
+}
+
 pub spec fn is_allowed(whole: Split, yours: Part, span: Span) -> Bool {
   (first, last) = (span.first, span.last)
   first + 3 <= last < whole.pulses.size

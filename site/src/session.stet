@@ -108,10 +108,16 @@ pub fn take_part(part: Part) {
 
 // For a loop that you can have.
 pub fn choose_loop(span: Span) {
+  claim never uses Storage
+
   begin(@duet.looping(span) else panic("that loop is refused"), @duet.is_listening())
 }
 
-pub fn clear_loop() { choose(@duet.figure) }
+pub fn clear_loop() {
+  claim never uses Storage
+
+  choose(@duet.figure)
+}
 
 pub fn start_over() { begin(@duet.afresh(), @duet.is_listening()) }
 
