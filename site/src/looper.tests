@@ -262,12 +262,15 @@ test "a pulse that you've asked for doesn't outlast its figure" {
   expect (tab.value("First pulse"), tab.value("Last pulse")) == ("1", "8") and advice(tab) == []
 }
 
-test "Listen plays on as you choose a loop" {
+test "Listen plays on as you choose a loop, and doesn't disturb your choosing" {
   tab = open_page()
   tab.click("Listen")
-  choose(tab, 3, 6)
-  wait(1300ms)
-  expect heard_figure(150) == "2-4-3-0-2-4-3"
+  ask(tab, 3, 6)
+  wait(1s)
+  tab.click("Loop")
+  wait(1s)
+  expect heard_since_start().filter(sound => sound.contains("gong") or sound.contains("you"))[..6]
+    == ["150 gong", "150 you 2", "450 you stop 2", "450 you 3", "750 gong", "750 you stop 3"]
 }
 
 test "the keys still play while a pulse's menu has the focus" {

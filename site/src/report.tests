@@ -1,7 +1,9 @@
 import ./cues { Cue }
 import ./follower { Pace }
 import ./library { Preset }
-import ./parts { Part }
+import ./loops
+import ./parts { Part, Span }
+import ./splitter
 import ./touches { Touch, damped, due_in, hit, play_out, stop, trial_of }
 import ./tuning { Key }
 
@@ -57,6 +59,7 @@ data Try { note: u8, quarters: Quarters, nudge: Nudge, other_key: Key?, is_stop:
 type Quarters = Int where -6 <= it <= 6
 type Nudge = Int where -1 <= it <= 1
 type Frame = Int where 30 <= it <= 130
+type Pulse = Int where 0 <= it <= 15
 type Playable = Preset where it != :knot
 
 fn touches_for(trial: Trial, tries: [Try]) -> List<Touch> {
@@ -85,14 +88,25 @@ test "a report agrees with looking through all of your strokes for each note" (
   pace: Pace,
   is_helped: Bool,
   tries: List<Try>,
+  ends: (Pulse, Pulse),
 ) {
   set_time_limit(2m)
-  var trial = trial_of(preset, part, pace, is_helped)
+
+  // It's a trial of the whole figure, unless those ends make a loop that you can have.
+  whole = splitter.split(preset.figure()) else panic("it can't be split")
+  looped = loops.cut(whole, part, Span { first: ends.0, last: ends.1 })
+  (top, size): (Int, Int) = if looped is none {
+    (0, whole.size())
+  } else {
+    (ends.0, ends.1 - ends.0 + 1)
+  }
+
+  var trial = Trial(looped else whole, part, pace, is_helped, 0)
   touches = touches_for(trial, tries)
   strokes = touches.filter(touch => touch.hand == :strikes and is_inside(trial, touch.time))
   var expected = Map<Int, List<Verdict>>(), played = 0, gaps = 0
   for due in due_in(trial) {
-    pulse = ((due.time - 1000) / pace - 8) % preset.figure().size()
+    pulse = top + ((due.time - 1000) / pace - 8) % size
     first = strokes.first_where(
       it => it.number == due.number and -pace <= 2 * (it.time - due.time) < pace
     )
@@ -104,9 +118,7 @@ test "a report agrees with looking through all of your strokes for each note" (
     })
 
     if first is not none { played += 1 }
-    if first is none and trial.pacer.split.at(pulse).key_of(part.other()) != due.number {
-      gaps += 1
-    }
+    if first is none and whole.at(pulse).key_of(part.other()) != due.number { gaps += 1 }
   }
 
   _ = play_out(edit trial, touches)
