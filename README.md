@@ -84,7 +84,8 @@ Under the grid, choose a first and a last pulse by their numbers, and press **Lo
 - **A loop is refused if it would give either of you three strokes in a row,** where its first pulse
   follows its last. The page names those pulses. The brief allows no more than two, and handing a
   note to the other player would change your part. *Open question for the owner:* the request for
-  loops didn't mention this. Should practice be let off that rule?
+  loops didn't mention this, and it rules out 90 of the presets' 296 stretches of four pulses or
+  more. Should practice be let off that rule?
 - **Playing.** You and your partner keep the strokes that you have in the whole figure. The first
   pulse follows the last, and has the gong. Listen, the duet and trials all go round the loop, with
   the river and the lit key, and each time round is a round.
@@ -105,7 +106,8 @@ These must always hold:
 These are **proved**, for every figure, part, pace and rate that the page allows:
 
 - Together the two parts have every note of the figure, and no other (`parts.stet`).
-- Neither part has more than two strokes in a row without a rest, even where the figure comes round.
+- Neither part has more than two strokes in a row without a rest, even where the figure or a loop
+  comes round.
 - The splitter always answers, and refuses a figure only if there's no such split at all
   (`splitter.stet`). A duet has no parts only for such a figure.
 - Outside a trial, each pulse that the page counts by itself is cued once, in order, with just the
@@ -139,6 +141,14 @@ These are **proved**, for every figure, part, pace and rate that the page allows
   (`report.stet`). Finding the keys that were left ringing is only tested.
 - Only a finished pass without help changes a fastest pass, just for that preset and part, and never
   to a lower one (`passes.stet`). Telling which preset it is, and its speed, is only tested.
+- A loop is refused just when "Loops" says so. Otherwise it's the pulses that you chose, each with
+  the strokes that it has in the whole figure, and the whole figure is no loop (`loops.stet`). The
+  rules above then hold with the loop in the figure's place, and a report keeps the whole figure's
+  pulse numbers.
+- Looping a duet leaves its figure and split alone, and neither playing it nor starting it afresh
+  changes those or its loop (`duet.stet`). Choosing or clearing a loop saves nothing
+  (`session.stet`). A loop counts for no preset (`library.stet`), and its trial changes no fastest
+  pass. That the page then sets no "best" is only tested.
 
 The proofs stop at the cues, the pitches, the report and what's to be saved. Apart from the
 splitter's, they cover only the calls that return. These are **only tested**:
@@ -148,8 +158,11 @@ splitter's, they cover only the calls that return. These are **only tested**:
 - That the page tells a trial whether you have help, abandons it when it should, and shows its
   clicks, timings, report and pass. That a trial and its report come into sight, at four sizes of
   window. In the smallest windows, the report scrolls.
+- Which reason is given for refusing a loop, and which of the page's controls keep or clear one.
+  That a trial is of the loop that's on, and what the grid, the river and the report show of it.
 - In a trial, the clean run, the gaps and the help, and that keys outside the four rounds change no
-  report. Reports and gaps are compared with a plain model, on generated playing of the presets.
+  report. Reports and gaps are compared with a plain model, on generated playing of the presets
+  and their loops.
 - That the real speaker plays those cues. test/sound.mjs records the built page, and hears both
   players, the gong, the clicks, the stops, a new rate on a ringing key, and a cue that waits for
   its time. It also holds the sound, as a phone call does, and hears no stale stroke afterward. It
@@ -165,8 +178,9 @@ splitter's, they cover only the calls that return. These are **only tested**:
   and which of two keys at once has to be stopped.
 - That the reason given for a flag is true, on every rhythm of four to six pulses and on generated
   longer ones.
-- That a duet's keys, tally, coach and next two pulses are in sight, at 61 sizes of window from 320
-  by 320 up, with phones held both ways. The smallest have no room for what was played.
+- That a duet's keys, tally, coach, next two pulses and any loop's button are in sight, at 61 sizes
+  of window from 320 by 320 up, with phones held both ways. The smallest have no room for what was
+  played.
 - That a figure reads back as it was written, which that list relies on.
 - Keys left ringing, records, saving, the Undo button, sketches, links, and that nothing else
   panics.
@@ -227,16 +241,17 @@ It's all in site/src, with each file's tests and styles beside it.
 
 | | |
 |-|-|
-| The rules, which have no vars or views | tuning, figure, parts, splitter, flaws, library, shelf, follower, trail, duet, speeds, pacer, trial, report, passes, score, cues, synth, currents, hands |
+| The rules, which have no vars or views | tuning, figure, parts, splitter, loops, flaws, library, shelf, follower, trail, duet, speeds, pacer, trial, report, passes, score, cues, synth, currents, hands |
 | The state | session, saved, composing, speaker, clock |
-| The views | app, instrument, river, coach, transport, chooser, editor, playing, starter, report_card, tuner, legend |
+| The views | app, instrument, river, coach, transport, chooser, editor, looper, playing, starter, report_card, tuner, legend |
 
 The page uses Stet's look, icons, toasts, tooltips and list_keys, and extra/data_table for the
 report. It leaves out widgets/shortcuts, which binds commands to characters, since an instrument
 needs its keys by their place. The grid of notes is just toggles, with nothing to sort or filter, so
 it isn't a data table. The report isn't a widgets/dialog, which would silence the keys and put its
 buttons under a finger that's still playing. A hold-up isn't told in a toast, which covers a phone's
-pads.
+pads. A loop's ends are two plain menus, and not a widgets/range_slider, since they're chosen by
+number, and a slider's sixteen stops are too close for a finger.
 
 Page tests hear the page through a fake speaker, in listening.tests. The real one doesn't start in a
 page test or under `stet profile`, so test/sound.mjs drives Chromium itself, with the page's clock
