@@ -103,63 +103,86 @@ These must always hold:
 
 ## The rules
 
-These are **proved**, for every figure, part, pace and rate that the page allows:
+These are **proved**, for every figure, part, pace and rate that the page allows. A *cue* is the
+page's order to the speaker to make a sound at a given time.
 
-- Together the two parts have every note of the figure, and no other (`parts.stet`).
-- Neither part has more than two strokes in a row without a rest, even where the figure or a loop
-  comes round.
-- The splitter always answers, and refuses a figure only if there's no such split at all
-  (`splitter.stet`). A duet has no parts only for such a figure.
-- Outside a trial, each pulse that the page counts by itself is cued once, in order, with just the
-  figure's notes and the gong at the top. They're one pace apart, unless the page was held up.
-  Listen plays both parts. Otherwise your partner plays every pulse that's due, and never passes a
-  stroke of yours (`duet.stet`, against `score.stet`).
-- Your key is cued the moment that you strike it. If it falls on a pulse of a duet, your partner's
-  note there is cued with it, and no other key.
-- Which pulse your stroke falls on in a duet, as "Following" says below. It never takes the music
-  back, or falls on one of your rests (`follower.stet`). So your partner never plays a pulse twice.
+**The two parts** (`parts.stet`, `splitter.stet`)
+
+- Together they have every note of the figure, and no other.
+- Neither has more than two strokes in a row without a rest, even where the figure or a loop comes
+  round.
+- Every figure is either split or refused, and it's refused only if there's no such split at all.
+
+**Listen and the duet** (`duet.stet`, `follower.stet`, `score.stet`)
+
+- Each pulse that the page plays without you is cued once, in order, with just the figure's notes
+  and the gong at the top. They keep the pace, unless the page was held up.
+- Listen plays both parts. In a duet, your partner plays every pulse that's due, and waits at each
+  stroke of yours.
+- Your key is cued the moment that you strike it. If it falls on a pulse, your partner's note there
+  is cued with it, and no other key.
+- Your stroke falls on the pulse that "Following" says, below. It never takes the music back, or
+  falls on one of your rests. So your partner never plays a pulse twice.
 - A correction never moves the music on, changes the pace or adds a gap. It leaves the slip's gap,
   and your clean run at 0.
 - If a pulse's right key comes less than 45 ms after a wrong key took it, that note is no gap, and
   comes off the tally. Every other gap stays.
 - Your first two strokes set the pace, later ones move it toward yours and never beyond, and a break
   leaves it alone. No pace from 60 to 1,500 ms a pulse is taken for a break.
-- The two bars of every pair, and of the gong, are tuned apart by exactly the chosen rate, and no
-  pair comes near its neighbor (`tuning.stet`). Whenever the synthesizer looks up a pair's pitches,
-  it's at the rate that it was last given (`synth.stet`).
-- The filter for stale cues drops only strokes, gongs and clicks, and never a stop (`cues.stet`).
-- Adding, changing or removing a figure leaves all of your other figures in the list that's to be
-  saved. Removing one and putting it straight back gives the same list (`shelf.stet`).
-- A trial's clicks, gongs and partner's strokes are each cued once, for just their time. Your
-  partner gives up exactly when a pulse is over 100 ms late, and that trial never finishes
-  (`pacer.stet`). Nothing that you strike or damp changes any cue of your partner's (`trial.stet`).
-- In a trial, which pulse a key belongs to, whether it's wrong, whether a note is on time, early,
-  late or missed, and which key is to be lit. A note's verdict never changes, and nor does the tally
-  once the trial has finished.
-- Only a finished trial has a report. It counts each note of your four rounds exactly once, under
-  its own pulse. Its weakest pulse, its reasons and its pass follow from its counts as "Trials" says
-  (`report.stet`). Finding the keys that were left ringing is only tested.
-- Only a finished pass without help changes a fastest pass, just for that preset and part, and never
-  to a lower one (`passes.stet`). Telling which preset it is, and its speed, is only tested.
-- A loop is refused just when "Loops" says so. Otherwise it's the pulses that you chose, each with
-  the strokes that it has in the whole figure, and the whole figure is no loop (`loops.stet`). The
-  rules above then hold with the loop in the figure's place, and a report keeps the whole figure's
-  pulse numbers.
-- Looping a duet leaves its figure and split alone, and neither playing it nor starting it afresh
-  changes those or its loop (`duet.stet`). Choosing or clearing a loop saves nothing
-  (`session.stet`). A loop counts for no preset (`library.stet`), and its trial changes no fastest
-  pass. That the page then sets no "best" is only tested.
 
-The proofs stop at the cues, the pitches, the report and what's to be saved. Apart from the
-splitter's, they cover only the calls that return. These are **only tested**:
+**Trials** (`pacer.stet`, `trial.stet`, `report.stet`, `passes.stet`)
+
+- The clicks, the gongs and your partner's strokes are each cued once, for just their time. Nothing
+  that you strike or damp changes them.
+- Your partner gives up exactly when a pulse is over 100 ms late, and that trial never finishes.
+- Your keys and notes are judged as "Trials" says: wrong, on time, early, late or missed. The key to
+  be lit is the one that it says too. A note is never judged again, and the tally stops at the
+  closing gong.
+- Only a finished trial has a report. It has each note of your four rounds exactly once, under its
+  own pulse, and its totals lose none. That each total is under the right heading is only tested,
+  and so is finding the keys that were left ringing.
+- The weakest pulse, the reasons and the pass follow from the report's counts, as "Trials" says.
+- Only a finished pass without help changes a fastest pass, just for that preset and part, and never
+  to a lower one. Telling which preset it is, and its speed, is only tested.
+
+**Loops** (`loops.stet`, `duet.stet`, `session.stet`, `library.stet`)
+
+- A loop is refused just when "Loops" says so. Choosing the whole figure is no loop.
+- A loop has just the pulses from its first to its last, and every note stays with whoever has it in
+  the whole figure.
+- The rules for Listen, the duet and trials hold in a loop too, and a report keeps the whole figure's
+  pulse numbers.
+- Making a loop, playing it and starting it over leave the figure and its parts alone. That clearing
+  it does too is only tested.
+- Choosing or clearing a loop saves nothing, and its trial changes no fastest pass. That playing one
+  sets no "best" is only tested.
+
+**The sound** (`tuning.stet`, `synth.stet`, `cues.stet`)
+
+- The two bars of every pair, and of the gong, are tuned apart by exactly the chosen rate, and no
+  pair comes near its neighbor. The synthesizer takes its pitches from the latest rate that it has
+  been given, even for a key that's ringing.
+- If the sound is delayed, a stroke, a gong or a click may be dropped as too late, but never a stop.
+
+**Your figures** (`shelf.stet`)
+
+- Adding, changing or removing one leaves all of the others in the list that's to be saved. Removing
+  one and putting it straight back gives the same list.
+- Those proofs know a figure only by its notes. If two have the same notes, it's the first that gets
+  changed or removed, whichever you meant. REVIEWS.md lists that as a bug.
+
+The proofs stop at the cues, the pitches, the report and what's to be saved. They don't cover what
+the controls pass on, what's drawn or what's heard. Except for splitting a figure, they don't rule
+out a panic or a hang. These are **only tested**:
 
 - That the page passes the duet or the trial your keys and the time, and its cues and the rate to
   the speaker. That it draws the parts that were found, and shows the flag for a refused figure.
 - That the page tells a trial whether you have help, abandons it when it should, and shows its
   clicks, timings, report and pass. That a trial and its report come into sight, at four sizes of
   window. In the smallest windows, the report scrolls.
-- Which reason is given for refusing a loop, and which of the page's controls keep or clear one.
-  That a trial is of the loop that's on, and what the grid, the river and the report show of it.
+- That a loop's ends are the pulses that you chose in the menus, which reason is given for refusing
+  one, and which of the page's controls keep or clear one. That a trial is of the loop that's on,
+  and what the grid, the river and the report show of it.
 - In a trial, the clean run, the gaps and the help, and that keys outside the four rounds change no
   report. Reports and gaps are compared with a plain model, on generated playing of the presets
   and their loops.
@@ -181,7 +204,7 @@ splitter's, they cover only the calls that return. These are **only tested**:
 - That a duet's keys, tally, coach, next two pulses and any loop's button are in sight, at 61 sizes
   of window from 320 by 320 up, with phones held both ways. The smallest have no room for what was
   played.
-- That a figure reads back as it was written, which that list relies on.
+- That a figure reads back as it was written, which Your figures relies on.
 - Keys left ringing, records, saving, the Undo button, sketches, links, and that nothing else
   panics.
 
