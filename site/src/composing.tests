@@ -122,6 +122,30 @@ test "however far a figure is cut short and changed, it grows back with its own 
   expect notation_in(tab) == "2-3-4-2-4-3-2-4-0"
 }
 
+test "pressing the name of the figure on show keeps the pulses that were cut from it" {
+  (first, ending) = each(("Start over", "4-3"), ("Braid", "0-0"))
+  tab = open_tab("/")
+  for button in ["Long river", "Key 5 on pulse 1"] { tab.click(button) }
+  for _ in 0..2 { tab.click("One pulse fewer") }
+  for button in [first, "Your figure 1"] { tab.click(button) }
+  for _ in 0..2 { tab.click("One pulse more") }
+  grown = "15-2-4-1-2-4-2-3-5-3-2-5-4-2-{ending}"
+  expect notation_in(tab) == grown
+  tab.reload()
+  expect notation_in(tab) == grown and own_figures() == [grown]
+}
+
+test "pressing the name of the figure on show starts it over, and clears a loop" {
+  tab = open_tab("/")
+  for button in ["Long river", "One pulse fewer"] { tab.click(button) }
+  tab.type("Last pulse", "12")
+  tab.click("Loop")
+  tab.press("h")
+  expect tab.count(css(".loop-sign")) == 1 and not tab.has_text(css(".coach"), "to begin")
+  tab.click("Your figure 1")
+  expect tab.count(css(".loop-sign")) == 0 and tab.has_text(css(".coach"), "to begin")
+}
+
 test "removing a figure takes just that one, and Undo brings it back beside any newer one" {
   tab = open_tab("/")
   for title in ["Stepping stones", "Braid"] {
