@@ -7,7 +7,9 @@ import ./speaker { Speaker }
 
 with test_tabs, Speaker = Ear {}
 
-fn chosen(tab: BrowserTab) -> List<Text> { tab.texts(css(".choice[aria-pressed=true] b")) }
+const chosen_one = ".choice[aria-pressed=true]"
+
+fn chosen(tab: BrowserTab) -> List<Text> { tab.texts(css("{chosen_one} b")) }
 
 fn notation_in(tab: BrowserTab) -> Text { tab.address().cut('=').1 else "" }
 
@@ -144,6 +146,34 @@ test "pressing the name of the figure on show starts it over, and clears a loop"
   expect tab.count(css(".loop-sign")) == 1 and not tab.has_text(css(".coach"), "to begin")
   tab.click("Your figure 1")
   expect tab.count(css(".loop-sign")) == 0 and tab.has_text(css(".coach"), "to begin")
+}
+
+// None of these opens another figure.
+const asides: List<Text> = [
+  "Start over", "Start a trial", "The high part", "The low part", "Stop my keys for me", "Loop",
+  "Copy a link to this figure", "Strike key 1",
+]
+
+// Each begins a pulse longer than a preset, the empty figure or neither, and so passes through it.
+test "whatever you do short of opening another figure, lengthening brings back all that was cut" {
+  set_time_limit(2m)
+  start = each("2-3-4-2-4-3-2-4-5", "0-0-0-0-0-0-0-0-3", "1-2-3-4-5-14-25")
+  var dice = random.new(each(1, 2))
+  tab = open_tab("/?figure={start}")
+  tab.set_frame_rate(5)
+  for _ in 0..6 {
+    cut = 1 + dice.below(3)
+    for _ in 0..cut {
+      tab.click("One pulse fewer")
+      for _ in 0..2 {
+        aside = if dice.below(3) == 0 { css(chosen_one) } else { asides[dice.below(asides.size)] }
+        if tab.is_enabled(aside) { tab.click(aside) }
+      }
+    }
+
+    for _ in 0..cut { tab.click("One pulse more") }
+    expect notation_in(tab) == start
+  }
 }
 
 test "removing a figure takes just that one, and Undo brings it back beside any newer one" {
