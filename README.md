@@ -23,6 +23,7 @@ needs https or localhost.
   figures** until you remove it. Undo returns it to its place, or to the end if the list is now too
   short for that. The address names the figure, so you can send it to a friend.
   Pulses that you cut off come back as you lengthen it, until you open another figure or leave.
+  Pressing the name of the figure on show keeps them, though it starts over and clears a loop.
 - The browser remembers the shimmer, the help, your figures, and your fastest clean round of each
   preset without help. Switching the help, in any tab, starts the duet over. Two tabs that save
   within milliseconds of each other may lose one save.

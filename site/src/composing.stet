@@ -10,7 +10,7 @@ import ./session
 var cut_off: List<Chord> = []
 
 pub fn open(figure: Figure) {
-  @cut_off.clear()
+  if figure != session.duet.figure { @cut_off.clear() }
   show(figure)
 }
 

@@ -167,7 +167,7 @@ test "whatever you do short of opening another figure, lengthening brings back a
       tab.click("One pulse fewer")
       for _ in 0..2 {
         aside = if dice.below(3) == 0 { css(chosen_one) } else { asides[dice.below(asides.size)] }
-        if tab.is_enabled(aside) { tab.click(aside) }
+        if tab.is_visible(aside) and tab.is_enabled(aside) { tab.click(aside) }
       }
     }
 
