@@ -281,3 +281,76 @@ test "whatever another tab has made of the list, Undo adds the figure at its pla
   tab.click("Undo")
   expect own_figures() == changed[..place] + [three_figures[2]] + changed[place..size]
 }
+
+const twin = "1-4-2-4-3-5-3-5"
+const longer_braid = "2-3-4-2-4-3-2-4-0"
+
+// This is what `edit_twin` makes of the twin.
+const edited_twin = "1-14-2-4-3-5-3-5"
+
+fn edit_twin(tab: BrowserTab) { tab.click("Key 1 on pulse 2") }
+
+// The first and third figures are alike, and the third is open.
+fn tab_with_twins() -> BrowserTab {
+  tab = open_tab("/")
+  for button in ["Key 5 on pulse 6", "Braid", "One pulse more"] { tab.click(button) }
+  for button in ["Stepping stones", "Key 5 on pulse 6"] { tab.click(button) }
+  tab
+}
+
+test "of two figures that are alike, Remove takes the one whose button was pressed" {
+  tab = tab_with_twins()
+  tab.click("Remove your figure 3")
+  expect own_figures() == [twin, longer_braid] and chosen(tab) == []
+  if each(true, false) {
+    tab.click("Undo")
+    expect own_figures() == [twin, longer_braid, twin] and chosen(tab) == ["Your figure 3"]
+  }
+
+  edit_twin(tab)
+  expect own_figures() == [twin, longer_braid, edited_twin]
+}
+
+test "of two figures that are alike, only the open one is chosen and changed" {
+  tab = tab_with_twins()
+  expect chosen(tab) == ["Your figure 3"]
+  edit_twin(tab)
+  expect own_figures() == [twin, longer_braid, edited_twin]
+}
+
+test "the first of two that are alike is opened by its name, a reload or a link" {
+  tab = tab_with_twins()
+  match each(0..3) {
+    0 => tab.click("Your figure 1")
+    1 => tab.reload()
+    else => tab.visit("/?figure=1-4-2-4-3-5-3-5&from=mail")
+  }
+
+  expect chosen(tab) == ["Your figure 1"]
+  edit_twin(tab)
+  expect own_figures() == [edited_twin, longer_braid, twin]
+}
+
+test "an edit finds the open figure after the list has shifted, in this tab or another" {
+  tab = tab_with_twins()
+  remover = if each(true, false) { tab } else { open_tab("/") }
+  remover.click("Remove your figure 2")
+  edit_twin(tab)
+  expect own_figures() == [twin, edited_twin] and chosen(tab) == ["Your figure 2"]
+}
+
+test "a figure that's edited back to another's notes is still its own" {
+  tab = tab_with_twins()
+  for key in [1, 5, 5, 1] { tab.click("Key {key} on pulse 6") }
+  edit_twin(tab)
+  expect own_figures() == [twin, longer_braid, edited_twin]
+}
+
+test "the pulses that were cut from a figure aren't given to another with the same notes" {
+  tab = tab_with(["1-2-3-4", "1-2-3-4-5"])
+  for button in ["Your figure 2", "One pulse fewer", "Your figure 1", "One pulse more"] {
+    tab.click(button)
+  }
+
+  expect own_figures() == ["1-2-3-4-0", "1-2-3-4"]
+}
