@@ -1,3 +1,4 @@
+import json
 import random
 import test_tabs { BrowserTab, css, open_blank_tab, open_tab, wait }
 import ./figure { written }
@@ -39,36 +40,87 @@ test "trying to untie the knot doesn't cost you the figure that you made" {
   expect own_figures() == ["1-4-2-4-3-5-3-5", "2-3-14-0-14-3-2-4"]
 }
 
-const edits: List<Text> = ["Key 5 on pulse 1", "One pulse fewer", "One pulse more"]
+// A plain model of one of your figures, which is known by the step that made it.
+data Made { step: Int, notation: Text }
+
+// What one tab has opened, and what its Undo would put back, and where.
+data Seat { opened: Made? = none, removed: (Made, Int)? = none }
+
+const any_edits: List<Text> = ["Key 5 on pulse 1", "One pulse fewer", "One pulse more"]
+
+// These make so few different figures that many are alike.
+const small_edits: List<Text> = ["Key 5 on pulse 1", "Key 5 on pulse 2"]
+
+fn saved_notations(tab: BrowserTab) -> List<Text> {
+  saved = json.parse(tab.stored(:local, "bronze-pairs-shelf") else return [])
+  saved.at("notations").decode<List<Text>>()
+}
 
 // Opening a tab is slow, so this draws a few long sessions in place of many short ones.
-test "in either of two tabs, an edit is kept and costs you no other figure" {
-  set_time_limit(2m)
-  var dice = random.new(each(1, 2, 3)), kept = List<Text>()
+test "in either of two tabs, you change or remove just the figure that you meant" {
+  set_time_limit(3m)
+  (edits, presets) = each((any_edits, Preset.all.size), (small_edits, 1))
+  var dice = random.new(each(1, 2, 3)), kept = List<Made>(), seats = [Seat {}, Seat {}]
   tabs = [open_tab("/?figure=1-4-2-4-3-5"), open_tab("/?figure=1-4-2-4-3-5")]
-  for _ in 0..24 {
-    tab = tabs[dice.below(2)]
-    titles = own_titles(tab)
-    match dice.below(6) {
-      0 => tab.click(Preset.all[dice.below(Preset.all.size)].title)
-      1 if not titles.is_empty() => tab.click(titles[dice.below(titles.size)])
-      2 => tab.visit("/?figure=2-5-0-1-4")
-      else => {}
+  for step in 0..60 {
+    turn = dice.below(2)
+    tab = tabs[turn]
+    edit seat = seats[turn]
+    place = dice.below(max(kept.size, 1))
+    match dice.below(10) {
+      0 | 1 => {
+        tab.click(Preset.all[dice.below(presets)].title)
+        seat.opened = none
+      }
+      2 if place < kept.size => {
+        tab.click("Your figure {place + 1}")
+        seat.opened = kept[place]
+      }
+      3 => {
+        linked = if place < kept.size and step % 2 == 0 {
+          kept[place].notation
+        } else {
+          "2-5-0-1-4"
+        }
+
+        tab.visit("/?figure={linked}")
+        seat = Seat { opened: kept.first_where(made => made.notation == linked) }
+      }
+      4 => if seat.removed.take() is some((made, at)) {
+        tab.click("Undo")
+        kept.insert(min(at, kept.size), made)
+      } else if place < kept.size {
+        tab.click("Remove your figure {place + 1}")
+        seat.removed = (kept.remove(place), place)
+      }
+      else => {
+        button = edits[dice.below(edits.size)]
+        if tab.is_disabled(button) { continue }
+        tab.click(button)
+        after = written(notation_in(tab))
+        at = kept.find_where(made => made == seat.opened)
+        made = Made {
+          step: if at is some(open) { kept[open].step } else { step },
+          notation: after.notation(),
+        }
+
+        is_yours = preset_of(after) is none and not after.is_silent()
+        if at is some(open) { _ = kept.remove(open) }
+        if is_yours { kept.insert(at else kept.size, made) }
+        seat.opened = if is_yours { some(made) } else { none }
+      }
     }
 
-    before = notation_in(tab)
-    button = edits[dice.below(edits.size)]
-    if tab.is_disabled(button) { continue }
-    tab.click(button)
-    after = written(notation_in(tab))
-
-    // The figure that was changed makes way for the new one, if there's anything new in it.
-    if kept.find(before) is some(at) { _ = kept.remove(at) }
-    if preset_of(after) is none and not after.is_silent() { kept.push(after.notation()) }
+    expect saved_notations(tab) == kept.map(made => made.notation)
     expect own_titles(tab).size == kept.size
+    for side in 0..2 {
+      number = kept.find_where(made => made == seats[side].opened).map(at => at + 1)
+      expect chosen(tabs[side]).filter(title => title.starts_with("Your"))
+        == if number is some(n) { ["Your figure {n}"] } else { [] }
+    }
   }
 
-  expect own_figures().sorted() == kept.sorted()
+  expect own_figures() == kept.map(made => made.notation)
 }
 
 test "a changed figure becomes yours, and is still there on another visit" {
