@@ -24,9 +24,24 @@ needs https or localhost.
   short for that. The address names the figure, so you can send it to a friend.
   Pulses that you cut off come back as you lengthen it, until you open another figure or leave.
   Pressing the name of the figure on show keeps them, though it starts over and clears a loop.
+- Each of your figures is its own, whatever its notes. Remove takes the one whose button you pressed.
+  An edit changes the one that you opened or just made, and only that one shows as chosen. If it's no
+  longer in the list, an edit makes a new figure at the end.
+  - A link or a reload gives only notes, so it opens your first figure that has them.
+  - A figure that you edit into a preset, or into silence, leaves Your figures. If you edit on, it
+    comes back at the end.
+  - If another tab has changed the figure that you have open, yours counts as no longer in the list.
+    So an edit makes a new figure, and neither tab's notes are lost.
 - The browser remembers the shimmer, the help, your figures, and your fastest clean round of each
   preset without help. Switching the help, in any tab, starts the duet over. Two tabs that save
   within milliseconds of each other may lose one save.
+
+These must always hold:
+
+- Changing or removing one of your figures never changes or removes another, even one with the same
+  notes.
+- Until you open another figure or leave, lengthening brings back every pulse that you cut off.
+- Figures that an earlier version saved still open, with the same numbers.
 
 ## Trials
 
@@ -167,10 +182,10 @@ page's order to the speaker to make a sound at a given time.
 
 **Your figures** (`shelf.stet`)
 
-- Adding, changing or removing one leaves all of the others in the list that's to be saved. Removing
-  one and putting it straight back gives the same list.
-- Those proofs know a figure only by its notes. If two have the same notes, it's the first that gets
-  changed or removed, whichever you meant. REVIEWS.md lists that as a bug.
+- Each has an id that no other has. Changing or removing one does so in its own place, and leaves all
+  of the others as they were, in order, even those with the same notes. A change to one that isn't in
+  the list goes at the end. That the page names the one that you meant is only tested.
+- Removing one and putting it straight back gives the same list.
 
 The proofs stop at the cues, the pitches, the report and what's to be saved. They don't cover what
 the controls pass on, what's drawn or what's heard. Except for splitting a figure, they don't rule
@@ -206,6 +221,8 @@ out a panic or a hang. These are **only tested**:
   of window from 320 by 320 up, with phones held both ways. The smallest have no room for what was
   played.
 - That a figure reads back as it was written, which Your figures relies on.
+- Which of your figures is open and shows as chosen. Drawn sessions in two tabs are compared with a
+  plain model. That older saves open with the same numbers, and that cut pulses come back.
 - Keys left ringing, records, saving, the Undo button, sketches, links, and that nothing else
   panics.
 

@@ -7,6 +7,7 @@ import ./library { Preset, blank_figure }
 import ./parts { Part, Split }
 import ./saved
 import ./session
+import ./shelf { Own }
 import ./splitter
 
 pub view Chooser() {
@@ -35,9 +36,14 @@ pub view OwnFigures() {
     <h2 id="own">"Your figures"</h2>
     if saved.own_figures.is_empty() { <p>"Any figure that you change is kept here."</p> }
     <ul>
-      for at, own in saved.own_figures key at {
+      for at, (own, figure) in saved.own_figures key at {
         <li>
-          <Choice title="Your figure {at + 1}" about="{own.size()} pulses" figure={own}/>
+          <Choice
+            title="Your figure {at + 1}"
+            about="{figure.size()} pulses"
+            figure={figure}
+            own={own}
+          />
           <button
             class="ghost icon small"
             aria-label="Remove your figure {at + 1}"
@@ -51,7 +57,14 @@ pub view OwnFigures() {
   </section>
 }
 
-view Choice(title: Str, about: Str, figure: Figure, record: Int? = none, pass: Int? = none) {
+view Choice(
+  title: Str,
+  about: Str,
+  figure: Figure,
+  own: Own? = none,
+  record: Int? = none,
+  pass: Int? = none,
+) {
   live split = splitter.split(figure)
   live tips = [
     record.map(speed => "Your fastest clean round without help: {speed} pulses a minute"),
@@ -63,9 +76,9 @@ view Choice(title: Str, about: Str, figure: Figure, record: Int? = none, pass: I
   <button
     class="plain choice"
     aria-label={title}
-    aria-pressed={session.duet.figure == figure}
+    aria-pressed={composing.is_open(figure, own)}
     data-tip={if @tips.is_empty() { none } else { some(@tips.join(". ")) }}
-    on.click={composing.open(figure)}
+    on.click={composing.open(figure, own)}
   >
     if figure.is_silent() {
       <span class="sketch blank"><Icon name={icons.pencil}/></span>

@@ -5,12 +5,21 @@ import widgets/toasts
 import ./figure { Chord, Figure }
 import ./saved
 import ./session
+import ./shelf { Own }
 
 // The pulses that have been cut from the figure on show, with the latest last.
 var cut_off: List<Chord> = []
 
-pub fn open(figure: Figure) {
-  if figure != session.duet.figure { @cut_off.clear() }
+// Which of your figures is on show, if it's one of them. It may have been removed since.
+var opened: Own? = none
+
+pub fn is_open(figure: Figure, own: Own?) -> Bool {
+  figure == session.duet.figure and own == @opened
+}
+
+pub fn open(figure: Figure, own: Own?) {
+  if not is_open(figure, own) { @cut_off.clear() }
+  @opened = own
   show(figure)
 }
 
@@ -25,6 +34,8 @@ fn name_in_address(figure: Figure) { router.replace("?figure={figure.notation()}
 task open_the_link {
   notation = router.query("figure") else return
   if figure.parse(notation) is some(linked) {
+    // A link has only the notes.
+    @opened = saved.own_figures.first_where(((_, notes)) => notes == linked).map(((own, _)) => own)
     session.choose(linked)
   } else {
     toasts.show("That link has no figure in it that this page can read.", kind: :warning)
@@ -33,7 +44,7 @@ task open_the_link {
 
 // Whatever you change becomes one of your own figures.
 pub fn change_to(changed: Figure) {
-  saved.change_figure(session.duet.figure, changed)
+  @opened = saved.change_figure(@opened, changed)
   show(changed)
 }
 
@@ -49,7 +60,7 @@ pub fn lengthen() {
   change_to(Figure { pulses: session.duet.figure.pulses + [chord] })
 }
 
-pub action remove(own: Figure) {
+pub action remove(own: Own) {
   overlap if running
 
   place = saved.remove_figure(own)

@@ -154,7 +154,7 @@ test "a figure that's edited through another of yours leaves that one alone" {
   tab.click("Key 5 on pulse 6")
   tab.click("Stepping stones")
   for key in [5, 1] { tab.click("Key {key} on pulse 6") }
-  expect own_figures() == ["1-4-2-4-3-15-3-5", "1-4-2-4-3-5-3-5"]
+  expect own_figures() == ["1-4-2-4-3-5-3-5", "1-4-2-4-3-15-3-5"]
 }
 
 test "a slip on One pulse fewer doesn't cost your figure its last notes" {
@@ -405,4 +405,51 @@ test "the pulses that were cut from a figure aren't given to another with the sa
   }
 
   expect own_figures() == ["1-2-3-4-0", "1-2-3-4"]
+}
+
+test "figures that an earlier version saved keep their numbers, and each is its own" {
+  tab = tab_with([twin, "unreadable", longer_braid, twin])
+  expect own_figures() == [twin, longer_braid, twin]
+  tab.click("Your figure 3")
+  other = open_tab("/")
+  other.click("Remove your figure 2")
+  edit_twin(tab)
+  expect saved_notations(tab) == [twin, "unreadable", edited_twin]
+}
+
+test "an edit doesn't overwrite what another tab has made of the same figure" {
+  tab = tab_with([twin])
+  tab.click("Your figure 1")
+  edit_twin(open_tab("/?figure={twin}"))
+  tab.click("One pulse more")
+  expect own_figures() == [edited_twin, "{twin}-0"] and chosen(tab) == ["Your figure 2"]
+}
+
+test "a list that this tab hasn't heard of costs you no other figure" {
+  tab = tab_with(three_figures)
+  tab.click("Your figure 1")
+  tab.store(:local, "bronze-pairs-shelf", `{"notations":["2-5-0-0-0"]}`, is_heard: false)
+  (button, added) = each(("One pulse more", 1), ("Remove your figure 1", 0))
+  tab.click(button)
+  figures: List<Text> = ["2-5-0-0-0", "1-5-0-0-0"]
+  expect own_figures() == figures[..1 + added]
+}
+
+test "a figure that's edited into a preset or into silence leaves, and comes back at the end" {
+  (own, button, name) = each(
+    (twin, "Key 5 on pulse 6", "Stepping stones"),
+    ("0-0-2-0-0-0-0-0", "Key 2 on pulse 3", "New figure"),
+  )
+  tab = tab_with([own, longer_braid])
+  for label in ["Your figure 1", button] { tab.click(label) }
+  expect own_figures() == [longer_braid] and chosen(tab) == [name]
+  tab.click(button)
+  expect own_figures() == [longer_braid, own] and chosen(tab) == ["Your figure 2"]
+}
+
+test "when storage is full, editing on still changes just the one figure" {
+  tab = tab_with([twin, twin])
+  tab.set_storage_full(true)
+  for button in ["Your figure 2", "One pulse more", "One pulse more"] { tab.click(button) }
+  expect tab.texts(css("[aria-labelledby=own] small")) == ["8 pulses", "10 pulses"]
 }

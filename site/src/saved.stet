@@ -6,7 +6,7 @@ import ./follower { Pace }
 import ./library { Preset }
 import ./parts { Part }
 import ./passes { Passes, preset_passed }
-import ./shelf { Shelf }
+import ./shelf { Own, Shelf }
 import ./speeds { paces }
 import ./trial { Trial }
 import ./tuning { Shimmer, usual_shimmer }
@@ -52,18 +52,18 @@ pub fn set_trial_pace(pace: Pace) {
 
 fn shelf_with(notation: Str) -> Shelf {
   var first = Shelf()
-  if figure.parse(notation) is some(own) { first.add(own) }
+  if figure.parse(notation) is some(own) { _ = first.add(own) }
   first
 }
 
 // Returns the place to put it back in.
-pub fn remove_figure(own: Figure) -> Size { @own_shelf.change(it => it.remove(own)) }
+pub fn remove_figure(own: Own) -> Size { @own_shelf.change(it => it.remove(own)) }
 
-pub fn put_back_figure(own: Figure, place: Size) {
-  @own_shelf.change(it => it.put_back(own, place))
+pub fn put_back_figure(own: Own, place: Size) { @own_shelf.change(it => it.put_back(own, place)) }
+
+pub fn change_figure(from: Own?, to: Figure) -> Own? {
+  @own_shelf.change(it => it.change(from, to))
 }
-
-pub fn change_figure(from: Figure, to: Figure) { @own_shelf.change(it => it.change(from, to)) }
 
 pub fn record_of(preset: Preset) -> Int? { @records.value.speeds.get(preset.name) }
 
