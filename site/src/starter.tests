@@ -1,5 +1,5 @@
 // Starting a trial, and giving one up. Times are in milliseconds from pressing Start a trial.
-import test_tabs { BrowserTab, css, open_blank_tab, open_tab, wait }
+import test_tabs { BrowserTab, becomes_true, css, open_blank_tab, open_tab, wait }
 import ./listening { Ear, heard, heard_in_trial, play_stones }
 import ./speaker { Speaker }
 import ./touches { damped, due_in, play, trial_of }
@@ -170,4 +170,24 @@ test "the reason for a hold-up stays until you go on" {
   expect tab.texts(css(".coach")) == [held_up] and heard() == ["hush", "hush"]
   tab.click("Start a trial")
   expect tab.has_text(css(".coach"), "Get ready.")
+}
+
+// The notice has just appeared.
+fn held_up_tab() -> BrowserTab {
+  tab = start()
+  tab.hide()
+  wait(2s)
+  tab.show()
+  expect becomes_true(200ms, () => tab.texts(css(".coach")) == [held_up])
+  tab
+}
+
+test "once you've played on, the reason for a hold-up goes by itself after ten seconds" {
+  tab = held_up_tab()
+  wait(1s)
+  tab.press("h")
+  wait(8s)
+  expect tab.texts(css(".coach")) == [held_up]
+  wait(2s)
+  expect tab.texts(css(".coach")) == ["Strike the lit key, and stop the one before it."]
 }
