@@ -191,3 +191,21 @@ test "once you've played on, the reason for a hold-up goes by itself after ten s
   wait(2s)
   expect tab.texts(css(".coach")) == ["Strike the lit key, and stop the one before it."]
 }
+
+// A hand that only stops a key hasn't played on.
+test "whatever you press and when, the reason shows just until ten seconds and a stroke have passed" {
+  set_time_limit(2m)
+  (letters, pressed_at) = (each("h", "ha", "k", "kd", "a"), each(0, 3, 9, 14))
+  tab = held_up_tab()
+  wait(500ms)
+  for second in 0..=30 {
+    if second == pressed_at {
+      for letter in letters.chars { tab.press("{letter}") }
+    }
+
+    has_struck = second >= pressed_at and letters != "a"
+    is_shown = tab.texts(css(".coach")) == [held_up]
+    expect (second, is_shown) == (second, second < 10 or not has_struck)
+    wait(1s)
+  }
+}
