@@ -78,8 +78,9 @@ In a trial your partner holds the pace for four rounds, and then you get a repor
 - **Giving up.** Stop, Start over, Listen, or changing the figure, your part, the trial's speed or
   the help abandons a trial, with no report and no pass. The last two do so from any tab. So does a
   hold-up that makes a pulse over 100 ms late, even a silent one or one of the count-in, and the
-  page says why, for ten seconds or until you play on, whichever is later. Hiding the tab is such a
-  hold-up. Changing the shimmer abandons nothing, and sounds no sample note in a trial.
+  page says why, for ten seconds or until you play on, whichever is later. Striking any key is
+  playing on. Hiding the tab is such a hold-up. Changing the shimmer abandons nothing, and sounds no
+  sample note in a trial.
 - **A slow speaker makes you seem late.** Your keys are timed by the page's clock, with no allowance
   for how long the sound takes to reach you. If you play by ear, all of that delay counts as
   lateness. A wireless speaker can take 200 ms, and on time is within 125 ms at 120, and 20 at 750.

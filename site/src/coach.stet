@@ -8,11 +8,8 @@ import ./tuning { Key }
 
 live left_ringing = session.trail.ringing(:you).first_where(note => note.is_left_ringing)
 
-// Your hands may play on after a hold-up, and begin a duet before you've read why the trial ended.
-const time_to_read = 10_000
-
-live tells_of_hold_up = session.held_up_at is some(time)
-  and (not session.duet.has_begun() or session.now < time + time_to_read)
+live tells_of_hold_up =
+  session.held_up_at is not none and (session.was_just_held_up or session.trail.your_stroke is none)
 
 pub view Coach() {
   <div class="coach" role="status">

@@ -15,6 +15,9 @@ import ./tuning { Key }
 
 const glide_time = 50.0
 
+// Your hands may play on after a hold-up, and begin a duet before you've read why the trial ended.
+const time_to_read = 10_000
+
 pub var duet = Duet(Preset.stones.figure(), :low)
 pub var now: Time = 0
 pub var listening_speed = 5
@@ -35,6 +38,7 @@ pub live place = @trial?.pacer.place(@now) else (@duet.place(@now) - @lag)
 pub live trail = @trial?.trail else @duet.trail
 pub live next_key = if @trial is some(trial) { trial.next_key() } else { @duet.next_key() }
 pub live is_still = @trial?.is_still() else @duet.is_still(@now)
+pub live was_just_held_up = @held_up_at is some(time) and @now < time + time_to_read
 pub live can_start_trial = @duet.follower?.split.has_strokes(@duet.part) else false
 
 pub fn strike(key: Key) {
@@ -156,8 +160,9 @@ task abandon_trial_as_speed_changes {
   }
 }
 
+// `now` stands still unless this runs, so whatever waits for a time has to keep it running.
 task keep_time {
-  run while @lag != 0.0 or not @is_still
+  run while @lag != 0.0 or not @is_still or @was_just_held_up
 
   loop {
     _ = await Window.next_frame()
