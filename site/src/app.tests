@@ -1,5 +1,5 @@
 import test_tabs { BrowserTab, css, open_blank_tab, open_tab, wait }
-import ./listening { Ear, heard }
+import ./listening { Ear, heard, play_stones }
 
 with test_tabs, Speaker = Ear {}
 
@@ -219,6 +219,28 @@ test "a report doesn't scroll sideways, and nothing lies over its weakest pulse"
   expect weakest.y + weakest.height <= findings.y + findings.height
   for other in [".data-table", ".instrument"] {
     expect not weakest.overlaps(tab.bounding_box(css(other)))
+  }
+}
+
+test "on a touch screen of 320 by 568, the whole tally and both buttons are in sight" {
+  set_time_limit(3m)
+  tab = open_blank_tab()
+  tab.add_touch_screen()
+  tab.resize(320, 568)
+  tab.visit("/")
+  tab.set_frame_rate(10)
+  tally = each("– 0 0 0", "750 0 0 0", "600 100 0 0")
+  if tally.starts_with("750") {
+    tab.type("Trial speed", "8")
+    tab.tap("Start a trial")
+  } else if tally.starts_with("600") {
+    play_stones(tab, strokes: 100, apart: 200ms)
+  }
+
+  expect tab.texts(css(".tally dd")).join(" ") == tally
+  expect not tab.overflows_horizontally(css("html")) and is_in_sight(tab, ".transport", 568)
+  for frame in tab.bounding_boxes(css(".transport :is(dt, dd, button)")) {
+    expect frame.x >= 0.0 and frame.x + frame.width <= 320.0
   }
 }
 
