@@ -1,5 +1,6 @@
 import test_tabs { BrowserTab, css, open_blank_tab, open_tab, wait }
 import ./listening { Ear, heard, play_stones }
+import ./touches { damped, due_in, play, trial_of }
 
 with test_tabs, Speaker = Ear {}
 
@@ -80,10 +81,18 @@ test "two fingers can strike and damp at once" {
   expect heard() == ["gong", "you 1", "partner 4", "you 2", "you stop 1"]
 }
 
+// A row that spills out of its own place is a fault even where the page's margin hides that, since
+// a scroll bar or another font could take the margin.
+fn width_faults(tab: BrowserTab) -> List<Text> {
+  rows: List<Text> = ["html", ".transport", ".tally", ".tally div", ".coach", "header", ".controls"]
+  rows
+    .filter(row => tab.count(css(row)) > 0 and tab.overflows_horizontally(css(row)))
+    .map(row => "{row} is too wide")
+}
+
 // What's wrong with the layout, in a window of this height.
 fn layout_faults(tab: BrowserTab, height: Int) -> List<Text> {
-  var faults = List<Text>()
-  if tab.overflows_horizontally(css("html")) { faults.push("the page is too wide") }
+  var faults = width_faults(tab)
   signs: List<Str> = if tab.count(css(".looped")) > 0 { [".loop-sign"] } else { [] }
   for part in signs + [".transport", ".coach", ".instrument"] {
     frame = tab.bounding_box(css(part))
@@ -106,9 +115,16 @@ fn layout_faults(tab: BrowserTab, height: Int) -> List<Text> {
   faults
 }
 
+fn open_with_touch_and_without(address: Str) -> BrowserTab {
+  tab = open_blank_tab()
+  if each(true, false) { tab.add_touch_screen() }
+  tab.visit(address)
+  tab
+}
+
 // The longest figure, with a loop and then without.
 fn open_long_river() -> BrowserTab {
-  tab = open_tab("/?figure=1-2-4-1-2-4-2-3-5-3-2-5-4-2-4-3")
+  tab = open_with_touch_and_without("/?figure=1-2-4-1-2-4-2-3-5-3-2-5-4-2-4-3")
   if each(true, false) {
     tab.type("Last pulse", "12")
     tab.click("Loop")
@@ -205,9 +221,7 @@ test "on a phone, a finger can choose a loop, see it through a trial and its rep
 test "a report doesn't scroll sideways, and nothing lies over its weakest pulse" {
   set_time_limit(2m)
   (width, height) = each((390, 800), (844, 390))
-  tab = open_blank_tab()
-  if each(true, false) { tab.add_touch_screen() }
-  tab.visit("/")
+  tab = open_with_touch_and_without("/")
   tab.resize(width, height)
   tab.set_frame_rate(10)
   tab.click("Start a trial")
@@ -242,6 +256,34 @@ test "on a touch screen of 320 by 568, the whole tally and both buttons are in s
   for frame in tab.bounding_boxes(css(".transport :is(dt, dd, button)")) {
     expect frame.x >= 0.0 and frame.x + frame.width <= 320.0
   }
+}
+
+test "whatever the page shows, nothing is too wide for a narrow window" {
+  set_time_limit(3m)
+  tab = open_with_touch_and_without("/")
+  tab.set_frame_rate(10)
+  var faults = List<Text>()
+  for scene in ["Listen", "a pass", "The knot", "your figures"] {
+    match scene {
+      "a pass" => {
+        tab.type("Trial speed", "7")
+        tab.click("Start a trial")
+        play(tab, damped(due_in(trial_of(:stones, :low, 100))), end: 5100)
+        expect tab.is_visible("Try 750")
+      }
+      "your figures" => for _ in 0..8 { tab.click("One pulse more") }
+      else => tab.click(scene)
+    }
+
+    for (width, height) in [
+      (320, 320), (320, 568), (340, 700), (420, 330), (440, 320), (481, 430),
+    ] {
+      tab.resize(width, height)
+      faults += width_faults(tab).map(fault => "{scene}, {width} by {height}: {fault}")
+    }
+  }
+
+  expect faults == []
 }
 
 test "nothing breaks under random use" {
