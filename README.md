@@ -219,8 +219,8 @@ out a panic or a hang. These are **only tested**:
 - That the reason given for a flag is true, on every rhythm of four to six pulses and on generated
   longer ones.
 - That a duet's keys, tally, coach, next two pulses and any loop's button are in sight, at 61 sizes
-  of window from 320 by 320 up, with phones held both ways. The smallest have no room for what was
-  played.
+  of window from 320 by 320 up, with touch and without, and with phones held both ways. The smallest
+  have no room for what was played. That the page never scrolls sideways at those sizes.
 - That a figure reads back as it was written, which Your figures relies on.
 - Which of your figures is open and shows as chosen. Drawn sessions in two tabs are compared with a
   plain model. That older saves open with the same numbers, and that cut pulses come back.

@@ -243,12 +243,13 @@ test "on a touch screen of 320 by 568, the whole tally and both buttons are in s
   tab.resize(320, 568)
   tab.visit("/")
   tab.set_frame_rate(10)
-  tally = each("– 0 0 0", "750 0 0 0", "600 100 0 0")
+  tally = each("– 0 0 0", "750 0 0 0", "600 100 1 0")
   if tally.starts_with("750") {
     tab.type("Trial speed", "8")
     tab.tap("Start a trial")
   } else if tally.starts_with("600") {
-    play_stones(tab, strokes: 100, apart: 200ms)
+    // So fast a start loses your partner's first note.
+    play_stones(tab, strokes: 101, apart: 200ms)
   }
 
   expect tab.texts(css(".tally dd")).join(" ") == tally

@@ -15,6 +15,11 @@ header button { flex: none; }
 h2 { flex: 1; color: var(--ink); font: clamp(15px, 5cqw, 26px)/1.1 var(--font-heading); letter-spacing: 0; text-transform: none; }
 .passed h2 { color: var(--you); }
 
+@container (max-width: 290px) {
+  header { gap: 4px; }
+  header button:not(.icon) { padding-inline: 5px; }
+}
+
 /* This is closer set in a small window, and scrolls in the smallest. */
 .findings {
   --room: clamp(0px, 3.5cqh - 6px, 9px);

@@ -7,8 +7,10 @@
 }
 
 .tally { display: flex; flex: 1; gap: 8px; justify-content: space-between; margin: 0 6px 0 0; }
-.tally div { display: flex; flex-direction: column-reverse; }
-.tally dt { margin: 0; color: var(--faint-ink); font-size: 11.5px; font-weight: 400; white-space: nowrap; }
+.tally div { display: flex; flex-direction: column-reverse; justify-content: flex-end; }
+
+/* Where there's no room for them, the labels take a second line, which is set close. */
+.tally dt { margin: 0; padding-block: 0.25em; color: var(--faint-ink); font-size: 11.5px; font-weight: 400; line-height: 1; }
 .tally dd { margin: 0; font: 22px/1.15 var(--font-heading); font-variant-numeric: lining-nums tabular-nums; }
 
 input { flex: 2; min-width: 0; }
@@ -27,5 +29,11 @@ button { flex: none; }
 @media (max-height: 559px) and (min-width: 540px), (max-height: 420px) and (min-width: 440px) {
   .transport { flex-wrap: wrap; gap: 10px 6px; }
   .tally { display: grid; flex-basis: 100%; grid-template-columns: 1fr 1fr; margin: 0; }
+  .tally dt { white-space: nowrap; }
   input { flex-basis: 100%; }
+}
+
+/* A touch screen's buttons are taller, and would push the keys off the shortest. */
+@media (pointer: coarse) and (max-height: 340px) {
+  .transport, .tally { row-gap: 2px; }
 }
