@@ -1,4 +1,4 @@
-// Serves the built page, and opens it in Chromium for sound.mjs.
+// Serves the built page, and opens it in Chromium for the scripts beside this.
 import assert from "node:assert/strict"
 import { spawn } from "node:child_process"
 import { mkdtempSync, readFileSync, rmSync } from "node:fs"
@@ -62,7 +62,7 @@ async function openTab(send, url, prelude) {
   await tell("Page.enable")
   await tell("Page.addScriptToEvaluateOnNewDocument", { source: prelude })
   await tell("Page.navigate", { url })
-  return { ask, press, until, close: () => send("Target.closeTarget", { targetId }) }
+  return { tell, ask, press, until, close: () => send("Target.closeTarget", { targetId }) }
 }
 
 // Gives `use` a function that opens a tab at a path of the site.
