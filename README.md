@@ -32,6 +32,9 @@ needs https or localhost.
     comes back at the end.
   - If another tab has changed the figure that you have open, yours counts as no longer in the list.
     So an edit makes a new figure, and neither tab's notes are lost.
+- **In high contrast,** the page is drawn in your theme's colors. The lit key's bars are filled in,
+  and a ringing key's have caps. The pad to stop is filled in, and gains a ring once its key is left
+  ringing. The grid outlines the pulse that's playing, and dashes those that can't be split.
 - The browser remembers the shimmer, the help, your figures, and your fastest clean round of each
   preset without help. Switching the help, in any tab, starts the duet over. Two tabs that save
   within milliseconds of each other may lose one save.
@@ -221,6 +224,9 @@ out a panic or a hang. These are **only tested**:
 - That a duet's keys, tally, coach, next two pulses and any loop's button are in sight, at 61 sizes
   of window from 320 by 320 up, with touch and without, and with phones held both ways. The smallest
   have no room for what was played. That the page never scrolls sideways at those sizes.
+- That the page can be made out in high contrast, dark and light, as Chromium emulates them. Each
+  kind of mark and state in a duet, a trial, a report and a flagged figure is measured at 3 to 1 or
+  more. That leaves out the river's faint ruling and its top, which fades as usual.
 - That a figure reads back as it was written, which Your figures relies on.
 - Which of your figures is open and shows as chosen. Drawn sessions in two tabs are compared with a
   plain model. That older saves open with the same numbers, and that cut pulses come back.
@@ -229,7 +235,8 @@ out a panic or a hang. These are **only tested**:
 
 Nobody has judged the sound by ear.
 
-To check them all, run `stet prove --thorough` and `stet test --thorough --scripts`.
+To check them all, run `stet prove --thorough` and `stet test --thorough --scripts`. After a change
+to how the page looks, also run `stet build && SITE=site/tmp/site slow/contrast.mjs`.
 
 ## What the brief left open
 
@@ -297,4 +304,5 @@ number, and a slider's sixteen stops are too close for a finger.
 
 Page tests hear the page through a fake speaker, in listening.tests. The real one doesn't start in a
 page test or under `stet profile`, so test/sound.mjs drives Chromium itself, with the page's clock
-stopped. It needs chromium on PATH, or CHROME_PATH.
+stopped. So do the two contrast.mjs, since a page test can't force colors. They need chromium on
+PATH, or CHROME_PATH.

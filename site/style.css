@@ -16,6 +16,23 @@
   --radius: 10px;
 }
 
+/* In high contrast, the browser takes away backgrounds and shadows, so each sheet redraws its own
+   marks in the theme's colors. The three hues that mean something lean toward the color of text,
+   which makes them plain on either ground. */
+@media (forced-colors: active) {
+  :root {
+    --you: color-mix(in srgb, #f08c00 65%, CanvasText);
+    --partner: color-mix(in srgb, #00a89a 65%, CanvasText);
+    --ringing: color-mix(in srgb, #ff2d60 70%, CanvasText);
+    --gold: CanvasText;
+    --ink: CanvasText;
+    --faint-ink: CanvasText;
+    --night: Canvas;
+  }
+
+  :focus-visible { outline-color: CanvasText; }
+}
+
 html, body { background: var(--night); }
 
 h1, h2, p { margin: 0; }

@@ -25,7 +25,10 @@ function survey(scenery, tints) {
     if (width + height === 0 || isCropped || element.closest(".glyph > *")) continue
 
     const kind = [element.parentElement, element].map(nameOf).join(" > ")
-    const states = [...element.classList].slice(1).concat(element.ariaPressed === "true" ? ["aria-pressed"] : [])
+
+    // The first class says what an element is, unless others like it have none.
+    const hasBareSibling = element.parentElement.querySelector(`:scope > ${element.localName}:not([class]:not([class=""]))`)
+    const states = [...element.classList].slice(hasBareSibling ? 0 : 1).concat(element.ariaPressed === "true" ? ["aria-pressed"] : [])
     const hasWords = [...element.childNodes].some(node => node.nodeType === Node.TEXT_NODE && node.data.trim())
     const isPainted = hasWords || element.classList.length > 0 || element.children.length === 0
     if (isPainted && !element.matches(scenery)) found.set(kind, [at])

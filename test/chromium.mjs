@@ -9,6 +9,9 @@ import { setTimeout as sleep } from "node:timers/promises"
 
 const types = { ".html": "text/html", ".js": "text/javascript", ".css": "text/css" }
 
+// Without this, the page would take it for a touch screen, and leave the letters off its keys.
+const withMouse = "--blink-settings=primaryHoverType=2,availableHoverTypes=2,primaryPointerType=4,availablePointerTypes=4"
+
 // `extras` has the text of any other files, by their paths.
 function serve(folder, extras) {
   const server = createServer((request, response) => {
@@ -71,7 +74,7 @@ export async function withChromium(extras, use) {
   const profile = mkdtempSync(join(tmpdir(), "bronze-pairs-"))
   const chromium = spawn(
     process.env.CHROME_PATH ?? "chromium",
-    ["--headless", "--no-sandbox", "--remote-debugging-pipe", `--user-data-dir=${profile}`],
+    ["--headless", withMouse, "--no-sandbox", "--remote-debugging-pipe", `--user-data-dir=${profile}`],
     { stdio: ["ignore", "ignore", "ignore", "pipe", "pipe"], timeout: 180_000 },
   )
   const exited = new Promise(resolve => chromium.on("exit", resolve))

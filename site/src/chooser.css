@@ -45,3 +45,7 @@ circle { fill: currentColor; }
 @media (max-width: 760px) {
   ul { margin: 8px 0 14px; }
 }
+
+@media (forced-colors: active) {
+  .choice[aria-pressed="true"] { border-color: Highlight; background: Canvas; color: CanvasText; box-shadow: inset 0 0 0 4px Highlight; }
+}

@@ -35,3 +35,18 @@ h2 { flex: 1; }
 @media (hover: none) {
   .column { grid-template-rows: repeat(5, 36px) 18px; }
 }
+
+@media (forced-colors: active) {
+  .notes { forced-color-adjust: none; }
+
+  .looped, .looped.playing, .playing, .at-fault { background: none; }
+  .looped { box-shadow: inset 0 3px CanvasText, inset 0 -3px CanvasText; }
+  .notes:has(.looped) .column:not(.looped) .cell { opacity: 0.8; }
+  .playing { outline: 2px solid Highlight; outline-offset: -1px; }
+  .at-fault { outline: 2px dashed var(--ringing); outline-offset: -2px; }
+
+  .cell { border: 0; }
+  .cell:hover { background: none; box-shadow: inset 0 0 0 1px CanvasText; }
+  .cell-silent::before { background: CanvasText; }
+  .cell-shared::before { box-shadow: 0 0 0 1px Canvas, 0 0 0 2.5px CanvasText; }
+}

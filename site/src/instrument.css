@@ -149,3 +149,21 @@
 @media (prefers-reduced-motion: reduce) {
   .ringing .bar { animation: none; }
 }
+
+@media (forced-colors: active) {
+  .pad { forced-color-adjust: none; }
+  kbd { border-color: CanvasText; background: Canvas; }
+
+  .bar, .damps { background: Canvas; color: CanvasText; box-shadow: inset 0 0 0 1.5px CanvasText; }
+  .bar small { color: inherit; }
+  .numeral, .next .numeral { background: Canvas; color: CanvasText; box-shadow: 0 0 0 1.5px CanvasText; }
+
+  /* A ringing bar has a cap in place of its glow. */
+  .ringing .bar::after { height: 10px; background: currentColor; box-shadow: none; opacity: 1; animation: none; }
+
+  .next .bar { background: Highlight; color: HighlightText; }
+  .next .bars { box-shadow: 0 0 0 2px Canvas, 0 0 0 5px Highlight; }
+
+  .to-stop .damps { background: CanvasText; color: Canvas; }
+  .left-ringing .damps { background: var(--ringing); color: Canvas; box-shadow: inset 0 0 0 3px CanvasText, inset 0 0 0 6px Canvas; }
+}

@@ -9,3 +9,8 @@ p { color: var(--faint-ink); font-size: 13px; line-height: 1.4; }
 .mark-missed { border: 1.5px dashed var(--ink); }
 .mark-unstopped { border-radius: 7px; background: var(--ringing); scale: 0.5 1.1; }
 .mark-wrong::before { content: "✕"; display: block; font-size: 15px; line-height: 15px; text-align: center; }
+
+@media (forced-colors: active) {
+  .mark { forced-color-adjust: none; }
+  .mark-both { box-shadow: 0 0 0 1px Canvas, 0 0 0 2.5px CanvasText; }
+}

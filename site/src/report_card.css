@@ -47,3 +47,8 @@ h2 { flex: 1; color: var(--ink); font: clamp(15px, 5cqw, 26px)/1.1 var(--font-he
 .facts div { display: flex; gap: 5px; }
 .facts dt { margin: 0; color: var(--faint-ink); font-size: inherit; font-weight: 400; }
 .facts dd { margin: 0; font-weight: 700; }
+
+@media (forced-colors: active) {
+  .findings :global(th) { border-bottom: 1px solid; }
+  .findings :global(td:has(.weakest)) { border-inline: 2px solid Highlight; }
+}

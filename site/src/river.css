@@ -68,3 +68,22 @@ text { font-family: var(--font-sans); text-anchor: middle; dominant-baseline: ce
 @media (prefers-reduced-motion: reduce) {
   .halo, .splash { animation: none; }
 }
+
+@media (forced-colors: active) {
+  .lane, .pulse { stroke: CanvasText; stroke-opacity: 0.2; }
+  .gong, .now, .shared { stroke: CanvasText; stroke-opacity: 1; }
+  .gong { stroke-width: 2.5; }
+  .gong-label { fill: CanvasText; }
+  .letter { fill: Canvas; }
+  .shared { fill: none; }
+
+  .past { fill: Canvas; opacity: 0.25; }
+  .click, .now, .strand, .ties, .tail, .outside { opacity: 1; }
+  .strand { stroke-width: 1.6; }
+  .tail { stroke-width: 4; }
+  .overhang { filter: none; }
+
+  .outside .tail { stroke-dasharray: 1 8; }
+  .outside .struck { fill: Canvas; stroke: currentColor; stroke-width: 2; }
+  .flawed { fill-opacity: 0.1; stroke: var(--ringing); stroke-width: 2; stroke-dasharray: 8 5; opacity: 1; }
+}
