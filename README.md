@@ -38,6 +38,8 @@ needs https or localhost.
 - The browser remembers the shimmer, the help, your figures, and your fastest clean round of each
   preset without help. Switching the help, in any tab, starts the duet over. Two tabs that save
   within milliseconds of each other may lose one save.
+- A "best" is set at the stroke that begins the next round, before you've had to stop the round's
+  last key.
 
 These must always hold:
 
@@ -103,9 +105,8 @@ Under the grid, choose a first and a last pulse by their numbers, and press **Lo
   loop or trial that you had goes on. The whole figure is the same as no loop.
 - **A loop is refused if it would give either of you three strokes in a row,** where its first pulse
   follows its last. The page names those pulses. The brief allows no more than two, and handing a
-  note to the other player would change your part. *Open question for the owner:* the request for
-  loops didn't mention this, and it rules out 90 of the presets' 296 stretches of four pulses or
-  more. Should practice be let off that rule?
+  note to the other player would change your part. Practice isn't let off that rule, though it
+  rules out 90 of the presets' 296 stretches of four pulses or more.
 - **Playing.** You and your partner keep the strokes that you have in the whole figure. The first
   pulse follows the last, and has the gong. Listen, the duet and trials all go round the loop, with
   the river and the lit key, and each time round is a round.
@@ -256,7 +257,9 @@ to how the page looks, also run `stet build && SITE=site/tmp/site slow/contrast.
     which pulse that is, so the rule for a dropped note looks only at that one.
   - **A dropped note is passed over.** If you strike the key of your stroke after next, within half
     a pulse of its time, your partner joins you there and the notes between are gaps. If your next
-    stroke has that key too, it counts as that one.
+    stroke has that key too, it counts as that one, since a player who hesitates and then strikes
+    the lit key must never lose by it. So if you drop the first of two strokes on one key and play
+    on, you can stay a stroke out until you go by the lit key.
   - **A slip can be corrected.** If a wrong key has taken a pulse, and your following stroke is the
     key that you missed, that's a correction, however late it comes. It sounds, takes no pulse,
     leaves the pace alone and isn't marked as wrong. The slip keeps its mark and any gap, and your
