@@ -226,8 +226,8 @@ out a panic or a hang. These are **only tested**:
   of window from 320 by 320 up, with touch and without, and with phones held both ways. The smallest
   have no room for what was played. That the page never scrolls sideways at those sizes.
 - That the page can be made out in high contrast, dark and light, as Chromium emulates them. Each
-  kind of mark and state in a duet, a trial, a report and a flagged figure is measured at 3 to 1 or
-  more. That leaves out the river's faint ruling and its top, which fades as usual.
+  kind of mark and state in a duet, a trial, a report and a flagged figure has some part with a
+  contrast of 3 to 1. That leaves out the river's faint ruling and its top, which fades as usual.
 - That a figure reads back as it was written, which Your figures relies on.
 - Which of your figures is open and shows as chosen. Drawn sessions in two tabs are compared with a
   plain model. That older saves open with the same numbers, and that cut pulses come back.
