@@ -40,6 +40,10 @@ needs https or localhost.
   within milliseconds of each other may lose one save.
 - A "best" is set at the stroke that begins the next round, before you've had to stop the round's
   last key.
+- A friend's figure isn't kept unless you change it. Once you open another, you need the link again.
+- A double click on Remove takes two figures, since the next one moves under the pointer. Each has
+  its own Undo, but neither says which figure it's for. Undo the newest first to get your order back.
+- On a touch screen, a swipe that begins on a slider can move it as well as scroll the page.
 
 These must always hold:
 
