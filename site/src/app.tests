@@ -1,5 +1,6 @@
 import test_tabs { BrowserTab, css, open_blank_tab, open_tab, wait }
 import ./listening { Ear, heard, play_stones }
+import ./looking { lit, tally }
 import ./touches { damped, due_in, play, trial_of }
 
 with test_tabs, Speaker = Ear {}
@@ -53,11 +54,11 @@ test "a key shows that it's ringing until it's stopped or dies away" {
 
 test "your partner answers your first stroke, and the next key lights up" {
   tab = open_tab("/")
-  expect tab.texts(css(".next .numeral")) == ["1"]
+  expect lit(tab) == ["1"]
   tab.press("h")
   wait(10s)
   expect heard() == ["gong", "you 1", "partner 4"]
-  expect tab.texts(css(".next .numeral")) == ["2"]
+  expect lit(tab) == ["2"]
 }
 
 test "a tab that was hidden doesn't play a burst of notes when it comes back" {
@@ -243,16 +244,16 @@ test "on a touch screen of 320 by 568, the whole tally and both buttons are in s
   tab.resize(320, 568)
   tab.visit("/")
   tab.set_frame_rate(10)
-  tally = each("– 0 0 0", "750 0 0 0", "600 100 1 0")
-  if tally.starts_with("750") {
+  expected = each("– / 0 / 0 / 0", "750 / 0 / 0 / 0", "600 / 100 / 1 / 0")
+  if expected.starts_with("750") {
     tab.type("Trial speed", "8")
     tab.tap("Start a trial")
-  } else if tally.starts_with("600") {
+  } else if expected.starts_with("600") {
     // So fast a start loses your partner's first note.
     play_stones(tab, strokes: 101, apart: 200ms)
   }
 
-  expect tab.texts(css(".tally dd")).join(" ") == tally
+  expect tally(tab) == expected
   expect not tab.overflows_horizontally(css("html")) and is_in_sight(tab, ".transport", 568)
   for frame in tab.bounding_boxes(css(".transport :is(dt, dd, button)")) {
     expect frame.x >= 0.0 and frame.x + frame.width <= 320.0

@@ -2,6 +2,7 @@ import json
 import test_tabs { BrowserTab, css, open_blank_tab, open_tab, wait }
 import ./follower { Pace }
 import ./listening { Ear, heard, play_stones }
+import ./looking { open_page }
 import ./speaker { Speaker }
 import ./speeds
 import ./touches { damped, due_in, play, trial_of }
@@ -58,8 +59,7 @@ test "a figure that can't be split is flagged, and nobody plays it" {
 }
 
 test "a figure keeps your fastest clean round" {
-  tab = open_tab("/")
-  tab.set_frame_rate(10)
+  tab = open_page()
   play_stones(tab, strokes: 4, apart: 600ms)
   expect tab.count(css(".record")) == 0
   for apart in [800ms, 500ms, 1s] {
@@ -73,8 +73,7 @@ test "a figure keeps your fastest clean round" {
 }
 
 test "a better record from another tab stands, even before this tab has heard of it" {
-  tab = open_tab("/")
-  tab.set_frame_rate(10)
+  tab = open_page()
   tab.store(:local, "bronze-pairs-records", `{"speeds":{"stones":300,"braid":90}}`, is_heard: false)
   expect tab.count(css(".record")) == 0
   play_stones(tab, strokes: 5, apart: 600ms)
@@ -83,8 +82,7 @@ test "a better record from another tab stands, even before this tab has heard of
 }
 
 test "listening, being helped and not damping set no record" {
-  tab = open_tab("/")
-  tab.set_frame_rate(10)
+  tab = open_page()
   tab.click("Listen")
   wait(5s)
   for letter in ["h", "j", "k", "k", "h", "j"] {

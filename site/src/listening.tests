@@ -57,18 +57,11 @@ pub fn play_stones(tab: BrowserTab, strokes: Int, apart: Duration) {
   }
 }
 
-// Every cue since the latest trial was started, with its time from then.
-pub fn heard_in_trial() -> List<Text> {
+// Every cue since the page last started over, as it does for a trial, with its time from then.
+// `earlier_by` goes back that many starts more.
+pub fn heard_since_start(earlier_by: Int = 0) -> List<Text> {
   cues = Speaker.play.calls.flat_map(call => call.args.cues)
-  last_click = cues.find_last_where(cue => cue.gesture == :click) else return []
-  start = cues[..last_click].find_last_where(cue => cue.gesture == :hush)
-    else panic("a trial begins with a hush")
-  told(cues[start + 1..].map(cue => Cue { ..cue, time: cue.time - cues[start].time }))
-}
-
-// Every cue since the page last started over, with its time from then.
-pub fn heard_since_start() -> List<Text> {
-  cues = Speaker.play.calls.flat_map(call => call.args.cues)
-  start = cues.find_last_where(cue => cue.gesture == :hush) else panic("it hasn't started over")
+  starts = List.filled_by(cues.size, at => at).filter(at => cues[at].gesture == :hush)
+  start = starts.get(starts.size - 1 - earlier_by) else panic("it hasn't started over")
   told(cues[start + 1..].map(cue => Cue { ..cue, time: cue.time - cues[start].time }))
 }

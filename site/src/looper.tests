@@ -1,17 +1,12 @@
 // Loops on the page. Times are in milliseconds from your first stroke, or from Start a trial.
 import test_tabs { BrowserTab, css, open_tab, wait }
 import ./library { Preset }
-import ./listening { Ear, heard, heard_figure, heard_in_trial, heard_since_start, play_stones }
+import ./listening { Ear, heard, heard_figure, heard_since_start, play_stones }
+import ./looking { counts, lit, open_page, tally }
 import ./speaker { Speaker }
 import ./touches { Touch, damped, due_in, hit, play, trial_of }
 
 with test_tabs, Speaker = Ear {}
-
-fn open_page(path: Str = "/") -> BrowserTab {
-  tab = open_tab(path)
-  tab.set_frame_rate(10)
-  tab
-}
 
 fn ask(tab: BrowserTab, first: Int, last: Int) {
   tab.type("First pulse", "{first}")
@@ -53,14 +48,7 @@ fn marked(tab: BrowserTab) -> Text {
   numbers.join(" ")
 }
 
-fn tally(tab: BrowserTab) -> Text { tab.texts(css(".tally dd")).join(" / ") }
-
-fn lit(tab: BrowserTab) -> List<Text> { tab.texts(css(".next .numeral")) }
-
 fn advice(tab: BrowserTab) -> List<Text> { tab.texts(css(".no-loop")) }
-
-// On time / early / late / missed.
-fn counts(tab: BrowserTab) -> Text { tab.texts(css(".report td:nth-child(2)")).join(" / ") }
 
 test "Listen goes round the loop, and the grid shows the whole figure with just the loop playing" {
   tab = river_loop()
@@ -106,7 +94,7 @@ test "a trial of a loop can be passed but isn't kept, and the next is of the sam
   tab = river_loop()
   tab.click("Start a trial")
   play(tab, river_strokes(from: 5500, rounds: 4), end: 17_100)
-  expect heard_in_trial().filter(sound => sound.ends_with("gong"))
+  expect heard_since_start().filter(sound => sound.ends_with("gong"))
     == ["5000 gong", "8000 gong", "11000 gong", "14000 gong", "17000 gong"]
   expect counts(tab) == "12 / 0 / 0 / 0" and tab.texts(css("#outcome")) == ["Passed at 120"]
   expect tab.texts(css(".unkept")) == ["That was a loop, so the list doesn't keep this pass."]

@@ -1,5 +1,6 @@
 import test_tabs { css, open_tab, wait }
 import ./listening { Ear, heard, play_stones }
+import ./looking { open_page, tally }
 import ./speaker { Speaker }
 
 with test_tabs, Speaker = Ear {}
@@ -15,7 +16,7 @@ test "with help, each stroke stops the key before it, even after a reload" {
   }
 
   expect heard().filter(sound => sound.starts_with("you stop")) == ["you stop 1", "you stop 2"]
-  expect tab.texts(css(".tally dd")) == ["120", "4", "0", "0"]
+  expect tally(tab) == "120 / 4 / 0 / 0"
 }
 
 test "a round that was helped sets no record when another tab turns the help off" {
@@ -33,8 +34,7 @@ test "a round that was helped sets no record when another tab turns the help off
 
 test "wherever and whenever the help is switched, the run starts over and a record is all your own" {
   (was_helped, is_here, strokes) = (each(true, false), each(true, false), each(1, 4))
-  tab = open_tab("/")
-  tab.set_frame_rate(10)
+  tab = open_page()
   if was_helped { tab.click("Stop my keys for me") }
   play_stones(tab, strokes, apart: 600ms)
   if is_here {
@@ -43,7 +43,7 @@ test "wherever and whenever the help is switched, the run starts over and a reco
     tab.store(:local, "bronze-pairs-settings", "\{\"is_helped\":{not was_helped}}")
   }
 
-  expect tab.texts(css(".tally dd")) == ["–", "0", "0", "0"]
+  expect tally(tab) == "– / 0 / 0 / 0"
   play_stones(tab, strokes: 5, apart: 800ms)
   expect tab.texts(css(".record")) == if was_helped { ["best 150"] } else { [] }
 }

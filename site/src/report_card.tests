@@ -1,16 +1,11 @@
 // Whole trials on the page. Times are in milliseconds from pressing Start a trial.
 import test_tabs { BrowserTab, css, open_tab, wait }
-import ./listening { Ear, heard, heard_in_trial }
+import ./listening { Ear, heard, heard_since_start }
+import ./looking { counts, open_page, open_trial, tally }
 import ./speaker { Speaker }
 import ./touches { Touch, damped, due_in, hit, play, stop, trial_of }
 
 with test_tabs, Speaker = Ear {}
-
-fn open_page() -> BrowserTab {
-  tab = open_tab("/")
-  tab.set_frame_rate(10)
-  tab
-}
 
 // The low part of the first figure at 120, without any strokes at these times.
 fn stones(except: [Int] = []) -> List<Touch> {
@@ -18,17 +13,9 @@ fn stones(except: [Int] = []) -> List<Touch> {
 }
 
 fn after_trial(touches: [Touch]) -> BrowserTab {
-  tab = open_page()
-  tab.click("Start a trial")
+  tab = open_trial()
   play(tab, touches, end: 22_000)
   tab
-}
-
-// On time / early / late / missed, under one of the table's headings.
-fn counts(tab: BrowserTab, heading: Str = "All") -> Text {
-  expect tab.texts(css(".report td:first-child")) == ["on time", "early", "late", "missed"]
-  column = tab.texts(css(".report th")).find(heading) else panic("there's no such column")
-  tab.texts(css(".report td:nth-child({column + 1})")).join(" / ")
 }
 
 fn outcome(tab: BrowserTab) -> Text { tab.texts(css("#outcome, .reasons")).join(": ") }
@@ -36,8 +23,6 @@ fn outcome(tab: BrowserTab) -> Text { tab.texts(css("#outcome, .reasons")).join(
 fn facts(tab: BrowserTab) -> Text { tab.texts(css(".facts :is(dt, dd)")).join(" ") }
 
 fn offers(tab: BrowserTab) -> List<Text> { tab.texts(css(".report header button:not(.icon)")) }
-
-fn tally(tab: BrowserTab) -> Text { tab.texts(css(".tally dd")).join(" / ") }
 
 test "every note on time is a pass, whatever is struck outside the four rounds" {
   outside: List<Touch> = if each(true, false) {
@@ -55,8 +40,7 @@ test "every note on time is a pass, whatever is struck outside the four rounds" 
 }
 
 test "the report comes at the closing gong, and striking nothing misses every note" {
-  tab = open_page()
-  tab.click("Start a trial")
+  tab = open_trial()
   wait(20_999ms)
   expect tab.count(css(".report")) == 0
   wait(101ms)
@@ -124,9 +108,9 @@ test "at 300, a quarter of a pulse is 50 ms" {
   due = due_in(trial_of(:braid, :high, 200))
   expect due[0].time == 2800
   play(tab, damped(due.map(it => hit(it.number, it.time + late_by))), end: 9100)
-  expect heard_in_trial()[..5]
+  expect heard_since_start()[..5]
     == ["1000 click", "1400 click", "1800 click", "2200 click", "2600 gong"]
-  expect heard_in_trial().last() == "9000 gong"
+  expect heard_since_start().last() == "9000 gong"
   if late_by == 50 {
     expect outcome(tab) == "Passed at 300" and counts(tab) == "20 / 0 / 0 / 0"
   } else {
@@ -149,7 +133,7 @@ test "the report outlasts a change of speed, and what it offers becomes the chos
   expect outcome(tab) == "Passed at 120"
   tab.click(offer)
   wait(2s)
-  expect heard_in_trial() == ["1000 click", "{second_click} click"]
+  expect heard_since_start() == ["1000 click", "{second_click} click"]
   expect tab.count(css(".report")) == 0 and tally(tab) == "{speed} / 0 / 0 / 0"
   expect tab.texts(css(".speed")) == ["{speed} pulses a minute"]
 }
@@ -172,8 +156,7 @@ test "no key dismisses the report, and closing it starts the duet over" {
 }
 
 test "stopping just before the end leaves no gong and no report" {
-  tab = open_page()
-  tab.click("Start a trial")
+  tab = open_trial()
   play(tab, damped(stones()), end: 20_500)
   tab.click("Stop")
   wait(5s)

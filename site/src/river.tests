@@ -1,5 +1,6 @@
 import test_tabs { BrowserTab, css, open_tab, wait }
 import ./listening { Ear }
+import ./looking { open_trial }
 import ./speaker { Speaker }
 import ./touches { damped, hit, play }
 
@@ -97,15 +98,8 @@ test "after an early stroke, the river glides on to your next one" {
   expect lanes(tab, ".gap", 3) == ".4."
 }
 
-fn start_trial() -> BrowserTab {
-  tab = open_tab("/")
-  tab.set_frame_rate(10)
-  tab.click("Start a trial")
-  tab
-}
-
 test "a trial's river begins with the clicks, and has no notes until the gong" {
-  tab = start_trial()
+  tab = open_trial()
   expect tab.attribute(css(".flowing"), "transform") == "translate(0 230.0)"
   expect tab.texts(css(".click-label")) == ["click 1", "click 2", "click 3", "click 4"]
   for y in [368, 276, 184, 92] { expect tab.count(css(".click[y1='{y}']")) == 1 }
@@ -117,7 +111,7 @@ test "a trial's river begins with the clicks, and has no notes until the gong" {
 }
 
 test "a trial's river ends at the closing gong" {
-  tab = start_trial()
+  tab = open_trial()
   wait(20_100ms)
   expect tab.count(css(".bead")) == 2 and tab.count(css(".bead.you[cy='-1380']")) == 1
   expect tab.count(css("line.gong")) == 1 and tab.count(css("line.gong[y1='-1472']")) == 1
@@ -125,7 +119,7 @@ test "a trial's river ends at the closing gong" {
 }
 
 test "in a trial, the river says how each note was timed, and shows it until it's played or missed" {
-  tab = start_trial()
+  tab = open_trial()
   play(tab, damped([hit(1, 4800), hit(2, 6100)]), end: 7200)
   expect tab.texts(css(".timing")) == ["early", "on time"]
   expect lanes(tab, ".bead.you", 8) == "....3.3." and lanes(tab, ".halo", 8) == "....3..."

@@ -1,6 +1,7 @@
 // How the page takes what you play. Times are in milliseconds from your first stroke.
 import test_tabs { BrowserTab, css, open_tab, wait }
 import ./listening { Ear, heard }
+import ./looking { lit, tally }
 import ./touches { Touch, hit, play, stop }
 
 with test_tabs, Speaker = Ear {}
@@ -21,10 +22,6 @@ const stops: List<Touch> = [
   stop(2, 1030), stop(1, 2030), stop(3, 2400), stop(2, 3030),
   stop(1, 4030), stop(2, 5030), stop(1, 6030), stop(2, 7030),
 ]
-
-fn tally(tab: BrowserTab) -> Text { tab.texts(css(".tally dd")).join(" / ") }
-
-fn lit(tab: BrowserTab) -> List<Text> { tab.texts(css(".next .numeral")) }
 
 fn expect_only_key_3_crossed(tab: BrowserTab) {
   expect tab.count(css(".stray")) == 1

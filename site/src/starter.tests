@@ -1,32 +1,25 @@
 // Starting a trial, and giving one up. Times are in milliseconds from pressing Start a trial.
 import test_tabs { BrowserTab, becomes_true, css, open_blank_tab, open_tab, wait }
-import ./listening { Ear, heard, heard_in_trial, play_stones }
+import ./listening { Ear, heard, heard_since_start, play_stones }
+import ./looking { lit, open_trial, tally }
 import ./speaker { Speaker }
 import ./touches { damped, due_in, play, trial_of }
 
 with test_tabs, Speaker = Ear {}
 
-fn start() -> BrowserTab {
-  tab = open_tab("/")
-  tab.set_frame_rate(10)
-  tab.click("Start a trial")
-  tab
-}
-
-fn tally(tab: BrowserTab) -> Text { tab.texts(css(".tally dd")).join(" / ") }
-
 fn partners_strokes() -> List<Text> {
-  heard_in_trial().filter(sound => sound.contains("partner") and not sound.contains("stop"))
+  heard_since_start().filter(sound => sound.contains("partner") and not sound.contains("stop"))
 }
 
 test "your partner counts you in and plays the same, whether you play or not" {
   plays = each(true, false)
-  tab = start()
+  tab = open_trial()
   play(tab, if plays { damped(due_in(trial_of(:stones, :low, 500))) } else { [] }, end: 23_000)
-  expect heard_in_trial().filter(sound => sound.ends_with("click") or sound.ends_with("gong")) == [
-    "1000 click", "2000 click", "3000 click", "4000 click",
-    "5000 gong", "9000 gong", "13000 gong", "17000 gong", "21000 gong",
-  ]
+  expect heard_since_start().filter(sound => sound.ends_with("click") or sound.ends_with("gong"))
+    == [
+      "1000 click", "2000 click", "3000 click", "4000 click",
+      "5000 gong", "9000 gong", "13000 gong", "17000 gong", "21000 gong",
+    ]
   round = [(5500, 4), (6500, 4), (7000, 3), (8000, 3), (8500, 5)]
   expect partners_strokes() == [0, 4000, 8000, 12_000].flat_map(
     later => round.map(((time, key)) => "{time + later} partner {key}")
@@ -35,7 +28,7 @@ test "your partner counts you in and plays the same, whether you play or not" {
 }
 
 test "the clicks are seen, and then the rounds" {
-  tab = start()
+  tab = open_trial()
   wait(500ms)
   for clicks in 0..=4 {
     expect tab.count(css(".clicked")) == clicks and tab.has_text(css(".coach"), "Get ready.")
@@ -49,15 +42,15 @@ test "the clicks are seen, and then the rounds" {
 }
 
 test "the lit key moves on as its note is missed" {
-  tab = start()
-  expect tab.texts(css(".next .numeral")) == ["1"]
+  tab = open_trial()
+  expect lit(tab) == ["1"]
   wait(5240ms)
   tab.set_frame_rate(1000)
   wait(9ms)
-  expect tab.texts(css(".next .numeral")) == ["1"]
+  expect lit(tab) == ["1"]
   wait(1ms)
   tab.press("g")
-  expect tab.texts(css(".next .numeral")) == ["2"]
+  expect lit(tab) == ["2"]
 }
 
 test "a trial's speed starts at 120, is remembered, and has nothing to do with Listen's" {
@@ -91,7 +84,7 @@ test "a trial runs at the chosen speed even if that can't be saved" {
   tab.type("Trial speed", "4")
   tab.click("Start a trial")
   wait(1500ms)
-  expect heard_in_trial() == ["1000 click", "1400 click"]
+  expect heard_since_start() == ["1000 click", "1400 click"]
 }
 
 test "a trial takes over from a duet or from Listen, with a fresh tally" {
@@ -99,7 +92,7 @@ test "a trial takes over from a duet or from Listen, with a fresh tally" {
   if each(true, false) { tab.click("Listen") } else { play_stones(tab, strokes: 3, apart: 600ms) }
   tab.click("Start a trial")
   wait(2s)
-  expect tally(tab) == "120 / 0 / 0 / 0" and heard_in_trial() == ["1000 click", "2000 click"]
+  expect tally(tab) == "120 / 0 / 0 / 0" and heard_since_start() == ["1000 click", "2000 click"]
 }
 
 test "there's no trial of a flagged figure or an empty one, but one stroke is enough" {
@@ -110,7 +103,7 @@ test "there's no trial of a flagged figure or an empty one, but one stroke is en
 }
 
 test "each way of giving up ends the trial" {
-  tab = start()
+  tab = open_trial()
   wait(5s)
   match each(0..10) {
     0 => tab.type("Trial speed", "1")
@@ -136,7 +129,7 @@ test "each way of giving up ends the trial" {
 }
 
 test "a new shimmer leaves the trial running, and sounds no sample note" {
-  tab = start()
+  tab = open_trial()
   tab.type("Shimmer rate", "35")
   wait(2s)
   expect heard() == ["hush", "click", "click"]
@@ -145,14 +138,15 @@ test "a new shimmer leaves the trial running, and sounds no sample note" {
 const held_up = "The trial was abandoned. The page was held up, so your partner lost the pace."
 
 test "a hold-up abandons the trial, and the page says why even as you play on" {
-  tab = start()
+  tab = open_trial()
   wait(10_100ms)
   tab.hide()
   wait(600ms)
   tab.show()
   if each(true, false) { wait(200ms) }
   tab.press("h")
-  expect heard_in_trial().filter(sound => sound.contains("partner")).last() == "9500 partner 4"
+  since_trial = heard_since_start(earlier_by: 1)
+  expect since_trial.filter(sound => sound.contains("partner")).last() == "9500 partner 4"
   expect heard().join(", ").ends_with("hush, gong, you 1")
   wait(5s)
   expect tab.texts(css(".coach")) == [held_up]
@@ -162,7 +156,7 @@ test "a hold-up abandons the trial, and the page says why even as you play on" {
 }
 
 test "the reason for a hold-up stays until you go on" {
-  tab = start()
+  tab = open_trial()
   tab.hide()
   wait(1m)
   tab.show()
@@ -174,7 +168,7 @@ test "the reason for a hold-up stays until you go on" {
 
 // The notice has just appeared.
 fn held_up_tab() -> BrowserTab {
-  tab = start()
+  tab = open_trial()
   tab.hide()
   wait(2s)
   tab.show()

@@ -1,19 +1,18 @@
 import test_tabs { BrowserTab, css, open_tab, wait }
 import ./library { Preset }
 import ./listening { Ear, heard, heard_figure, play_stones }
+import ./looking { tally }
 import ./speaker { Speaker }
 
 with test_tabs, Speaker = Ear {}
-
-fn tally(tab: BrowserTab) -> List<Text> { tab.texts(css(".tally dd")) }
 
 fn gongs() -> Int { heard().count(sound => sound == "gong") }
 
 test "the tally counts a clean run at your pace" {
   tab = open_tab("/")
-  expect tally(tab) == ["–", "0", "0", "0"]
+  expect tally(tab) == "– / 0 / 0 / 0"
   play_stones(tab, strokes: 7, apart: 800ms)
-  expect tally(tab) == ["150", "7", "0", "0"]
+  expect tally(tab) == "150 / 7 / 0 / 0"
   expect tab.has_text(css(".coach"), "That's a clean round.")
 }
 
@@ -24,7 +23,7 @@ test "the tally tells gaps from keys left ringing" {
     wait(1s)
   }
 
-  expect tally(tab) == ["120", "0", "1", "2"]
+  expect tally(tab) == "120 / 0 / 1 / 2"
 }
 
 test "starting over silences the keys, clears the tally and waits for you" {
@@ -33,7 +32,7 @@ test "starting over silences the keys, clears the tally and waits for you" {
   tab.click("Start over")
   wait(2s)
   expect heard().last() == "hush" and tab.count(css(".key.ringing")) == 0
-  expect tally(tab) == ["–", "0", "0", "0"] and tab.has_text(css(".coach"), "to begin")
+  expect tally(tab) == "– / 0 / 0 / 0" and tab.has_text(css(".coach"), "to begin")
 }
 
 test "Listen plays both parts, and damps each key at the next stroke" {
@@ -45,7 +44,7 @@ test "Listen plays both parts, and damps each key at the next stroke" {
       + "you stop 2, you 3, partner stop 4, partner 3"
   tab.click("Stop")
   wait(2s)
-  expect heard().last() == "hush" and tally(tab) == ["–", "0", "0", "0"]
+  expect heard().last() == "hush" and tally(tab) == "– / 0 / 0 / 0"
 }
 
 test "Listen plays each figure as it's written, whichever part is yours" {
@@ -78,7 +77,7 @@ test "the speed that's shown is the speed that's played" {
   wait(1s)
   before = gongs()
   wait(10s)
-  expect tally(tab) == ["240"] and gongs() - before == 5
+  expect tally(tab) == "240" and gongs() - before == 5
 }
 
 test "listening goes on through a change of figure, until one can't be split" {
@@ -97,7 +96,7 @@ test "listening keeps its speed through a change of part" {
   tab.type("Listening speed", "3")
   tab.click("The high part")
   wait(600ms)
-  expect tally(tab) == ["240"] and heard() == ["hush", "hush", "gong", "partner 1", "you 4"]
+  expect tally(tab) == "240" and heard() == ["hush", "hush", "gong", "partner 1", "you 4"]
 }
 
 test "striking a key takes over from listening" {
@@ -107,5 +106,5 @@ test "striking a key takes over from listening" {
   tab.press("h")
   wait(5s)
   expect heard().join(", ").ends_with("hush, gong, you 1, partner 4")
-  expect tally(tab) == ["–", "1", "0", "0"]
+  expect tally(tab) == "– / 1 / 0 / 0"
 }
