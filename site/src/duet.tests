@@ -2,6 +2,7 @@ import random
 import ./figure { written }
 import ./library { Preset }
 import ./listening { told }
+import ./samples { ringing_keys }
 import ./trail { Tally }
 
 // The low part is 1 . 2 . 3 . 3 . and the high part is . 4 . 4 3 . 3 5.
@@ -331,10 +332,6 @@ test "a slip can't be corrected once you've gone on" {
   expect duet.follower?.beat == Beat { pulse: 8, time: 3300 }
 }
 
-fn your_ringing_keys(duet: Duet) -> List<Key> {
-  duet.trail.ringing(:you).map(note => note.stroke.key)
-}
-
 test "in any figure and order, wrong keys at once with the right one cost you only your run" (
   length: Length,
   notes: List<(u8, Key)>,
@@ -381,7 +378,7 @@ test "in any figure and order, wrong keys at once with the right one cost you on
 
     _ = clean.advance(stop_time)
     _ = clumsy.advance(stop_time)
-    expect your_ringing_keys(clumsy) == [right]
+    expect ringing_keys(clumsy.trail) == [right]
     expect clumsy.trail.tally == Tally { gaps: clean.trail.tally.gaps }
     expect clumsy.trail.gaps == clean.trail.gaps
     expect clumsy.follower?.beat == clean.follower?.beat and clumsy.pace() == clean.pace()

@@ -5,7 +5,7 @@ import ./speaker { Speaker }
 with test_tabs, Speaker = Ear {}
 
 // The keys of the cells that have one of these classes, in the figure's notation.
-fn marked(tab: BrowserTab, classes: Str) -> Text {
+fn notes_in(tab: BrowserTab, classes: Str) -> Text {
   List
     .filled_by(tab.count(css(".cell")) / 5, pulse => {
       found = keys.filter(key => tab.count(css("#cell-{pulse}-{key}:is({classes})")) > 0)
@@ -16,12 +16,12 @@ fn marked(tab: BrowserTab, classes: Str) -> Text {
 
 test "the grid shows who plays each note, whichever part is yours" {
   tab = open_tab("/")
-  expect marked(tab, "[aria-pressed=true]") == "1-4-2-4-3-0-3-5"
-  expect marked(tab, ".cell-you") == "1-0-2-0-0-0-0-0"
-  expect marked(tab, ".cell-partner") == "0-4-0-4-0-0-0-5"
-  expect marked(tab, ".cell-shared") == "0-0-0-0-3-0-3-0"
+  expect notes_in(tab, "[aria-pressed=true]") == "1-4-2-4-3-0-3-5"
+  expect notes_in(tab, ".cell-you") == "1-0-2-0-0-0-0-0"
+  expect notes_in(tab, ".cell-partner") == "0-4-0-4-0-0-0-5"
+  expect notes_in(tab, ".cell-shared") == "0-0-0-0-3-0-3-0"
   tab.click("The high part")
-  expect marked(tab, ".cell-you") == "0-4-0-4-0-0-0-5"
+  expect notes_in(tab, ".cell-you") == "0-4-0-4-0-0-0-5"
 }
 
 test "the knot can be untied, and tied again" {
@@ -29,16 +29,16 @@ test "the knot can be untied, and tied again" {
   tab.click("The knot")
   expect tab.texts(css(".at-fault small")) == ["3", "4", "5"] and tab.count(css(".refused")) == 1
   tab.click("Key 2 on pulse 4")
-  expect marked(tab, ".cell-you, .cell-shared") == "2-0-1-0-1-0-2-0"
+  expect notes_in(tab, ".cell-you, .cell-shared") == "2-0-1-0-1-0-2-0"
   expect tab.count(css(".at-fault, .refused")) == 0 and tab.has_text(css(".coach"), "to begin")
   tab.click("Key 2 on pulse 4")
-  expect marked(tab, ".cell-unsplit") == "2-3-14-2-14-3-2-4"
+  expect notes_in(tab, ".cell-unsplit") == "2-3-14-2-14-3-2-4"
 }
 
 test "a figure can be shortened and lengthened, up to its limits" {
   tab = open_tab("/")
   for _ in 0..4 { tab.click("One pulse fewer") }
-  expect marked(tab, "[aria-pressed=true]") == "1-4-2-4" and tab.is_disabled("One pulse fewer")
+  expect notes_in(tab, "[aria-pressed=true]") == "1-4-2-4" and tab.is_disabled("One pulse fewer")
   for _ in 0..12 { tab.click("One pulse more") }
   expect tab.texts(css(".length")) == ["16 pulses"] and tab.is_disabled("One pulse more")
 }
@@ -57,7 +57,7 @@ test "the arrow keys move round the grid, which keeps a tab stop as it shrinks" 
   tab.press_in("Key 1 on pulse 1", "left")
   tab.press("up")
   tab.press("enter")
-  expect marked(tab, "[aria-pressed=true]") == "1-4-2-4-3-0-3-25"
+  expect notes_in(tab, "[aria-pressed=true]") == "1-4-2-4-3-0-3-25"
   tab.click("One pulse fewer")
   expect tab.name_of(css(".cell[tabindex='0']")) == "Key 2 on pulse 7"
 }

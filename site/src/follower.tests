@@ -1,10 +1,7 @@
-import ./figure { written }
-import ./splitter
+import ./samples { split_of }
 
 // The low part is 1 . 2 . 3 . 3 . and the high part is . 4 . 4 3 . 3 5.
-fn stones(part: Part = :low) -> Follower {
-  Follower(splitter.split(written("1-4-2-4-3-0-3-5")) else panic("it splits"), part)
-}
+fn stones(part: Part = :low) -> Follower { Follower(split_of("1-4-2-4-3-0-3-5"), part) }
 
 // Plays your next stroke rightly, after your partner has counted whatever is due.
 fn play_next(edit follower: Follower, now: Time) {
@@ -83,7 +80,7 @@ test "after the page is held up, your partner goes on from now" {
 }
 
 test "a slow pace is taken up, though you have just one stroke in eight pulses" {
-  var follower = Follower(splitter.split(written("1-0-0-0-5-0-0-0")) else panic("it splits"), :low)
+  var follower = Follower(split_of("1-0-0-0-5-0-0-0"), :low)
   for time in [0, 8000, 16_000] { play_next(edit follower, time) }
   expect follower.pace == 1000
   play_next(edit follower, 16_000 + 8 * 1501)

@@ -20,6 +20,9 @@ pub fn tally(tab: BrowserTab) -> Text { tab.texts(css(".tally dd")).join(" / ") 
 
 pub fn lit(tab: BrowserTab) -> List<Text> { tab.texts(css(".next .numeral")) }
 
+// In a trial, this ends with the Stop button.
+pub fn coach_says(tab: BrowserTab) -> Text { tab.texts(css(".coach")).join(" / ") }
+
 // On time / early / late / missed, under one of the report's headings.
 pub fn counts(tab: BrowserTab, heading: Str = "All") -> Text {
   expect tab.texts(css(".report td:first-child")) == ["on time", "early", "late", "missed"]

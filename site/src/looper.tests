@@ -40,7 +40,7 @@ fn river_strokes(from: Int, rounds: Int, fives_late_by: Int = 0) -> List<Touch> 
   }))
 }
 
-fn marked(tab: BrowserTab) -> Text {
+fn looped_pulses(tab: BrowserTab) -> Text {
   // The stage has a sign just when the grid has a loop.
   numbers = tab.texts(css(".looped small"))
   expect tab.texts(css(".loop-sign"))
@@ -48,7 +48,7 @@ fn marked(tab: BrowserTab) -> Text {
   numbers.join(" ")
 }
 
-fn advice(tab: BrowserTab) -> List<Text> { tab.texts(css(".no-loop")) }
+fn why_refused(tab: BrowserTab) -> List<Text> { tab.texts(css(".no-loop")) }
 
 test "Listen goes round the loop, and the grid shows the whole figure with just the loop playing" {
   tab = river_loop()
@@ -65,8 +65,8 @@ test "Listen goes round the loop, and the grid shows the whole figure with just 
       .filter(sound => sound.ends_with(" 3") and not sound.contains("stop"))[..3]
     == ["1000 you 3", "1000 partner 3", "2000 partner 3"]
   expect heard_since_start().filter(sound => sound.ends_with("gong")) == ["500 gong", "3500 gong"]
-  expect tab.count(css(".cell")) == 5 * 16 and marked(tab) == "7 8 9 10 11 12"
-  expect playing == Set.of(marked(tab).split(' ').list().map(number => "{number}"))
+  expect tab.count(css(".cell")) == 5 * 16 and looped_pulses(tab) == "7 8 9 10 11 12"
+  expect playing == Set.of(looped_pulses(tab).split(' ').list().map(number => "{number}"))
 }
 
 test "the river shows the loop over and over, and the grid keeps each note with its player" {
@@ -87,7 +87,9 @@ test "the duet goes round the loop, sets no best, and starts over on the loop" {
   expect tally(tab) == "120 / 9 / 0 / 0" and lit(tab) == ["3"]
   expect tab.has_text(css(".coach"), "clean round") and tab.count(css(".record")) == 0
   tab.click("Start over")
-  expect tally(tab) == "– / 0 / 0 / 0" and lit(tab) == ["3"] and marked(tab) == "7 8 9 10 11 12"
+  expect tally(tab) == "– / 0 / 0 / 0"
+    and lit(tab) == ["3"]
+    and looped_pulses(tab) == "7 8 9 10 11 12"
 }
 
 test "a trial of a loop can be passed but isn't kept, and the next is of the same loop" {
@@ -126,7 +128,9 @@ test "clearing a loop starts over on the whole figure, and the loop has changed 
   play(tab, damped(List.filled_by(6, at => hit(at % 3 + 1, 1000 * at))), end: 5100)
   expect tally(tab) == "120 / 6 / 0 / 0"
   tab.click("Clear the loop 1 to 6")
-  expect tally(tab) == "– / 0 / 0 / 0" and marked(tab) == "" and tab.value("Last pulse") == "8"
+  expect tally(tab) == "– / 0 / 0 / 0"
+    and looped_pulses(tab) == ""
+    and tab.value("Last pulse") == "8"
   play_stones(tab, strokes: 3, apart: 1s)
   expect lit(tab) == ["3"] and tab.address() == address
   expect tab.stored(:local, "bronze-pairs-shelf") == `{"notations":["1-2-3-4"]}`
@@ -146,10 +150,10 @@ test "the keyboard alone can choose a loop and clear it" {
   tab = open_page()
   tab.press_in("Key 1 on pulse 1", "tab")
   for key in ["down", "tab", "up", "up", "tab", "enter"] { tab.press(key) }
-  expect marked(tab) == "2 3 4 5 6"
+  expect looped_pulses(tab) == "2 3 4 5 6"
   tab.press_in("Listen", "tab")
   for key in ["enter", "h"] { tab.press(key) }
-  expect marked(tab) == "" and heard().join(", ").ends_with("hush, gong, you 1")
+  expect looped_pulses(tab) == "" and heard().join(", ").ends_with("hush, gong, you 1")
 }
 
 test "the page says why you can't have a loop" {
@@ -176,15 +180,16 @@ test "the page says why you can't have a loop" {
     ),
   )
   tab = open_page("/?figure={path}")
-  expect advice(tab) == [] and tab.is_enabled("Loop")
+  expect why_refused(tab) == [] and tab.is_enabled("Loop")
   ask(tab, first, last)
-  expect advice(tab) == [why] and tab.is_disabled("Loop") and marked(tab) == ""
+  expect why_refused(tab) == [why] and tab.is_disabled("Loop") and looped_pulses(tab) == ""
 }
 
 test "a flagged figure has no loop" {
   tab = stones_loop()
   tab.click("The knot")
-  expect advice(tab) == ["A figure that can't be split has no loop."] and marked(tab) == ""
+  expect why_refused(tab) == ["A figure that can't be split has no loop."]
+    and looped_pulses(tab) == ""
   expect ["First pulse", "Last pulse", "Loop"].all(control => tab.is_disabled(control))
 }
 
@@ -193,17 +198,19 @@ test "a refused loop leaves your loop and your trial alone, and an allowed one a
   tab.click("Start a trial")
   ask(tab, 5, 6)
   wait(6s)
-  expect marked(tab) == "1 2 3 4 5 6" and tab.has_text(css(".coach"), "Round 1 of 4.")
+  expect looped_pulses(tab) == "1 2 3 4 5 6" and tab.has_text(css(".coach"), "Round 1 of 4.")
   choose(tab, 3, 6)
   wait(20s)
-  expect marked(tab) == "3 4 5 6" and heard().last() == "hush" and tab.count(css(".report")) == 0
+  expect looped_pulses(tab) == "3 4 5 6"
+    and heard().last() == "hush"
+    and tab.count(css(".report")) == 0
   expect tally(tab) == "– / 0 / 0 / 0" and lit(tab) == ["2"]
 }
 
 test "the whole figure is no loop, so its pass is kept" {
   tab = if each(true, false) { stones_loop() } else { open_page() }
   choose(tab, 1, 8)
-  expect marked(tab) == "" and tab.texts(css(".extent")) == ["The whole figure"]
+  expect looped_pulses(tab) == "" and tab.texts(css(".extent")) == ["The whole figure"]
   tab.click("Start a trial")
   play(tab, damped(due_in(trial_of(:stones, :low, 500))), end: 21_100)
   expect tab.texts(css(".pass")) == ["passed 120"]
@@ -230,7 +237,7 @@ test "the help, the shimmer and everything else that starts over keep the loop" 
   wait(4s)
   tab.click("Close the report")
   tab.click("Copy a link to this figure")
-  expect marked(tab) == "1 2 3 4 5 6" and tab.texts(css(".extent")) == ["Pulses 1 to 6"]
+  expect looped_pulses(tab) == "1 2 3 4 5 6" and tab.texts(css(".extent")) == ["Pulses 1 to 6"]
   expect tab.address() == "/?figure={Preset.stones.notation}"
 }
 
@@ -238,7 +245,7 @@ test "the other part, opening or changing a figure, and reloading each clear the
   tab = stones_loop()
   step = each("The high part", "Braid", "Stepping stones", "Key 5 on pulse 8", "One pulse more", "")
   if step == "" { tab.reload() } else { tab.click(step) }
-  expect marked(tab) == "" and tab.texts(css(".extent")) == ["The whole figure"]
+  expect looped_pulses(tab) == "" and tab.texts(css(".extent")) == ["The whole figure"]
   expect tab.value("First pulse") == "1"
   expect tab.value("Last pulse") == if step == "One pulse more" { "9" } else { "8" }
 }
@@ -247,7 +254,8 @@ test "a pulse that you've asked for doesn't outlast its figure" {
   tab = open_page("/?figure={Preset.river.notation}")
   ask(tab, 11, 16)
   tab.click("Braid")
-  expect (tab.value("First pulse"), tab.value("Last pulse")) == ("1", "8") and advice(tab) == []
+  expect (tab.value("First pulse"), tab.value("Last pulse")) == ("1", "8")
+    and why_refused(tab) == []
 }
 
 test "Listen plays on as you choose a loop, and doesn't disturb your choosing" {

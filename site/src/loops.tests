@@ -4,23 +4,14 @@ import ./library { Preset }
 import ./listening { told }
 import ./passes { preset_passed }
 import ./report { report_of }
-import ./splitter
+import ./samples { Playable, Pulse, keys_of, split_of }
 import ./touches { damped, due_in, play_out }
 import ./trail { Gap }
 import ./trial { Trial }
 import ./tuning { Key }
 
-fn split_of(notation: Str) -> Split {
-  splitter.split(figure.written(notation)) else panic("it can't be split")
-}
-
 // By the grid's numbers.
 fn pulses(first: Int, last: Int) -> Span { Span { first: first - 1, last: last - 1 } }
-
-// A part's keys, with a dot for each rest.
-fn keys_of(split: Split, part: Part) -> Text {
-  split.pulses.map(strokes => strokes.key_of(part).map(key => "{key}") else ".").join("")
-}
 
 test "a loop keeps each note with its player, where a fresh split would move it" {
   round = cut(split_of(Preset.stones.notation), :low, pulses(1, 6)) else panic("it's refused")
@@ -71,9 +62,6 @@ fn looping(notation: Str, part: Part, first: Int, last: Int) -> Duet {
 fn trial_of_loop(duet: Duet) -> Trial {
   Trial(duet.follower?.split else panic("it's flagged"), duet.part, 500, false, 0)
 }
-
-type Playable = Preset where it != :knot
-type Pulse = Int where 0 <= it <= 15
 
 test "Listen, a duet and a trial each sound just the loop's own strokes, and its gong" (
   preset: Playable,

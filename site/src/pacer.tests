@@ -1,9 +1,9 @@
 import ./library { Preset }
 import ./listening { told }
-import ./splitter
+import ./samples { split_of }
 
 fn pacer_for(preset: Preset, part: Part, pace: Pace) -> Pacer {
-  Pacer(splitter.split(preset.figure()) else panic("it can't be split"), part, pace, 0)
+  Pacer(split_of(preset.notation), part, pace, 0)
 }
 
 // Advances every `frame` milliseconds, from `from` up to `to`.

@@ -3,7 +3,7 @@ import ./follower { Pace }
 import ./library { Preset }
 import ./loops
 import ./parts { Part, Span }
-import ./splitter
+import ./samples { Playable, Pulse, split_of }
 import ./touches { Touch, damped, due_in, hit, play_out, stop, trial_of }
 import ./tuning { Key }
 
@@ -12,7 +12,7 @@ fn report_after(take trial: Trial, touches: [Touch]) -> Report {
   report_of(trial) else panic("it isn't finished")
 }
 
-fn counts(report: Report) -> List<Int> { Verdict.all.map(verdict => report.count(verdict)) }
+fn totals(report: Report) -> List<Int> { Verdict.all.map(verdict => report.count(verdict)) }
 
 // The low part of the first figure at 120, with each stroke this late.
 fn stones_late_by(lateness: fn(Int) -> Int) -> Report {
@@ -29,10 +29,10 @@ test "there's no report before the closing gong" {
 
 test "three quarters on time is just a pass" {
   report = stones_late_by(time => if time % 4000 == 0 { 200 } else { 0 })
-  expect counts(report) == [12, 0, 4, 0] and report.is_pass() and report.weakest()?.pulse == 6
+  expect totals(report) == [12, 0, 4, 0] and report.is_pass() and report.weakest()?.pulse == 6
   worse =
     stones_late_by(time => if time % 4000 == 0 { 200 } else if time == 6000 { -200 } else { 0 })
-  expect counts(worse) == [11, 1, 4, 0] and worse.faults() == [:too_few_on_time]
+  expect totals(worse) == [11, 1, 4, 0] and worse.faults() == [:too_few_on_time]
 }
 
 test "the weakest pulse is the first with the fewest on time, and there's none if all were" {
@@ -51,7 +51,7 @@ test "a report gives every reason for not passing" {
 test "any part of any preset can be passed, at the slowest pace and the quickest" {
   trial = trial_of(Preset.all[each(0..6)], each(Part.low, Part.high), each(500, 80))
   report = report_after(trial, damped(due_in(trial)))
-  expect counts(report) == [due_in(trial).size, 0, 0, 0] and report.is_pass()
+  expect totals(report) == [due_in(trial).size, 0, 0, 0] and report.is_pass()
 }
 
 // A touch that's so many quarters of a pulse, and a millisecond or so, from one of your notes.
@@ -59,8 +59,6 @@ data Try { note: u8, quarters: Quarters, nudge: Nudge, other_key: Key?, is_stop:
 type Quarters = Int where -6 <= it <= 6
 type Nudge = Int where -1 <= it <= 1
 type Frame = Int where 30 <= it <= 130
-type Pulse = Int where 0 <= it <= 15
-type Playable = Preset where it != :knot
 
 fn touches_for(trial: Trial, tries: [Try]) -> List<Touch> {
   notes = due_in(trial)
@@ -93,7 +91,7 @@ test "a report agrees with looking through all of your strokes for each note" (
   set_time_limit(2m)
 
   // It's a trial of the whole figure, unless those ends make a loop that you can have.
-  whole = splitter.split(preset.figure()) else panic("it can't be split")
+  whole = split_of(preset.notation)
   looped = loops.cut(whole, part, Span { first: ends.0, last: ends.1 })
   (top, size): (Int, Int) = if looped is none {
     (0, whole.size())

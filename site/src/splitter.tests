@@ -1,14 +1,11 @@
 import ./figure { written }
 import ./parts { Part }
+import ./samples { keys_of }
 
 // Both parts, with a dot for each rest.
 fn parts_of(notation: Str) -> (Text, Text)? {
   found = try split(written(notation))
-  (part_text(found, :low), part_text(found, :high))
-}
-
-fn part_text(found: Split, part: Part) -> Text {
-  found.pulses.map(strokes => strokes.key_of(part).map(key => "{key}") else ".").join("")
+  (keys_of(found, :low), keys_of(found, :high))
 }
 
 test "three keys are split as in Bali, with the middle one shared" {

@@ -1,7 +1,7 @@
 // Starting a trial, and giving one up. Times are in milliseconds from pressing Start a trial.
 import test_tabs { BrowserTab, becomes_true, css, open_blank_tab, open_tab, wait }
 import ./listening { Ear, heard, heard_since_start, play_stones }
-import ./looking { lit, open_trial, tally }
+import ./looking { coach_says, lit, open_trial, tally }
 import ./speaker { Speaker }
 import ./touches { damped, due_in, play, trial_of }
 
@@ -149,7 +149,7 @@ test "a hold-up abandons the trial, and the page says why even as you play on" {
   expect since_trial.filter(sound => sound.contains("partner")).last() == "9500 partner 4"
   expect heard().join(", ").ends_with("hush, gong, you 1")
   wait(5s)
-  expect tab.texts(css(".coach")) == [held_up]
+  expect coach_says(tab) == held_up
   wait(5s)
   tab.press("j")
   expect tab.has_text(css(".coach"), "Strike the lit key")
@@ -161,7 +161,7 @@ test "the reason for a hold-up stays until you go on" {
   wait(1m)
   tab.show()
   wait(1m)
-  expect tab.texts(css(".coach")) == [held_up] and heard() == ["hush", "hush"]
+  expect coach_says(tab) == held_up and heard() == ["hush", "hush"]
   tab.click("Start a trial")
   expect tab.has_text(css(".coach"), "Get ready.")
 }
@@ -172,7 +172,7 @@ fn held_up_tab() -> BrowserTab {
   tab.hide()
   wait(2s)
   tab.show()
-  expect becomes_true(200ms, () => tab.texts(css(".coach")) == [held_up])
+  expect becomes_true(200ms, () => coach_says(tab) == held_up)
   tab
 }
 
@@ -181,9 +181,9 @@ test "once you've played on, the reason for a hold-up goes by itself after ten s
   wait(1s)
   tab.press("h")
   wait(8s)
-  expect tab.texts(css(".coach")) == [held_up]
+  expect coach_says(tab) == held_up
   wait(2s)
-  expect tab.texts(css(".coach")) == ["Strike the lit key, and stop the one before it."]
+  expect coach_says(tab) == "Strike the lit key, and stop the one before it."
 }
 
 // A hand that only stops a key hasn't played on.
@@ -198,7 +198,7 @@ test "whatever you press and when, the reason shows just until ten seconds and a
     }
 
     has_struck = second >= pressed_at and letters != "a"
-    is_shown = tab.texts(css(".coach")) == [held_up]
+    is_shown = coach_says(tab) == held_up
     expect (second, is_shown) == (second, second < 10 or not has_struck)
     wait(1s)
   }

@@ -6,7 +6,7 @@ import ./hands { Hand, letter_of }
 import ./library { Preset }
 import ./listening { heard }
 import ./parts { Part }
-import ./splitter
+import ./samples { split_of }
 import ./trial { Trial }
 import ./tuning { Key }
 
@@ -29,7 +29,7 @@ pub fn damped(strokes: [Touch]) -> List<Touch> {
 }
 
 pub fn trial_of(preset: Preset, part: Part, pace: Pace, is_helped: Bool = false) -> Trial {
-  Trial(splitter.split(preset.figure()) else panic("it can't be split"), part, pace, is_helped, 0)
+  Trial(split_of(preset.notation), part, pace, is_helped, 0)
 }
 
 // Each note of the four rounds, just when it's due.

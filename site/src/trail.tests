@@ -1,10 +1,10 @@
+import ./samples { ringing_keys }
+
 fn played(strokes: [(Key, Time)]) -> Trail {
   var trail = Trail()
   for pulse, (key, time) in strokes { trail.strike(Stroke { player: :you, key, pulse, time }) }
   trail
 }
-
-fn ringing_keys(trail: Trail) -> List<Key> { trail.ringing(:you).map(note => note.stroke.key) }
 
 test "the latest key may ring until it dies away" {
   var trail = played([(2, 0)])

@@ -1,5 +1,6 @@
 // Times are in milliseconds from the start of the trial.
 import ./listening { told }
+import ./samples { ringing_keys }
 import ./touches { trial_of }
 import ./trail { Tally }
 
@@ -15,13 +16,9 @@ fn wait_until(edit trial: Trial, now: Time) {
   _ = trial.advance(now)
 }
 
-fn hit(edit trial: Trial, key: Key, now: Time) -> List<Text> {
+fn strike_at(edit trial: Trial, key: Key, now: Time) -> List<Text> {
   wait_until(edit trial, now)
   told(trial.strike(key, now))
-}
-
-fn ringing_keys(trial: Trial) -> List<Key> {
-  trial.trail.ringing(:you).map(note => note.stroke.key)
 }
 
 test "a note is on time within a quarter of a pulse, and can be played within half of one" {
@@ -31,7 +28,7 @@ test "a note is on time within a quarter of a pulse, and can be played within ha
   ]
   for (time, verdict) in cases {
     var trial = stones()
-    expect hit(edit trial, 2, time) == ["{time} you 2"]
+    expect strike_at(edit trial, 2, time) == ["{time} you 2"]
     wait_until(edit trial, 6250)
     expect trial.verdicts[2] == verdict
       and trial.wrong_keys == if verdict == :missed { 1 } else { 0 }
@@ -40,12 +37,12 @@ test "a note is on time within a quarter of a pulse, and can be played within ha
 
 test "a wrong key ends your run, and the note can still be played, once" {
   var trial = stones(is_helped: true)
-  _ = hit(edit trial, 1, 5000)
-  _ = hit(edit trial, 4, 5980)
+  _ = strike_at(edit trial, 1, 5000)
+  _ = strike_at(edit trial, 4, 5980)
   expect trial.trail.tally.run == 0 and trial.next_key() == 2
-  _ = hit(edit trial, 2, 6100)
+  _ = strike_at(edit trial, 2, 6100)
   expect trial.trail.tally.run == 1 and trial.next_key() == 3
-  _ = hit(edit trial, 2, 6200)
+  _ = strike_at(edit trial, 2, 6200)
   wait_until(edit trial, 6500)
   expect trial.trail.tally == Tally {} and trial.wrong_keys == 2 and trial.verdicts[2] == :on_time
 }
@@ -56,7 +53,7 @@ test "a missed note ends your run, and is a gap unless your partner has it too" 
   expect trial.next_key() == 1 and trial.trail.gaps == []
   wait_until(edit trial, 5250)
   expect trial.next_key() == 2 and trial.trail.gaps == [Gap { pulse: 0, key: 1 }]
-  _ = hit(edit trial, 2, 6000)
+  _ = strike_at(edit trial, 2, 6000)
   wait_until(edit trial, 7249)
   expect trial.trail.tally == Tally { run: 1, gaps: 1 }
   wait_until(edit trial, 7250)
@@ -67,22 +64,22 @@ test "keys in the count-in are never left ringing, though the help stops them" {
   is_helped = each(true, false)
   var trial = stones(is_helped)
   for (key, time) in [(Key(3), 2000), (Key(4), 3000), (Key(5), 4749), (Key(1), 4760)] {
-    _ = hit(edit trial, key, time)
+    _ = strike_at(edit trial, key, time)
   }
 
   wait_until(edit trial, 5900)
   expect trial.trail.tally == Tally { run: 1 } and trial.wrong_keys == 0
-  expect ringing_keys(trial) == if is_helped { [1] } else { [3, 4, 5, 1] }
+  expect ringing_keys(trial.trail) == if is_helped { [1] } else { [3, 4, 5, 1] }
 }
 
 test "a key is left ringing only if its time is up before the closing gong" {
   (time, left_ringing) = each((20_299, 1), (20_300, 0))
   var trial = stones()
-  _ = hit(edit trial, 3, 20_000)
-  _ = hit(edit trial, 4, time)
+  _ = strike_at(edit trial, 3, 20_000)
+  _ = strike_at(edit trial, 4, time)
 
   // This one is outside the four rounds, so it neither stops key 3 nor counts against it.
-  _ = hit(edit trial, each(1, 3), 20_750)
+  _ = strike_at(edit trial, each(1, 3), 20_750)
   wait_until(edit trial, 20_990)
   expect not trial.is_finished
   _ = trial.advance(22_000)
@@ -94,17 +91,17 @@ test "a key is left ringing only if its time is up before the closing gong" {
 test "of two keys at once, the help stops the wrong one" {
   (first, second) = each((Key(2), Key(4)), (Key(4), Key(2)))
   var trial = stones(is_helped: true)
-  _ = hit(edit trial, first, 6000)
-  expect hit(edit trial, second, 6044) == ["6044 you {second}", "6044 you stop 4"]
-  expect ringing_keys(trial) == [2]
+  _ = strike_at(edit trial, first, 6000)
+  expect strike_at(edit trial, second, 6044) == ["6044 you {second}", "6044 you stop 4"]
+  expect ringing_keys(trial.trail) == [2]
 }
 
 test "two keys are one stroke for damping only if they're less than 45 ms apart" {
   (time, left_ringing) = each((6044, 0), (6045, 1))
   var trial = stones()
-  _ = hit(edit trial, 1, 5000)
-  _ = hit(edit trial, 2, 6000)
-  _ = hit(edit trial, 4, time)
+  _ = strike_at(edit trial, 1, 5000)
+  _ = strike_at(edit trial, 2, 6000)
+  _ = strike_at(edit trial, 4, time)
   expect trial.trail.tally.left_ringing == left_ringing
 }
 
