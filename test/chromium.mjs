@@ -45,6 +45,14 @@ function connect(chromium) {
   })
 }
 
+// This runs in the page. It stops the page's clock, which then moves only by `clock += 100`, so a
+// slow machine sees and hears the same. It also finds a button by its name.
+function takeControl() {
+  window.clock = 1000
+  performance.now = () => window.clock
+  window.button = name => [...document.querySelectorAll("button")].find(it => (it.ariaLabel ?? it.innerText) === name)
+}
+
 // `prelude` runs in the tab before the page does.
 async function openTab(send, url, prelude) {
   const { targetId } = await send("Target.createTarget", { url: "about:blank" })
@@ -57,15 +65,16 @@ async function openTab(send, url, prelude) {
       await tell("Input.dispatchKeyEvent", { type, key, text: key, code: `Key${key.toUpperCase()}` })
     }
   }
+  const click = name => ask(`button("${name}").click()`)
   const until = async (what, isTrue) => {
     for (let tries = 0; tries < 300; tries++, await sleep(50)) if (await isTrue()) return
     assert.fail(`${what} didn't happen. The page says: ${await ask("document.body.innerText")}`)
   }
 
   await tell("Page.enable")
-  await tell("Page.addScriptToEvaluateOnNewDocument", { source: prelude })
+  await tell("Page.addScriptToEvaluateOnNewDocument", { source: `(${takeControl})(); ${prelude}` })
   await tell("Page.navigate", { url })
-  return { tell, ask, press, until, close: () => send("Target.closeTarget", { targetId }) }
+  return { tell, ask, press, click, until, close: () => send("Target.closeTarget", { targetId }) }
 }
 
 // Gives `use` a function that opens a tab at a path of the site.

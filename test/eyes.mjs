@@ -3,11 +3,8 @@
 import assert from "node:assert/strict"
 import { withChromium } from "./chromium.mjs"
 
-// This runs in the page. It stops the page's clock, which then moves only by `pass`.
+// This runs in the page.
 function addHelpers() {
-  let clock = 1000
-  performance.now = () => clock
-
   window.settle = async () => {
     for (let frames = 0; frames < 2; frames++) await new Promise(requestAnimationFrame)
     for (const animation of document.getAnimations()) animation.finish()
@@ -74,8 +71,6 @@ async function begin(open) {
   return {
     ...page,
     pass: time => page.ask(`pass(${time})`),
-    click: label => page.ask(`[...document.querySelectorAll("button")]
-      .find(button => (button.ariaLabel ?? button.innerText) === "${label}").click()`),
 
     // The theme is "dark", "light" or "usual".
     async show(theme) {

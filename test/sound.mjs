@@ -14,12 +14,8 @@ function recorder() {
   })
 }
 
-// This runs in the page. It stops the page's clock, which then moves only by `clock += 100`, so a
-// slow machine hears the same notes. It also gives the page `ear`, once the synthesizer has started.
+// This runs in the page, and gives it `ear` once the synthesizer has started.
 function tapTheSynthesizer() {
-  window.clock = 1000
-  performance.now = () => window.clock
-
   const connect = AudioNode.prototype.connect
   AudioWorkletNode.prototype.connect = function (target) {
     if (target === this.context.destination) listenTo(this, this.context)
@@ -112,8 +108,6 @@ async function begin(open, { shimmer, figure = "1-4-2-4-3-0-3-5", firstPress = "
     ...tab,
     // The page sees the new time in the next frame.
     wait: time => ask(`clock += ${time}; new Promise(done => requestAnimationFrame(() => requestAnimationFrame(done)))`),
-    click: label => ask(`[...document.querySelectorAll("button")]
-      .find(button => (button.ariaLabel ?? button.innerText) === "${label}").click()`),
     retune: shimmer => ask(`{
       const slider = document.querySelector("[aria-label='Shimmer rate']")
       slider.value = ${shimmer}
@@ -188,7 +182,7 @@ const scenes = {
   async "a note that falls due between two frames is sounded as you stop a key"(open) {
     const page = await begin(open, { shimmer: 20 })
     await page.press("h")
-    await page.ask(`clock += 500; document.querySelector("[aria-label='Stop key 1']").click()`)
+    await page.ask(`clock += 500; button("Stop key 1").click()`)
     await page.hear(4)
     return page
   },
@@ -203,7 +197,7 @@ const scenes = {
 
     // You strike 30 ms before your partner's stroke is due, so the two are cued together.
     const from = await page.ask("ear.length()")
-    await page.ask(`clock += 470; document.querySelector("[aria-label='Strike key 4']").click()`)
+    await page.ask(`clock += 470; button("Strike key 4").click()`)
     for (const key of [4, 2]) await page.hear(key)
     const delay = await page.ask(`ear.onset(${centers[2]}, ${from}) - ear.onset(${centers[4]}, ${from})`)
 
@@ -252,7 +246,7 @@ const scenes = {
     await page.press("l")
     await page.hear(4)
     await page.ask(`{
-      for (const label of ["Stop key 4", "Strike key 5"]) document.querySelector(\`[aria-label='\${label}']\`).click()
+      for (const label of ["Stop key 4", "Strike key 5"]) button(label).click()
       clock += 1000
     }`)
     await page.hearSilence()
