@@ -1,5 +1,4 @@
 // Lets a page test hear what the page plays.
-import test_tabs { BrowserTab, wait }
 import ./cues { Cue, Gesture }
 import ./speaker { Speaker }
 import ./tuning { Shimmer, keys }
@@ -44,17 +43,6 @@ pub fn heard_figure(pace: Int) -> Text {
   })
 
   pulses.join("-")
-}
-
-// Plays the low part of the first figure, stopping each key as it strikes the next.
-pub fn play_stones(tab: BrowserTab, strokes: Int, apart: Duration) {
-  round = [("h", "d"), ("j", "a"), ("k", "s"), ("k", "s")]
-  for stroke in 0..strokes {
-    (strike, damp) = round[stroke % 4]
-    tab.press(strike)
-    tab.press(damp)
-    wait(apart)
-  }
 }
 
 // Every cue since the page last started over, as it does for a trial, with its time from then.

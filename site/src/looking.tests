@@ -15,6 +15,12 @@ pub fn open_trial() -> BrowserTab {
   tab
 }
 
+pub fn tab_with_a_record() -> BrowserTab {
+  tab = open_tab("/")
+  tab.store(:local, "bronze-pairs-records", `{"speeds":{"braid":240}}`)
+  tab
+}
+
 // Pace / clean run / gaps / left ringing. While you listen, it's just the pace.
 pub fn tally(tab: BrowserTab) -> Text { tab.texts(css(".tally dd")).join(" / ") }
 

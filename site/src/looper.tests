@@ -1,10 +1,10 @@
 // Loops on the page. Times are in milliseconds from your first stroke, or from Start a trial.
 import test_tabs { BrowserTab, css, open_tab, wait }
 import ./library { Preset }
-import ./listening { Ear, heard, heard_figure, heard_since_start, play_stones }
+import ./listening { Ear, heard, heard_figure, heard_since_start }
 import ./looking { counts, lit, open_page, tally }
 import ./speaker { Speaker }
-import ./touches { Touch, damped, due_in, hit, play, trial_of }
+import ./touches { Touch, damped, due_in, hit, play, play_stones, trial_of }
 
 with test_tabs, Speaker = Ear {}
 

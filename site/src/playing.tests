@@ -1,7 +1,8 @@
 import test_tabs { css, open_tab, wait }
-import ./listening { Ear, heard, play_stones }
+import ./listening { Ear, heard }
 import ./looking { open_page, tally }
 import ./speaker { Speaker }
+import ./touches { play_stones }
 
 with test_tabs, Speaker = Ear {}
 

@@ -6,6 +6,26 @@ import ./touches { Touch, hit, play, stop }
 
 with test_tabs, Speaker = Ear {}
 
+test "your partner answers your first stroke, and the next key lights up" {
+  tab = open_tab("/")
+  expect lit(tab) == ["1"]
+  tab.press("h")
+  wait(10s)
+  expect heard() == ["gong", "you 1", "partner 4"]
+  expect lit(tab) == ["2"]
+}
+
+test "a tab that was hidden doesn't play a burst of notes when it comes back" {
+  tab = open_tab("/")
+  tab.click("Listen")
+  wait(200ms)
+  tab.hide()
+  wait(1m)
+  tab.show()
+  wait(50ms)
+  expect heard() == ["hush", "gong", "you 1", "partner 4"]
+}
+
 // The low part is 2 . 1 . over and over, and the high part is . 4 . 4 . 5.
 fn open_rain() -> BrowserTab {
   tab = open_tab("/?figure={Preset.rain.notation}")

@@ -1,9 +1,9 @@
 // Starting a trial, and giving one up. Times are in milliseconds from pressing Start a trial.
 import test_tabs { BrowserTab, becomes_true, css, open_blank_tab, open_tab, wait }
-import ./listening { Ear, heard, heard_since_start, play_stones }
+import ./listening { Ear, heard, heard_since_start }
 import ./looking { coach_says, lit, open_trial, tally }
 import ./speaker { Speaker }
-import ./touches { damped, due_in, play, trial_of }
+import ./touches { damped, due_in, play, play_stones, trial_of }
 
 with test_tabs, Speaker = Ear {}
 

@@ -73,3 +73,14 @@ pub fn play(tab: BrowserTab, touches: [Touch], end: Time) {
 
   wait(Duration.from_ms(end - reached))
 }
+
+// Plays the low part of the first figure, stopping each key as it strikes the next.
+pub fn play_stones(tab: BrowserTab, strokes: Int, apart: Duration) {
+  round = [("h", "d"), ("j", "a"), ("k", "s"), ("k", "s")]
+  for stroke in 0..strokes {
+    (strike, damp) = round[stroke % 4]
+    tab.press(strike)
+    tab.press(damp)
+    wait(apart)
+  }
+}

@@ -1,8 +1,9 @@
 import test_tabs { BrowserTab, css, open_tab, wait }
 import ./library { Preset }
-import ./listening { Ear, heard, heard_figure, play_stones }
+import ./listening { Ear, heard, heard_figure }
 import ./looking { tally }
 import ./speaker { Speaker }
+import ./touches { play_stones }
 
 with test_tabs, Speaker = Ear {}
 
