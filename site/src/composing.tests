@@ -4,6 +4,7 @@ import test_tabs { BrowserTab, css, open_blank_tab, open_tab, wait }
 import ./figure { written }
 import ./library { Preset, preset_of }
 import ./listening { Ear, heard }
+import ./looking { coach_says, lit }
 import ./speaker { Speaker }
 
 with test_tabs, Speaker = Ear {}
@@ -280,6 +281,23 @@ test "a link to a figure that can't be split is flagged" {
   expect tab.texts(css(".at-fault small")) == ["1", "4"]
 }
 
+test "a flagged link offers nothing to play, until an edit mends it and makes it yours" {
+  buttons: List<Text> = ["Listen", "Start a trial", "Loop"]
+  tab = open_tab("/?figure=1-0-135-0")
+  expect coach_says(tab)
+    == "This figure can't be split. Pulse 3 has 3 keys at once, and there are only two mallets."
+  expect tab.texts(css(".at-fault small")) == ["3"] and lit(tab) == []
+  expect buttons.all(button => tab.is_disabled(button))
+  expect chosen(tab) == [] and own_titles(tab) == []
+
+  tab.click("Key 3 on pulse 3")
+  expect own_titles(tab) == ["Your figure 1"] and chosen(tab) == ["Your figure 1"]
+  expect buttons.all(button => tab.is_enabled(button)) and lit(tab) == ["1"]
+  expect ["Key 1 on pulse 1", "Key 1 on pulse 3", "Key 5 on pulse 3"].map(
+    cell => tab.attribute(cell, "aria-description") else ""
+  ) == ["Yours", "Yours", "Your partner's"]
+}
+
 test "a broken link says so, and opens the first figure" {
   tab = open_tab("/?figure=1-2-9")
   expect tab.has_text(css(".toasts"), "That link has no figure")
@@ -405,6 +423,20 @@ test "the pulses that were cut from a figure aren't given to another with the sa
   }
 
   expect own_figures() == ["1-2-3-4-0", "1-2-3-4"]
+}
+
+test "Undo brings back the open figure with its saved id, and its cut pulses can still return" {
+  tab = open_blank_tab()
+  shelf = `{"notations":["1-2-3-4","1-2-3-4-5"],"ids":[7,2],"next_id":8}`
+  tab.store(:local, "bronze-pairs-shelf", shelf)
+  tab.visit("/")
+  for button in ["Your figure 2", "One pulse fewer", "Remove your figure 2", "Undo"] {
+    tab.click(button)
+  }
+
+  expect chosen(tab) == ["Your figure 2"]
+  tab.click("One pulse more")
+  expect tab.stored(:local, "bronze-pairs-shelf") == shelf
 }
 
 test "figures that an earlier version saved keep their numbers, and each is its own" {

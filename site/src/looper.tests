@@ -109,6 +109,19 @@ test "a trial of a loop can be passed but isn't kept, and the next is of the sam
   expect tab.texts(css(".facts div:last-child :is(dt, dd)")) == ["Weakest pulse", "9"]
 }
 
+test "a helped pass of a loop says only that it was a loop" {
+  tab = open_page()
+  tab.click("Stop my keys for me")
+  choose(tab, 3, 6)
+  tab.click("Start a trial")
+  play(tab, List.filled_by(8, at => hit(2 + at % 2, 5000 + 1000 * at)), end: 13_100)
+  expect tab.texts(css("#outcome")) == ["Passed at 120"] and counts(tab) == "8 / 0 / 0 / 0"
+  for heading in ["3", "5"] { expect counts(tab, heading) == "4 / 0 / 0 / 0" }
+  expect tab.texts(css(".facts dt")) == ["Wrong keys", "Left ringing"]
+  expect tab.texts(css(".report p")) == ["That was a loop, so the list doesn't keep this pass."]
+  expect tab.count(css(".pass")) == 0
+}
+
 test "a loop that has just a preset's notes sets no best and no pass" {
   tab = open_page("/?figure=2-{Preset.stones.notation}-0")
   choose(tab, 2, 9)

@@ -1,5 +1,5 @@
 // Whole trials on the page. Times are in milliseconds from pressing Start a trial.
-import test_tabs { BrowserTab, css, open_tab, wait }
+import test_tabs { BrowserTab, css, role, wait }
 import ./listening { Ear, heard, heard_since_start }
 import ./looking { counts, open_page, open_trial, tally }
 import ./speaker { Speaker }
@@ -48,6 +48,15 @@ test "the report comes at the closing gong, and striking nothing misses every no
     == "Not passed at 120: You missed 16 notes. Too few were on time: a pass needs 12 of 16."
   expect counts(tab) == "0 / 0 / 0 / 16" and facts(tab).ends_with("Weakest pulse 1")
   expect offers(tab) == ["Another trial"] and tally(tab) == "120 / 0 / 8 / 0"
+}
+
+test "a screen reader finds the counts in a table, with a column for each of your pulses" {
+  tab = after_trial([hit(1, 5000)])
+  expect tab.count(role(:table, "Your notes")) == 1
+  expect tab.texts(role(:columnheader)) == ["Pulse", "All", "1", "3", "5", "7"]
+  expect counts(tab) == "1 / 0 / 0 / 15" and counts(tab, heading: "1") == "1 / 0 / 0 / 3"
+  for heading in ["3", "5", "7"] { expect counts(tab, heading) == "0 / 0 / 0 / 4" }
+  expect facts(tab).ends_with("Weakest pulse 3") and tally(tab) == "120 / 0 / 7 / 0"
 }
 
 test "one stroke that's early or late is still a pass" {

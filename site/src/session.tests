@@ -1,7 +1,7 @@
 // How the page takes what you play. Times are in milliseconds from your first stroke.
 import test_tabs { BrowserTab, css, open_tab, wait }
 import ./listening { Ear, heard }
-import ./looking { lit, tally }
+import ./looking { coach_says, lit, open_page, tally }
 import ./touches { Touch, hit, play, stop }
 
 with test_tabs, Speaker = Ear {}
@@ -70,6 +70,15 @@ test "a correction may come after your next stroke was due, but a dropped note c
   tab = open_rain()
   play(tab, other_strokes[..2] + stops + [hit(3, 2000), hit(2, time)], end: time)
   expect tally(tab) == expected and lit(tab) == ["1"]
+}
+
+test "with help, a correction stops the slip, and a note that your partner had is no gap" {
+  tab = open_page()
+  tab.click("Stop my keys for me")
+  play(tab, [hit(1, 0), hit(2, 1000), hit(5, 2000), hit(3, 2300)], end: 2300)
+  expect tally(tab) == "120 / 0 / 0 / 0" and lit(tab) == ["3"]
+  expect tab.texts(css(".ringing .numeral")) == ["3"]
+  expect coach_says(tab) == "Strike the lit key. The one before it is stopped for you."
 }
 
 test "a slip has one correction at most" {

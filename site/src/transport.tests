@@ -1,7 +1,7 @@
 import test_tabs { BrowserTab, css, open_tab, wait }
 import ./library { Preset }
 import ./listening { Ear, heard, heard_figure }
-import ./looking { tally }
+import ./looking { lit, tally }
 import ./speaker { Speaker }
 import ./touches { play_stones }
 
@@ -89,6 +89,20 @@ test "listening goes on through a change of figure, until one can't be split" {
   expect heard() == ["hush", "hush", "gong", "you 2"]
   tab.click("The knot")
   expect tab.is_disabled("Listen")
+}
+
+test "a flagged figure ends Listen for good, and its speed is kept until a reload" {
+  tab = open_tab("/")
+  tab.click("Listen")
+  tab.type("Listening speed", "3")
+  for title in ["The knot", "Braid"] { tab.click(title) }
+  wait(2s)
+  expect tally(tab) == "– / 0 / 0 / 0" and lit(tab) == ["2"]
+  tab.click("Listen")
+  expect tally(tab) == "240" and tab.value("Listening speed") == "3"
+  tab.reload()
+  tab.click("Listen")
+  expect tally(tab) == "400" and tab.value("Listening speed") == "5"
 }
 
 test "listening keeps its speed through a change of part" {

@@ -96,6 +96,13 @@ test "of two keys at once, the help stops the wrong one" {
   expect ringing_keys(trial.trail) == [2]
 }
 
+test "the help stops a key once, even if it was struck both in the rounds and after them" {
+  var trial = stones(is_helped: true)
+  for time in [20_000, 20_750] { _ = strike_at(edit trial, 3, time) }
+  expect strike_at(edit trial, 1, 20_800) == ["20800 you 1", "20800 you stop 3"]
+  expect ringing_keys(trial.trail) == [1]
+}
+
 test "two keys are one stroke for damping only if they're less than 45 ms apart" {
   (time, left_ringing) = each((6044, 0), (6045, 1))
   var trial = stones()
