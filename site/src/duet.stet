@@ -1,7 +1,7 @@
 // You and your partner at the keys. Each method says what happens next, and returns its sounds.
 import ./cues { Cue, Player, Time, lead }
 import ./figure { Figure }
-import ./follower { Beat, Follower, Pace }
+import ./follower { Beat, Follower, Heard, Pace }
 import ./loops { is_allowed, is_round_of }
 import ./parts { Part, Span, Split, Strokes, is_split_of }
 import ./score {
@@ -231,9 +231,9 @@ spec fn has_answered(before: Duet, after: Duet, key: Key, now: Time, cues: [Cue]
   yours = [Sounding { gesture: :strike(:you, key), time: now }]
   was = before.follower else return after.follower is none and soundings(cues) == yours
   var follower = was
-  landed = follower.hear(key, now)
+  heard = follower.hear(key, now)
   if not identical(after.follower, some(follower)) { return false }
-  pulse = landed else return soundings(cues) == yours
+  pulse = heard.pulse_taken() else return soundings(cues) == yours
   soundings(cues)
     == gongs(was.split.figure.pulses.size, was.beat?.pulse else pulse - 1, pulse, now)
       + yours
@@ -261,24 +261,20 @@ spec fn gap_filled(duet: Duet, key: Key, now: Time) -> Gap? {
 fn Duet.answer(edit self, key: Key, now: Time) -> List<Cue> {
   claim has_answered(old self, self, key, now, result) and has_forgiven(old self, self, key, now)
 
-  before = copy @follower?.beat
-  mends_slip = @follower?.missed == key
-  is_second_key = @follower?.is_second_key(now) else false
-  if @hear(key, now) is some(landed) {
-    return @hurry(before?.pulse else landed - 1, landed, now)
-      + @land(key, Beat { pulse: landed, time: now }, is_second_key)
+  reached = copy (@follower?.reached() else -1)
+  stroke = Stroke { player: :you, key, pulse: reached, time: now }
+  match @hear(key, now) {
+    :on_pulse(pulse, is_second_key) =>
+      @hurry(reached, pulse, now) + @land(key, Beat { pulse, time: now }, is_second_key)
+    :false_start => @sound(Stroke { ..stroke, is_stray: true })
+    :second_key => @sound(Stroke { ..stroke, is_stray: true, is_second_key: true })
+    :correction => @sound(Stroke { ..stroke, mends_slip: true })
+    :right_after_wrong(pulse) => {
+      // At a fast pace, your partner may have gone on from that pulse already.
+      @trail.fill(Gap { pulse, key })
+      @sound(Stroke { ..stroke, pulse, mends_slip: true, is_second_key: true })
+    }
   }
-
-  // Until you begin, the river waits at your first stroke.
-  var pulse = before?.pulse else (@follower?.next_stroke() else 0) - 1
-  if mends_slip and is_second_key and @follower?.your_beat is some(slip) {
-    // At a fast pace, your partner may have cued the next pulse already.
-    pulse = slip.pulse
-    @trail.fill(Gap { pulse, key })
-  }
-
-  is_stray = not mends_slip
-  @sound(Stroke { player: :you, key, pulse, time: now, is_stray, mends_slip, is_second_key })
 }
 
 // Whatever you've hurried past between these two pulses is lost, except for the gong.
@@ -326,8 +322,8 @@ fn Duet.step(edit self, now: Time) -> Beat? {
   if edit @follower is some(follower) { follower.step(now, lead) } else { none }
 }
 
-fn Duet.hear(edit self, key: Key, now: Time) -> Int? {
-  if edit @follower is some(follower) { follower.hear(key, now) } else { none }
+fn Duet.hear(edit self, key: Key, now: Time) -> Heard {
+  if edit @follower is some(follower) { follower.hear(key, now) } else { :false_start }
 }
 
 // Your stroke on its pulse, along with your partner's.

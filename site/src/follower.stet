@@ -24,6 +24,25 @@ pub const longest_lag = 100
 
 pub data Beat { pulse: Int, time: Time }
 
+// What a key of yours is taken for.
+pub type Heard =
+  // It falls on this pulse, whether it's the right key or not. It may still come at once with a key
+  // that took none.
+  | on_pulse(pulse: Int, is_second_key: Bool)
+  // You haven't begun, and this key doesn't begin.
+  | false_start
+  // It came at once with your key before it, and puts nothing right.
+  | second_key
+  // It's the key that a wrong one stood in for.
+  | correction
+  // It's that key too, but so soon after the wrong one that it plays the note on this pulse.
+  | right_after_wrong(pulse: Int)
+
+// The pulse that the key takes. Only such a key moves the music on.
+pub spec fn Heard.pulse_taken(self) -> Int? {
+  if self is :on_pulse(pulse, _) { pulse } else { none }
+}
+
 pub type Follower {
   pub readonly split: Split,
   // The part that's yours. You have none while you're just listening.
@@ -78,6 +97,9 @@ pub fn Follower.your_key(self, pulse: Int) -> Key? {
 
 // The pulse of the stroke that you're to play next. It's none if your part is all rests.
 pub fn Follower.next_stroke(self) -> Int? { @stroke_after(@beat?.pulse else -1) }
+
+// The pulse that the music has reached. Until you begin, that's the one before your first stroke.
+pub fn Follower.reached(self) -> Int { @beat?.pulse else (@next_stroke() else 0) - 1 }
 
 // The part strikes on `pulse`, and on none between `after` and that.
 spec fn is_next_stroke(split: Split, part: Part?, after: Int, pulse: Int) -> Bool {
@@ -149,55 +171,65 @@ pub fn Follower.step(edit self, now: Time, lead: Int) -> Beat? {
   @beat
 }
 
-// Returns the pulse that your stroke falls on. Once you've begun, a wrong key takes its pulse just
-// as the right one would, so a slip doesn't stop the music. Its correction takes none.
-pub fn Follower.hear(edit self, key: Key, now: Time) -> Int? {
+// Says what your key is taken for. Once you've begun, a wrong key takes its pulse just as the right
+// one would, so a slip doesn't stop the music. Its correction takes none.
+pub fn Follower.hear(edit self, key: Key, now: Time) -> Heard {
+  spec taken = result.pulse_taken()
   spec reached = old @beat?.pulse else -1
   spec is_at_once = old @struck_at is some(time) and now - time < 45
   claim @split == old @split and @part == old @part
-  claim if result is some(pulse) {
+  claim if taken is some(pulse) {
     @beat == Beat { pulse, time: now } and @your_beat == @beat
   } else {
     identical(self, Follower { ..old self, missed: @missed, struck_at: @struck_at })
   }
 
   // A slip can be put right just once, and only until you take another pulse.
-  claim @missed == match result {
+  claim @missed == match taken {
     some(pulse) => if @your_key(pulse) == key { none } else { @your_key(pulse) }
     none => if old @missed == key { none } else { old @missed }
   }
 
   // A stroke of several keys is timed from the one that took its pulse, or else from its first.
-  claim @struck_at == if result is none and is_at_once { old @struck_at } else { some(now) }
+  claim @struck_at == if taken is none and is_at_once { old @struck_at } else { some(now) }
 
   // A stroke never takes the music back, or falls on one of your rests.
-  claim if result is some(pulse) {
+  claim if taken is some(pulse) {
     pulse > reached and @part is some(part) and @split.at(pulse).key_of(part) is not none
   }
 
   // Only the right key begins, and two keys at once are one stroke. Otherwise it falls on your next
   // stroke, unless you've dropped that one and carried on in time, or it's part of a correction.
   claim match (old @stroke_after(reached), old @your_beat) {
-    (none, _) => result is none
-    (some(next), none) => result == if @your_key(next) == key { some(next) } else { none }
-    (some(_), some(previous)) if now - previous.time < 45 => result is none
+    (none, _) => taken is none
+    (some(next), none) => taken == if @your_key(next) == key { some(next) } else { none }
+    (some(_), some(previous)) if now - previous.time < 45 => taken is none
     (some(next), some(previous)) => old @stroke_after(next) is some(after) and {
       due = previous.time + (after - previous.pulse) * old @pace
       carries_on = @your_key(after) == key and 2 * (now - due).abs() <= old @pace
       is_early = 2 * (now - previous.time) < (next - previous.pulse) * old @pace
       corrects = (old @missed == key or is_at_once) and (@your_key(next) != key or is_early)
       if carries_on and @your_key(next) != key {
-        result == after
+        taken == after
       } else if corrects {
-        result is none
+        taken is none
       } else {
-        result == next
+        taken == next
       }
     }
   }
 
+  // Only the key that you missed puts a slip right, and only keys at once are one stroke.
+  claim match result {
+    :on_pulse(_, is_second_key) => is_second_key == is_at_once
+    :false_start => old @missed != key and not is_at_once
+    :second_key => old @missed != key and is_at_once
+    :correction => old @missed == key and not is_at_once
+    :right_after_wrong(pulse) => old @missed == key and is_at_once and @your_beat?.pulse == pulse
+  }
+
   // Your first two strokes set the pace, later ones pull it toward yours, and a break leaves it.
-  claim if result is some(pulse) and old @your_beat is some(previous) {
+  claim if taken is some(pulse) and old @your_beat is some(previous) {
     pulses = pulse - previous.pulse
     measured = (now - previous.time) / pulses
     yours = min(max(measured, 60), 1500)
@@ -213,15 +245,20 @@ pub fn Follower.hear(edit self, key: Key, now: Time) -> Int? {
   }
 
   // Your partner never ignores a pace that it could keep, however long your rests are.
-  claim if result is some(pulse) and old @your_beat is some(previous) {
+  claim if taken is some(pulse) and old @your_beat is some(previous) {
     yours = (now - previous.time) / (pulse - previous.pulse)
     if 60 <= yours <= 1500 { @is_pace_set and is_toward(old @pace, yours, @pace) }
   }
 
+  is_second_key = @is_second_key(now)
   pulse = @pulse_for(key, now) else {
-    if @missed == key { @missed = none }
-    if not @is_second_key(now) { @struck_at = now }
-    return none
+    if not is_second_key { @struck_at = now }
+    if @missed == key and @your_beat is some(slip) {
+      @missed = none
+      return if is_second_key { :right_after_wrong(slip.pulse) } else { :correction }
+    }
+
+    return if is_second_key { :second_key } else { :false_start }
   }
 
   right = @your_key(pulse)
@@ -231,11 +268,11 @@ pub fn Follower.hear(edit self, key: Key, now: Time) -> Int? {
   @your_beat = stroke
   @missed = if right == key { none } else { right }
   @struck_at = now
-  pulse
+  :on_pulse(pulse, is_second_key)
 }
 
 // Whether a key that's struck now is one with your latest stroke.
-pub fn Follower.is_second_key(self, now: Time) -> Bool {
+fn Follower.is_second_key(self, now: Time) -> Bool {
   @struck_at is some(time) and now - time < fumble_time
 }
 

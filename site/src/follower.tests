@@ -12,9 +12,9 @@ fn play_next(edit follower: Follower, now: Time) {
 
 test "nothing starts until you strike your first key" {
   var follower = stones(:high)
-  expect follower.step(9000, 0) is none and follower.hear(1, 9000) is none
+  expect follower.step(9000, 0) is none and follower.hear(1, 9000) == :false_start
   expect follower.place(9000) == 1.0
-  expect follower.hear(4, 9500) == 1
+  expect follower.hear(4, 9500) == :on_pulse(1, false)
 }
 
 test "your partner counts the pulse between your strokes, and then waits" {
@@ -58,19 +58,27 @@ test "your partner settles on any steady pace, from any other" (first: Pace, sec
 test "a wrong key takes its pulse" {
   var follower = stones()
   play_next(edit follower, 0)
-  expect follower.hear(each(3, 5), 1000) == 2
+  expect follower.hear(each(3, 5), 1000) == :on_pulse(2, false)
 }
 
 test "two keys at once are one stroke" {
   var follower = stones()
   play_next(edit follower, 0)
-  expect follower.hear(2, 20) is none and follower.next_stroke() == 2
+  expect follower.hear(2, 20) == :second_key and follower.next_stroke() == 2
+}
+
+test "the key that you missed is a correction, or plays its note if it comes at once" {
+  (time, heard) = each((1044, Heard.right_after_wrong(2)), (1045, Heard.correction))
+  var follower = stones()
+  play_next(edit follower, 0)
+  _ = follower.hear(5, 1000)
+  expect follower.hear(2, time) == heard and follower.next_stroke() == 4
 }
 
 test "your partner finds you after a dropped note" {
   var follower = stones()
   play_next(edit follower, 0)
-  expect follower.hear(3, 2100) == 4
+  expect follower.hear(3, 2100) == :on_pulse(4, false)
 }
 
 test "after the page is held up, your partner goes on from now" {
