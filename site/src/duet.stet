@@ -303,19 +303,21 @@ fn Duet.hurry(edit self, from: Int, to: Int, now: Time) -> List<Cue> {
   cues + @gong_at(to, now)
 }
 
-// Stops each of your keys but the one that may ring on, as your other hand would.
+// The help, for the stroke that you've just made.
 pub fn Duet.damp_for_you(edit self, now: Time) -> List<Cue> {
   claim only_trail_differs(old self, self) and soundings(result) == []
 
   latest = @trail.your_stroke else return []
-  @stop_others(:you, latest.key, @place(now), now)
+  @trail.damp_all_but(:you, latest.key, @place(now), now)
 }
 
 pub fn Duet.damp(edit self, key: Key, now: Time) -> List<Cue> {
   claim result.last() == Cue { gesture: :damp(:you, key), time: now }
   claim has_counted(old self, self, now, result[..result.size - 1]) and is_caught_up(self, now)
 
-  @advance(now) + @stop(:you, key, @place(now), now)
+  counted = @advance(now)
+  @trail.damp(:you, key, @place(now))
+  counted + [Cue { gesture: :damp(:you, key), time: now }]
 }
 
 fn Duet.step(edit self, now: Time) -> Beat? {
@@ -390,28 +392,12 @@ fn Duet.play_for(edit self, player: Player, beat: Beat) -> List<Cue> {
 
   key = @key_at(beat.pulse, @part_of(player)) else return []
   stroke = Stroke { player, key, pulse: beat.pulse, time: beat.time }
-  @stop_others(player, key, F64(beat.pulse), beat.time) + @sound(stroke)
-}
-
-fn Duet.stop_others(edit self, player: Player, key: Key, place: Place, time: Time) -> List<Cue> {
-  claim only_trail_differs(old self, self) and soundings(result) == []
-
-  var cues = List<Cue>()
-  for note in @trail.ringing(player) {
-    if note.stroke.key != key { cues += @stop(player, note.stroke.key, place, time) }
-  }
-
-  cues
+  @trail.damp_all_but(player, key, F64(beat.pulse), beat.time) + @sound(stroke)
 }
 
 fn Duet.sound(edit self, stroke: Stroke) -> List<Cue> {
   @trail.strike(stroke)
   [Cue { gesture: :strike(stroke.player, stroke.key), time: stroke.time }]
-}
-
-fn Duet.stop(edit self, player: Player, key: Key, place: Place, time: Time) -> List<Cue> {
-  @trail.damp(player, key, place)
-  [Cue { gesture: :damp(player, key), time }]
 }
 
 fn Duet.gong_at(self, pulse: Int, time: Time) -> List<Cue> {

@@ -1,5 +1,6 @@
 // What has been played: each note, how long it rang, and the gaps where a note was missed.
-import ./cues { Player, Time }
+import ./cues { Cue, Player, Time }
+import ./score { soundings }
 import ./tuning { Key }
 
 // A key that nobody stops has died away after this many milliseconds.
@@ -127,6 +128,30 @@ pub fn Trail.damp(edit self, player: Player, key: Key, place: Place) {
       note.stopped_at = place
     }
   }
+}
+
+// Stops each of this player's keys but the one that may ring on, as their other hand would. That's
+// how your partner damps, and it's all that the help does for you.
+pub fn Trail.damp_all_but(
+  edit self,
+  player: Player,
+  rings_on: Key,
+  place: Place,
+  time: Time,
+) -> List<Cue> {
+  claim soundings(result) == [] and @tally == old @tally and @gaps == old @gaps
+  claim every cue in result { cue.gesture is :damp(damper, _) and damper == player }
+
+  var cues = List<Cue>()
+  for note in @ringing(player) {
+    // At a trial's end, two notes can ring on one key, and they need just one stop.
+    cue = Cue { gesture: :damp(player, note.stroke.key), time }
+    if note.stroke.key == rings_on or cues.has(cue) { continue }
+    @damp(player, note.stroke.key, place)
+    cues.push(cue)
+  }
+
+  cues
 }
 
 pub fn Trail.miss(edit self, gap: Gap) {

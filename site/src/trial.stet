@@ -5,7 +5,7 @@ import ./pacer { Pacer }
 import ./parts { Part, Split }
 import ./score { key_for }
 import ./trail { Gap, Stroke, Tally, Trail, Verdict }
-import ./tuning { Key, keys }
+import ./tuning { Key }
 
 pub type Trial {
   pub readonly pacer: Pacer,
@@ -154,10 +154,8 @@ pub fn Trial.strike(edit self, key: Key, now: Time) -> List<Cue> {
   }
 
   var cues: List<Cue> = [Cue { gesture: :strike(:you, key), time: now }]
-  if not @is_helped { return cues }
-  for other in keys {
-    is_ringing = @trail.ringing(:you).any(note => note.stroke.key == other)
-    if is_ringing and other != rings_on { cues.push(@stop(other, now)) }
+  if @is_helped {
+    cues += @trail.damp_all_but(:you, rings_on, @pacer.place(now), now)
   }
 
   cues
@@ -192,12 +190,8 @@ pub fn Trial.damp(edit self, key: Key, now: Time) -> List<Cue> {
   claim has_missed(old self, self, now) and @wrong_keys == old @wrong_keys
 
   @catch_up(now)
-  [@stop(key, now)]
-}
-
-fn Trial.stop(edit self, key: Key, now: Time) -> Cue {
   @trail.damp(:you, key, @pacer.place(now))
-  Cue { gesture: :damp(:you, key), time: now }
+  [Cue { gesture: :damp(:you, key), time: now }]
 }
 
 fn Trial.show_partner(edit self, cue: Cue) {
