@@ -95,8 +95,6 @@ pub fn Duet.has_parts(self) -> Bool { @follower is not none and not @figure.is_s
 
 // Has the page play your part as well as your partner's.
 pub fn Duet.listen(edit self, pace: Pace, now: Time) {
-  claim @figure == old @figure and @part == old @part
-
   // Listening begins at the top of the figure, whichever part is yours.
   claim if old @follower is not none and @figure.pulses.any(chord => chord.size > 0) {
     @follower is some(follower)
@@ -113,7 +111,6 @@ pub fn Duet.is_listening(self) -> Bool { @follower is some(follower) and followe
 
 pub fn Duet.set_pace(edit self, pace: Pace) {
   // A new speed doesn't lose the place, or change who plays.
-  claim @figure == old @figure and @part == old @part
   claim if old @follower is some(was) {
     @follower is some(follower)
       and follower.pace == pace
