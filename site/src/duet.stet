@@ -79,10 +79,13 @@ spec fn is_at_top(duet: Duet) -> Bool {
     and if duet.follower is some(follower) { follower.part == duet.part and follower.beat is none }
 }
 
-pub fn Duet.looped(self) -> Span? { (try @follower).split.looped }
+// What you go round, which is the loop if there's one. A flagged figure has none.
+pub fn Duet.round(self) -> read Split? { (try @follower).split }
 
-// What you go round, which is the loop if there's one.
-pub fn Duet.round(self) -> read Figure {
+pub fn Duet.looped(self) -> Span? { (try @round()).looped }
+
+// The notes that you go round. For a flagged figure, that's all of it.
+pub fn Duet.round_figure(self) -> read Figure {
   if @follower is some(follower) { follower.split.figure } else { @figure }
 }
 
@@ -135,7 +138,7 @@ pub fn Duet.pace(self) -> Pace? {
 // How fast you played the latest round, in pulses a minute. It's none unless your clean run has
 // gone right round the figure, to the stroke that the round began with.
 pub fn Duet.clean_round_speed(self) -> Int? {
-  split = (try @follower).split
+  split = try @round()
   in_a_round = split.pulses.count(strokes => strokes.key_of(@part) is not none)
   if @is_listening() or @trail.tally.run <= in_a_round { return none }
 
@@ -278,7 +281,7 @@ fn Duet.answer(edit self, key: Key, now: Time) -> List<Cue> {
 fn Duet.hurry(edit self, from: Int, to: Int, now: Time) -> List<Cue> {
   proved require from < to
   claim only_trail_differs(old self, self)
-  claim soundings(result) == gongs(@round().pulses.size, from, to, now)
+  claim soundings(result) == gongs(@round_figure().pulses.size, from, to, now)
 
   // Each of those notes is marked as a gap, and nothing else is.
   claim every pulse in from + 1..to {
@@ -291,7 +294,7 @@ fn Duet.hurry(edit self, from: Int, to: Int, now: Time) -> List<Cue> {
 
   var cues = List<Cue>()
   for skipped in from + 1..to {
-    invariant soundings(cues) == gongs(@round().pulses.size, from, skipped - 1, now)
+    invariant soundings(cues) == gongs(@round_figure().pulses.size, from, skipped - 1, now)
 
     for lost in @chord_at(skipped) { @trail.miss(Gap { pulse: skipped, key: lost }) }
     cues += @gong_at(skipped, now)
@@ -398,13 +401,11 @@ fn Duet.sound(edit self, stroke: Stroke) -> List<Cue> {
 }
 
 fn Duet.gong_at(self, pulse: Int, time: Time) -> List<Cue> {
-  if pulse % @round().size() == 0 { [Cue { gesture: :gong, time }] } else { [] }
+  if pulse % @round_figure().size() == 0 { [Cue { gesture: :gong, time }] } else { [] }
 }
 
 fn Duet.chord_at(self, pulse: Int) -> List<Key> {
-  @round().pulses[pulse.floor_mod(@round().size())]
+  @round_figure().pulses[pulse.floor_mod(@round_figure().size())]
 }
 
-fn Duet.key_at(self, pulse: Int, part: Part) -> Key? {
-  (try @follower).split.at(pulse).key_of(part)
-}
+fn Duet.key_at(self, pulse: Int, part: Part) -> Key? { (try @round()).at(pulse).key_of(part) }

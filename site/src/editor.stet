@@ -22,7 +22,7 @@ live nearest = session.place.round().to_int() else 0
 live is_playing =
   session.trial.map(trial => 0 <= @nearest < trial.pacer.end()) else session.duet.has_begun()
 
-live playing = if @is_playing { session.duet.follower?.split.in_whole(@nearest) } else { none }
+live playing = if @is_playing { session.duet.round()?.in_whole(@nearest) } else { none }
 
 // Tab stops at just one cell, and the arrow keys go on from there.
 var cursor: (Int, Key) = (0, 1)

@@ -60,7 +60,7 @@ fn looping(notation: Str, part: Part, first: Int, last: Int) -> Duet {
 }
 
 fn trial_of_loop(duet: Duet) -> Trial {
-  Trial(duet.follower?.split else panic("it's flagged"), duet.part, 500, false, 0)
+  Trial(duet.round() else panic("it's flagged"), duet.part, 500, false, 0)
 }
 
 test "Listen, a duet and a trial each sound just the loop's own strokes, and its gong" (

@@ -56,8 +56,8 @@ pub view River() {
     }
     <g class="flowing" transform="translate(0 {(line_y - place_y(session.place)).to_fixed(1)})">
       <PulseLines/>
-      if session.duet.follower is some(follower) {
-        for player in Player.all { <Current split={follower.split} player={player}/> }
+      if session.duet.round() is some(round) {
+        for player in Player.all { <Current split={round} player={player}/> }
       }
     </g>
     <rect class="past" y={line_y} width={width} height={height - line_y}/>
@@ -65,7 +65,7 @@ pub view River() {
     <g transform="translate(0 {(line_y - place_y(session.place)).to_fixed(1)})">
       if session.flaw is some(flaw) { <Unsplit flaw={flaw}/> }
       <Played/>
-      if session.duet.follower is some(follower) { <ToCome split={follower.split}/> }
+      if session.duet.round() is some(round) { <ToCome split={round}/> }
     </g>
   </svg>
 }
@@ -73,7 +73,8 @@ pub view River() {
 view PulseLines() {
   for pulse in @first_pulse..@end_pulse {
     y = pulse_y(pulse)
-    is_gong = pulse % session.duet.round().size() == 0 and (flows_on(pulse) or flows_on(pulse - 1))
+    is_gong =
+      pulse % session.duet.round_figure().size() == 0 and (flows_on(pulse) or flows_on(pulse - 1))
     <line class="pulse" class.gong={is_gong} y1={y} x2={width} y2={y}/>
     if session.trial is not none and click_pulses.find(pulse) is some(at) {
       <line class="click" y1={y} x2={width} y2={y}/>

@@ -39,7 +39,7 @@ pub live trail = @trial?.trail else @duet.trail
 pub live next_key = if @trial is some(trial) { trial.next_key() } else { @duet.next_key() }
 pub live is_still = @trial?.is_still() else @duet.is_still(@now)
 pub live was_just_held_up = @held_up_at is some(time) and @now < time + time_to_read
-pub live can_start_trial = @duet.follower?.split.has_strokes(@duet.part) else false
+pub live can_start_trial = @duet.round()?.has_strokes(@duet.part) else false
 
 pub fn strike(key: Key) {
   advance_trial()
@@ -62,8 +62,8 @@ fn strike_in_duet(key: Key) {
 
 fn keep_record() {
   speed = @duet.clean_round_speed() else return
-  split = @duet.follower?.split else return
-  if preset_played(split) is some(preset) { saved.offer_record(preset, speed) }
+  round = @duet.round() else return
+  if preset_played(round) is some(preset) { saved.offer_record(preset, speed) }
 }
 
 pub fn damp(key: Key) {
@@ -75,10 +75,10 @@ pub fn damp(key: Key) {
 
 // For a part that can have one.
 pub fn start_trial(pace: Pace) {
-  split = @duet.follower?.split else panic("a flagged figure has no trial")
+  round = @duet.round() else panic("a flagged figure has no trial")
   saved.set_trial_pace(pace)
   begin(@duet.afresh(), false)
-  @trial = Trial(split, @duet.part, pace, saved.is_helped, @now)
+  @trial = Trial(round, @duet.part, pace, saved.is_helped, @now)
 }
 
 // Reads the clock, and brings any trial up to it. One that was held up is gone afterward.
