@@ -33,7 +33,7 @@ pub view Coach() {
       </p>
     } else if session.trial is some(trial) {
       <InTrial pacer={trial.pacer}/>
-    } else if not session.duet.has_begun() and session.duet.next_key() is some(key) {
+    } else if not session.has_begun and session.next_key is some(key) {
       <p>
         "Strike "
         <KeyName hand={:strikes} number={key}/>
@@ -51,9 +51,7 @@ pub view Coach() {
     }
   </div>
   <p class="sr-only" aria-live="polite">
-    if (session.duet.has_begun() or session.trial is not none) and session.next_key is some(key) {
-      "Next is key {key}."
-    }
+    if session.has_begun and session.next_key is some(key) { "Next is key {key}." }
   </p>
 }
 

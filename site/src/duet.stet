@@ -147,11 +147,19 @@ pub fn Duet.clean_round_speed(self) -> Int? {
   (60_000 * split.size() + elapsed / 2) / elapsed
 }
 
+// The first pulse that's still to come.
+pub fn Duet.next_pulse(self) -> Int { @reached() + 1 }
+
+fn Duet.reached(self) -> Int { @follower?.reached() else -1 }
+
+// The pulse of the stroke that you're to play next.
+pub fn Duet.next_stroke(self) -> Int? { @follower?.next_stroke() }
+
 // The key that you're to strike next.
-pub fn Duet.next_key(self) -> Key? {
-  follower = try @follower
-  follower.your_key(try follower.next_stroke())
-}
+pub fn Duet.next_key(self) -> Key? { @key_to_play(try @next_stroke()) }
+
+// Your part's key on this pulse, even while you listen.
+pub fn Duet.key_to_play(self, pulse: Int) -> Key? { @key_at(pulse, @part) }
 
 // Whether nothing more will happen until you play.
 pub fn Duet.is_still(self, now: Time) -> Bool {
@@ -261,7 +269,7 @@ spec fn gap_filled(duet: Duet, key: Key, now: Time) -> Gap? {
 fn Duet.answer(edit self, key: Key, now: Time) -> List<Cue> {
   claim has_answered(old self, self, key, now, result) and has_forgiven(old self, self, key, now)
 
-  reached = copy (@follower?.reached() else -1)
+  reached = @reached()
   stroke = Stroke { player: :you, key, pulse: reached, time: now }
   match @hear(key, now) {
     :on_pulse(pulse, is_second_key) =>
@@ -347,7 +355,7 @@ fn Duet.land(edit self, key: Key, beat: Beat, is_second_key: Bool) -> List<Cue> 
     }
   }
 
-  is_stray = @key_at(beat.pulse, @part) != key
+  is_stray = @key_to_play(beat.pulse) != key
   chord = @chord_at(beat.pulse)
   for at, due in chord {
     invariant every done in chord[..at] {

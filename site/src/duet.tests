@@ -196,7 +196,7 @@ test "however you play, each note of the figure that has gone by was struck or i
 ) {
   set_time_limit(2m)
   var duet = Duet(preset?.figure() else figure_with(length, notes), part), now = 0
-  first = duet.follower?.next_stroke() else return
+  first = duet.next_stroke() else return
   for (key, wait) in strokes[..min(strokes.size, 20)] {
     now += 8 * Int(wait)
     _ = duet.strike(key, now)

@@ -18,10 +18,7 @@ live size = session.duet.figure.size()
 live flawed = session.flaw?.pulses(session.duet.figure) else []
 
 live nearest = session.place.round().to_int() else 0
-
-live is_playing =
-  session.trial.map(trial => 0 <= @nearest < trial.pacer.end()) else session.duet.has_begun()
-
+live is_playing = session.has_begun and session.has_pulse(@nearest)
 live playing = if @is_playing { session.duet.round()?.in_whole(@nearest) } else { none }
 
 // Tab stops at just one cell, and the arrow keys go on from there.

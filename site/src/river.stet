@@ -4,7 +4,6 @@ import ./cues { Player }
 import ./currents { beads, lane_width, lane_x, part_x, place_y, pulse_height, pulse_y }
 import ./flaws { Flaw }
 import ./hands { letter_of }
-import ./pacer { click_pulses }
 import ./parts { Split }
 import ./session
 import ./trail { Note }
@@ -23,25 +22,6 @@ const sways = [-9.0, -4.5, 0.0, 4.5, 9.0]
 live current_pulse = session.place.floor().to_int() else 0
 live first_pulse = @current_pulse - pulses_behind
 live end_pulse = @current_pulse + pulses_ahead
-
-// A duet goes round for ever, but a trial's currents have a beginning and an end.
-fn flows_on(pulse: Int) -> Bool {
-  trial = session.trial else return true
-  0 <= pulse < trial.pacer.end()
-}
-
-// The first pulse that's still to come. In a trial, that's only for your partner.
-live next_pulse = if session.trial is some(trial) {
-  trial.pacer.next_pulse
-} else {
-  session.duet.follower?.beat.map(beat => beat.pulse + 1) else @next_stroke else 0
-}
-
-live next_stroke = if session.trial is some(trial) {
-  trial.next_stroke()
-} else {
-  session.duet.follower?.next_stroke()
-}
 
 pub view River() {
   <svg
@@ -73,10 +53,10 @@ pub view River() {
 view PulseLines() {
   for pulse in @first_pulse..@end_pulse {
     y = pulse_y(pulse)
-    is_gong =
-      pulse % session.duet.round_figure().size() == 0 and (flows_on(pulse) or flows_on(pulse - 1))
+    is_gong = pulse % session.duet.round_figure().size() == 0
+      and (session.has_pulse(pulse) or session.has_pulse(pulse - 1))
     <line class="pulse" class.gong={is_gong} y1={y} x2={width} y2={y}/>
-    if session.trial is not none and click_pulses.find(pulse) is some(at) {
+    if session.clicks.find(pulse) is some(at) {
       <line class="click" y1={y} x2={width} y2={y}/>
       <text class="click-label" x={width / 2.0} y={y - 13.0}>"click {at + 1}"</text>
     }
@@ -91,7 +71,7 @@ view Current(split: Split, player: Player) {
   live margin = split.size()
   live part = session.duet.part_of(player)
   live strokes = beads(split, @part, @first_pulse - @margin, @end_pulse + @margin)
-    .filter(bead => flows_on(bead.pulse))
+    .filter(bead => session.has_pulse(bead.pulse))
 
   <g class="current {player.name}">
     <path class="glow" d={currents.strand(@strokes, @part, 0.0)}/>
@@ -106,26 +86,22 @@ view ToCome(split: Split) {
   live yours = session.duet.part
 
   // In a trial, your note can still be played just after its pulse.
-  live from = min(@next_pulse, @next_stroke else @next_pulse)
+  live from = min(session.next_pulse, session.next_stroke else session.next_pulse)
 
   for pulse in @from..@end_pulse {
-    if not flows_on(pulse) { continue }
+    if not session.has_pulse(pulse) { continue }
     strokes = split.at(pulse)
     y = pulse_y(pulse)
-    your_key = if session.trial is some(trial) {
-      trial.key_to_play(pulse)
-    } else {
-      strokes.key_of(@yours)
-    }
+    your_key = session.key_to_play(pulse)
     if strokes.is_shared() and your_key is some(key) {
       <rect class="shared" x={lane_x(key) - 30.0} y={y - 18.0} width="60" height="36" rx="18"/>
     }
-    if pulse >= @next_pulse and strokes.key_of(@yours.other()) is some(key) {
+    if pulse >= session.next_pulse and strokes.key_of(@yours.other()) is some(key) {
       <circle class="bead partner" cx={part_x(@yours.other(), key)} cy={y} r="7.5"/>
     }
     if your_key is some(key) {
       x = part_x(@yours, key)
-      if @next_stroke == pulse { <circle class="halo" cx={x} cy={y} r="20"/> }
+      if session.next_stroke == pulse { <circle class="halo" cx={x} cy={y} r="20"/> }
       <circle class="bead you" cx={x} cy={y} r="13"/>
       <text class="letter" x={x} y={y}>{letter_of(:strikes, key)}</text>
     }

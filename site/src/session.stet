@@ -6,6 +6,7 @@ import ./figure { Figure }
 import ./flaws { flaw_of }
 import ./follower { Pace }
 import ./library { Preset, preset_played }
+import ./pacer { click_pulses }
 import ./parts { Part, Span }
 import ./saved
 import ./speaker { Speaker }
@@ -34,12 +35,31 @@ var lag = 0.0
 
 pub live looped = @duet.looped()
 pub live flaw = if @duet.follower is none { some(flaw_of(@duet.figure)) } else { none }
-pub live place = @trial?.pacer.place(@now) else (@duet.place(@now) - @lag)
-pub live trail = @trial?.trail else @duet.trail
-pub live next_key = if @trial is some(trial) { trial.next_key() } else { @duet.next_key() }
-pub live is_still = @trial?.is_still() else @duet.is_still(@now)
 pub live was_just_held_up = @held_up_at is some(time) and @now < time + time_to_read
 pub live can_start_trial = @duet.round()?.has_strokes(@duet.part) else false
+
+// What the views show comes from the trial while there's one, and otherwise from the duet.
+pub live has_begun = @trial is not none or @duet.has_begun()
+pub live pace = if @trial is some(trial) { some(trial.pacer.pace) } else { @duet.pace() }
+pub live place = @trial?.pacer.place(@now) else (@duet.place(@now) - @lag)
+pub live trail = @trial?.trail else @duet.trail
+pub live is_still = @trial?.is_still() else @duet.is_still(@now)
+pub live clicks = if @trial is none { [] } else { click_pulses }
+
+// The first pulse that's still to come. In a trial, your next stroke may be just before it.
+pub live next_pulse = @trial?.pacer.next_pulse else @duet.next_pulse()
+pub live next_stroke =
+  if @trial is some(trial) { trial.next_stroke() } else { @duet.next_stroke() }
+pub live next_key = if @trial is some(trial) { trial.next_key() } else { @duet.next_key() }
+
+pub fn key_to_play(pulse: Int) -> Key? {
+  if @trial is some(trial) { trial.key_to_play(pulse) } else { @duet.key_to_play(pulse) }
+}
+
+// A duet goes round for ever, but a trial has a beginning and an end.
+pub fn has_pulse(pulse: Int) -> Bool {
+  if @trial is some(trial) { 0 <= pulse < trial.pacer.end() } else { true }
+}
 
 pub fn strike(key: Key) {
   advance_trial()

@@ -6,13 +6,11 @@ import ./speeds { paces }
 
 pub view Transport() {
   live tally = session.trail.tally
-  live pace = (session.trial.map(trial => trial.pacer.pace) else session.duet.pace()).map(
-    pace => "{pulses_a_minute(pace)}"
-  ) else "–"
+  live speed = session.pace.map(pace => "{pulses_a_minute(pace)}") else "–"
 
   <div class="transport">
     <dl class="tally">
-      <div><dt>"Pulses a minute"</dt><dd>{@pace}</dd></div>
+      <div><dt>"Pulses a minute"</dt><dd>{@speed}</dd></div>
       if not session.duet.is_listening() {
         <div><dt>"Clean run"</dt><dd>"{@tally.run}"</dd></div>
         <div><dt>"Gaps"</dt><dd>"{@tally.gaps}"</dd></div>
@@ -23,7 +21,7 @@ pub view Transport() {
       <input
         type="range"
         aria-label="Listening speed"
-        aria-valuetext="{@pace} pulses a minute"
+        aria-valuetext="{@speed} pulses a minute"
         min="0"
         max={paces.size - 1}
         value={session.listening_speed}
