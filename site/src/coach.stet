@@ -8,9 +8,6 @@ import ./tuning { Key }
 
 live left_ringing = session.trail.ringing(:you).first_where(note => note.is_left_ringing)
 
-live tells_of_hold_up =
-  session.held_up_at is not none and (session.was_just_held_up or session.trail.your_stroke is none)
-
 pub view Coach() {
   <div class="coach" role="status">
     if session.flaw is some(flaw) {
@@ -21,7 +18,7 @@ pub view Coach() {
       <p>"This figure has no notes yet. Add some in its grid."</p>
     } else if session.duet.is_listening() {
       <p>"Two parts make one melody. Strike a key to take yours from the top."</p>
-    } else if @tells_of_hold_up {
+    } else if session.tells_of_hold_up {
       <p class="warning">
         <b>"The trial was abandoned."</b> " The page was held up, so your partner lost the pace."
       </p>

@@ -27,7 +27,7 @@ pub var listening_speed = 5
 pub var trial: Trial? = none
 
 // When a hold-up abandoned a trial, if that's how this duet came about.
-pub var held_up_at: Time? = none
+var held_up_at: Time? = none
 
 // An early stroke moves the duet on at a jump. The picture falls this many pulses behind, and then
 // glides after it.
@@ -35,8 +35,13 @@ var lag = 0.0
 
 pub live looped = @duet.looped()
 pub live flaw = if @duet.follower is none { some(flaw_of(@duet.figure)) } else { none }
-pub live was_just_held_up = @held_up_at is some(time) and @now < time + time_to_read
 pub live can_start_trial = @duet.round()?.has_strokes(@duet.part) else false
+
+// The notice of a hold-up stays until you've had time to read it, and have played on.
+live was_just_held_up = @held_up_at is some(time) and @now < time + time_to_read
+
+pub live tells_of_hold_up =
+  @was_just_held_up or (@held_up_at is not none and @duet.trail.your_stroke is none)
 
 // What the views show comes from the trial while there's one, and otherwise from the duet.
 pub live has_begun = @trial is not none or @duet.has_begun()
@@ -48,8 +53,7 @@ pub live clicks = if @trial is none { [] } else { click_pulses }
 
 // The first pulse that's still to come. In a trial, your next stroke may be just before it.
 pub live next_pulse = @trial?.pacer.next_pulse else @duet.next_pulse()
-pub live next_stroke =
-  if @trial is some(trial) { trial.next_stroke() } else { @duet.next_stroke() }
+pub live next_stroke = if @trial is some(trial) { trial.next_stroke() } else { @duet.next_stroke() }
 pub live next_key = if @trial is some(trial) { trial.next_key() } else { @duet.next_key() }
 
 pub fn key_to_play(pulse: Int) -> Key? {
@@ -62,6 +66,7 @@ pub fn has_pulse(pulse: Int) -> Bool {
 }
 
 pub fn strike(key: Key) {
+  @now = clock.now()
   advance_trial()
   if edit @trial is some(trial) {
     Speaker.play(trial.strike(key, @now))
@@ -72,7 +77,6 @@ pub fn strike(key: Key) {
 
 fn strike_in_duet(key: Key) {
   if @duet.is_listening() { toggle_listening() }
-  @now = clock.now()
   Speaker.play(@duet.advance(@now))
   before = @duet.place(@now)
   Speaker.play(@duet.strike(key, @now))
@@ -87,6 +91,7 @@ fn keep_record() {
 }
 
 pub fn damp(key: Key) {
+  @now = clock.now()
   advance_trial()
   Speaker.play(
     if edit @trial is some(trial) { trial.damp(key, @now) } else { @duet.damp(key, @now) }
@@ -101,16 +106,17 @@ pub fn start_trial(pace: Pace) {
   @trial = Trial(round, @duet.part, pace, saved.is_helped, @now)
 }
 
-// Reads the clock, and brings any trial up to it. One that was held up is gone afterward.
+// Brings any trial up to `now`. One that was held up is gone afterward, so the duet takes your key.
 fn advance_trial() {
-  @now = clock.now()
-  was_finished = copy (@trial?.is_finished else return)
-  cues = if edit @trial is some(trial) { trial.advance(@now) } else { [] }
+  edit running = @trial else return
+  was_finished = copy running.is_finished
+  cues = running.advance(@now)
   if not cues.is_empty() { Speaker.play(cues) }
-  if @trial is some(trial) and trial.is_finished and not was_finished { saved.offer_pass(trial) }
-  if @trial is some(trial) and trial.pacer.is_held_up {
+  if running.pacer.is_held_up {
     start_over()
     @held_up_at = @now
+  } else if running.is_finished and not was_finished {
+    saved.offer_pass(copy running)
   }
 }
 
@@ -187,6 +193,7 @@ task keep_time {
   loop {
     _ = await Window.next_frame()
     glide(clock.now() - @now)
+    @now = clock.now()
     advance_trial()
     cues = @duet.advance(@now)
     if not cues.is_empty() { Speaker.play(cues) }
