@@ -51,13 +51,13 @@ pub fn change_to(changed: Figure) {
 pub fn shorten() {
   size = session.duet.figure.size()
   @cut_off.push(session.duet.figure.pulses[size - 1])
-  change_to(session.duet.figure.resized(size - 1))
+  change_to(session.duet.figure.shortened())
 }
 
 // Brings back the pulse that was last cut off, or else adds a rest.
 pub fn lengthen() {
   chord = @cut_off.pop() else []
-  change_to(Figure { pulses: session.duet.figure.pulses + [chord] })
+  change_to(session.duet.figure.lengthened(chord))
 }
 
 pub action remove(own: Own) {

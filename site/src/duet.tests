@@ -41,7 +41,7 @@ type Earliness = Int where 0 <= it <= 30
 
 // Any figure that can be split. A note that would spoil that is left out.
 fn figure_with(length: Length, notes: [(u8, Key)]) -> Figure {
-  var figure = written("0-0-0-0").resized(length)
+  var figure = Figure { pulses: List.filled(length, []) }
   for (pulse, key) in notes[..min(notes.size, 24)] {
     changed = figure.toggled(Int(pulse) % length, key)
     if splitter.split(changed) is not none { figure = changed }

@@ -29,8 +29,8 @@ h2 { flex: 1; }
   box-shadow: 0 0 0 1.5px #fff;
 }
 
-.verdict { min-height: 2.8em; margin: 6px 0 0; color: var(--faint-ink); font-size: 13px; line-height: 1.4; }
-.refused { display: flex; gap: 8px; color: var(--ringing); }
+.caption { min-height: 2.8em; margin: 6px 0 0; color: var(--faint-ink); font-size: 13px; line-height: 1.4; }
+.flagged { display: flex; gap: 8px; color: var(--ringing); }
 
 @media (hover: none) {
   .column { grid-template-rows: repeat(5, 36px) 18px; }

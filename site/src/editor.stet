@@ -91,7 +91,7 @@ pub view Editor() {
       </div>
       for pulse in 0..@size { <Column pulse={pulse}/> }
     </div>
-    <Verdict/>
+    <Caption/>
   </section>
 }
 
@@ -119,13 +119,13 @@ view Column(pulse: Int) {
   </div>
 }
 
-view Verdict() {
+view Caption() {
   if session.flaw is not none {
-    <p class="verdict refused">
+    <p class="caption flagged">
       <Icon name={icons.flag}/>"It can't be split. Try thinning the marked pulses."
     </p>
   } else {
-    <p class="verdict">
+    <p class="caption">
       "Press a cell to change a note. Neither of you will get three strokes in a row."
     </p>
   }

@@ -27,10 +27,10 @@ test "the grid shows who plays each note, whichever part is yours" {
 test "the knot can be untied, and tied again" {
   tab = open_tab("/")
   tab.click("The knot")
-  expect tab.texts(css(".at-fault small")) == ["3", "4", "5"] and tab.count(css(".refused")) == 1
+  expect tab.texts(css(".at-fault small")) == ["3", "4", "5"] and tab.count(css(".flagged")) == 1
   tab.click("Key 2 on pulse 4")
   expect notes_in(tab, ".cell-you, .cell-shared") == "2-0-1-0-1-0-2-0"
-  expect tab.count(css(".at-fault, .refused")) == 0 and tab.has_text(css(".coach"), "to begin")
+  expect tab.count(css(".at-fault, .flagged")) == 0 and tab.has_text(css(".coach"), "to begin")
   tab.click("Key 2 on pulse 4")
   expect notes_in(tab, ".cell-unsplit") == "2-3-14-2-14-3-2-4"
 }

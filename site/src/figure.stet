@@ -23,11 +23,18 @@ pub fn Figure.toggled(self, pulse: Int, key: Key) -> Figure {
   Figure { pulses }
 }
 
-// Cuts the figure short, or fills it out with rests.
-pub fn Figure.resized(self, size: Int) -> Figure {
-  require fewest_pulses <= size <= most_pulses
+// Without its last pulse.
+pub fn Figure.shortened(self) -> Figure {
+  require @pulses.size > fewest_pulses
 
-  Figure { pulses: List.filled_by(size, pulse => @pulses.get(pulse) else []) }
+  Figure { pulses: @pulses[..@pulses.size - 1] }
+}
+
+// With one more pulse at its end.
+pub fn Figure.lengthened(self, take chord: Chord) -> Figure {
+  require @pulses.size < most_pulses
+
+  Figure { pulses: @pulses + [chord] }
 }
 
 // A figure is written as in "14-2-3-0", where 14 is two keys at once and 0 is a rest.

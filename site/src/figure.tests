@@ -19,7 +19,7 @@ test "toggling adds a note or takes it out, and leaves the others" {
   expect written("14-2-0-3").toggled(0, 4).notation() == "1-2-0-3"
 }
 
-test "a figure grows by rests, and shrinks from its end" {
-  expect written("1-2-3-4-5").resized(7).notation() == "1-2-3-4-5-0-0"
-  expect written("1-2-3-4-5").resized(4).notation() == "1-2-3-4"
+test "a figure grows at its end, and shrinks from it" {
+  expect written("1-2-3-4-5").lengthened([]).lengthened([1, 4]).notation() == "1-2-3-4-5-0-14"
+  expect written("1-2-3-4-5").shortened().notation() == "1-2-3-4"
 }

@@ -1,9 +1,9 @@
 // Explains why a figure can't be split. It's splitter.stet that decides whether it can.
 import ./figure { Figure }
 
-pub type Flaw = too_many_keys(pulse: Int) | crowded(from: Int) | uneven_loop
+pub type Flaw = too_many_keys(pulse: Int) | crowded(from: Int) | uneven_turns
 
-// The first thing that's wrong with a figure that the splitter has refused.
+// The first thing that's wrong with a figure that the splitter can't split.
 pub fn flaw_of(figure: Figure) -> Flaw {
   if figure.pulses.find_where(chord => chord.size > 2) is some(pulse) {
     return :too_many_keys(pulse)
@@ -16,7 +16,7 @@ pub fn flaw_of(figure: Figure) -> Flaw {
   }
 
   // Taking the lone notes in turn then works everywhere, except where the figure comes round.
-  :uneven_loop
+  :uneven_turns
 }
 
 fn three_from(from: Int, figure: Figure) -> List<Int> {
@@ -28,7 +28,7 @@ pub fn Flaw.pulses(self, figure: Figure) -> List<Int> {
   match self {
     :too_many_keys(pulse) => [pulse]
     :crowded(from) => three_from(from, figure)
-    :uneven_loop => [figure.size() - 1, 0]
+    :uneven_turns => [figure.size() - 1, 0]
   }
 }
 
@@ -41,7 +41,7 @@ pub fn Flaw.explanation(self, figure: Figure) -> Text {
     :crowded(_) => {
       "Pulses {numbers[0]}, {numbers[1]} and {numbers[2]} are so full that one of you would strike three times in a row."
     }
-    :uneven_loop => {
+    :uneven_turns => {
       "The turns don't come out even, so one of you would strike three times in a row as the figure comes round."
     }
   }

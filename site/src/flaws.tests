@@ -16,7 +16,7 @@ test "a crowd is found across the end of the figure" {
 
 test "a figure may fail only because it goes round" {
   expect splitter.split(written("14-2-2-2")) is none
-  expect flaw_of(written("14-2-2-2")) == :uneven_loop
+  expect flaw_of(written("14-2-2-2")) == :uneven_turns
   expect splitter.split(written("14-2-2-2-0")) is not none
 }
 
@@ -51,7 +51,7 @@ test "every rhythm of up to six pulses is flagged as the slow model says, and fo
     expect (splitter.split(figure) is not none) == can_be_played(sizes)
 
     // A crowd is never playable, and without one a rest at the end mends the figure.
-    if flaw_of(figure) == :uneven_loop {
+    if flaw_of(figure) == :uneven_turns {
       expect splitter.split(written("{notation}-0")) is not none
     } else {
       expect not can_be_played(sizes)
@@ -79,7 +79,7 @@ test "the reason for a flag is true of a figure of any length" (rhythm: List<Cou
     :crowded(_) => expect marked.size == 3 and not can_be_played(marked + [0, 0])
 
     // With no crowd anywhere, it's the going round that can't be done.
-    :uneven_loop => expect can_be_played_once(sizes)
+    :uneven_turns => expect can_be_played_once(sizes)
   }
 }
 

@@ -318,5 +318,3 @@ fn toward(pace: Pace, yours: Pace) -> Pace {
 
   if yours < pace { (pace + yours) / 2 } else { min((pace + yours + 1) / 2, pace + pace / 4) }
 }
-
-pub fn pulses_a_minute(pace: Pace) -> Int { (60_000 + pace / 2) / pace }

@@ -1,9 +1,9 @@
 // Your fastest pass without help, for each part of each preset.
 import json { Json }
-import ./follower { pulses_a_minute }
 import ./library { Preset, preset_played }
 import ./parts { Part }
 import ./report { report_of }
+import ./speeds { pulses_a_minute }
 import ./trial { Trial }
 
 // The speeds are in pulses a minute, by the preset's name.

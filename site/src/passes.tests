@@ -4,7 +4,7 @@ import ./follower { Pace }
 import ./listening { Ear }
 import ./looking { tab_with_a_record }
 import ./speaker { Speaker }
-import ./speeds
+import ./speeds { step_of }
 import ./touches { damped, due_in, play, trial_of }
 
 with test_tabs, Speaker = Ear {}
@@ -21,7 +21,7 @@ fn play_trial(
   short_by: Int = -100,
 ) {
   tab.set_frame_rate(10)
-  tab.type("Trial speed", "{speeds.paces.find(pace) else panic("that isn't one of the nine")}")
+  tab.type("Trial speed", "{step_of(pace)}")
   tab.click("Start a trial")
   due = due_in(trial_of(preset, part, pace))
   play(

@@ -3,11 +3,11 @@
 import fields
 import icons { Icon }
 import extra/data_table
-import ./follower { Pace, pulses_a_minute }
+import ./follower { Pace }
 import ./report { Fault, Report }
 import ./saved
 import ./session
-import ./speeds { faster_than }
+import ./speeds { faster_than, pulses_a_minute }
 import ./trail { Verdict }
 
 // The table runs the way the grid does, with a column for each of your pulses.

@@ -10,7 +10,6 @@ import ./pacer { click_pulses }
 import ./parts { Part, Span }
 import ./saved
 import ./speaker { Speaker }
-import ./speeds { paces }
 import ./trial { Trial }
 import ./tuning { Key }
 
@@ -21,7 +20,7 @@ const time_to_read = 10_000
 
 pub var duet = Duet(Preset.stones.figure(), :low)
 pub var now: Time = 0
-pub var listening_speed = 5
+pub var listening_pace: Pace = 150
 
 // While there's a trial, running or finished, it takes your keys and the duet waits at its top.
 pub var trial: Trial? = none
@@ -153,9 +152,9 @@ pub fn start_over() { begin(@duet.afresh(), @duet.is_listening()) }
 
 pub fn toggle_listening() { begin(@duet.afresh(), not @duet.is_listening()) }
 
-pub fn set_listening_speed(speed: Int) {
-  @listening_speed = speed
-  @duet.set_pace(paces[speed])
+pub fn set_listening_pace(chosen: Pace) {
+  @listening_pace = chosen
+  @duet.set_pace(chosen)
 }
 
 fn begin(take fresh: Duet, is_listening: Bool) {
@@ -163,7 +162,7 @@ fn begin(take fresh: Duet, is_listening: Bool) {
   @duet = fresh
   @trial = none
   @held_up_at = none
-  if is_listening { @duet.listen(paces[@listening_speed], @now) }
+  if is_listening { @duet.listen(@listening_pace, @now) }
   @lag = 0.0
   Speaker.play([Cue { gesture: :hush, time: @now }])
 }

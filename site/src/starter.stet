@@ -1,8 +1,7 @@
 // Where you choose a trial's speed, and start it.
-import ./follower { pulses_a_minute }
 import ./saved
 import ./session
-import ./speeds { paces }
+import ./speeds { paces, pulses_a_minute, step_of }
 
 // On a phone, the keys are far from the button, and you may have scrolled away by the report.
 live milestone = session.trial.map(trial => (trial.pacer.top, trial.is_finished))
@@ -25,7 +24,7 @@ pub view Starter() {
         aria-valuetext={@speed}
         min="0"
         max={paces.size - 1}
-        value={Int(paces.find(saved.trial_pace) else panic("only one of the paces is saved"))}
+        value={step_of(saved.trial_pace)}
         on.input={saved.set_trial_pace(paces[value])}
       />
       <button

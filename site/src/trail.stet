@@ -52,7 +52,8 @@ pub fn Note.is_ringing(self) -> Bool { @stopped_at is none }
 
 pub data Gap { pulse: Int, key: Key }
 
-// `run` counts your strokes since the last gap, stray note or key that was left ringing.
+// `run` is your clean run. It counts your strokes since the last gap, wrong key, correction or key
+// that was left ringing. In a trial, missing a shared note ends it too, though that's no gap.
 pub data Tally { run: Int = 0, gaps: Int = 0, left_ringing: Int = 0 }
 
 pub type Trail {

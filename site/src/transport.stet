@@ -1,8 +1,7 @@
 // The bar above the river: how it's going, and the buttons to listen or start over.
 import icons { Icon }
-import ./follower { pulses_a_minute }
 import ./session
-import ./speeds { paces }
+import ./speeds { paces, pulses_a_minute, step_of }
 
 pub view Transport() {
   live tally = session.trail.tally
@@ -24,8 +23,8 @@ pub view Transport() {
         aria-valuetext="{@speed} pulses a minute"
         min="0"
         max={paces.size - 1}
-        value={session.listening_speed}
-        on.input={session.set_listening_speed(value)}
+        value={step_of(session.listening_pace)}
+        on.input={session.set_listening_pace(paces[value])}
       />
     }
     <button
