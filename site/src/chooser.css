@@ -37,7 +37,7 @@ circle { fill: currentColor; }
 
 .words { display: grid; flex: 1; grid-template-columns: 1fr auto; align-items: baseline; }
 .speeds { display: grid; font-size: 12px; text-align: right; }
-.record { color: var(--gold); }
+.best { color: var(--gold); }
 .pass { color: var(--partner); }
 .words b { font: 17px/1.25 var(--font-heading); }
 .words small { grid-column: 1 / -1; color: var(--faint-ink); font-size: 12.5px; line-height: 1.3; }

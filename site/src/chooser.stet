@@ -20,7 +20,7 @@ pub view Chooser() {
             title={preset.title}
             about={preset.about}
             figure={preset.figure()}
-            record={saved.record_of(preset)}
+            best={saved.best_of(preset)}
             pass={saved.pass_of(preset, session.duet.part)}
           />
         </li>
@@ -62,12 +62,12 @@ view Choice(
   about: Str,
   figure: Figure,
   own: Own? = none,
-  record: Int? = none,
+  best: Int? = none,
   pass: Int? = none,
 ) {
   live split = splitter.split(figure)
   live tips = [
-    record.map(speed => "Your fastest clean round without help: {speed} pulses a minute"),
+    best.map(speed => "Your fastest clean round without help: {speed} pulses a minute"),
     pass.map(
       speed => "Your fastest trial passed without help, in the {session.duet.part.name} part: {speed} pulses a minute"
     ),
@@ -93,7 +93,7 @@ view Choice(
       <b>{title}</b>
       <span class="speeds">
         if pass is some(speed) { <span class="pass">"passed {speed}"</span> }
-        if record is some(speed) { <span class="record">"best {speed}"</span> }
+        if best is some(speed) { <span class="best">"best {speed}"</span> }
       </span>
       <small>{about}</small>
     </span>

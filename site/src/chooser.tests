@@ -1,7 +1,7 @@
 import json
 import test_tabs { css, open_tab, wait }
 import ./listening { Ear, heard }
-import ./looking { tab_with_a_record }
+import ./looking { tab_with_a_best }
 import ./speaker { Speaker }
 
 with test_tabs, Speaker = Ear {}
@@ -55,15 +55,15 @@ test "a figure that can't be split is flagged, and nobody plays it" {
   expect heard() == ["hush", "you 2"]
 }
 
-test "the keyboard can find out what a record means" {
-  tab = tab_with_a_record()
+test "the keyboard can find out what a best means" {
+  tab = tab_with_a_best()
   tab.press_in("Stepping stones", "tab")
   wait(1s)
   expect tab.is_focused("Braid") and tab.has_text(css("body"), "fastest clean round without help")
 }
 
 test "every tooltip on the page is on a control that Tab reaches" {
-  tab = tab_with_a_record()
+  tab = tab_with_a_best()
   tab.click("One pulse more")
   expect tab.count(css("[data-tip]")) >= 3
   expect tab.texts(css("[data-tip]:is(:not(button, input), [tabindex='-1'])")) == []

@@ -15,7 +15,7 @@ pub fn open_trial() -> BrowserTab {
   tab
 }
 
-pub fn tab_with_a_record() -> BrowserTab {
+pub fn tab_with_a_best() -> BrowserTab {
   tab = open_tab("/")
   tab.store(:local, "bronze-pairs-records", `{"speeds":{"braid":240}}`)
   tab

@@ -85,7 +85,7 @@ test "the duet goes round the loop, sets no best, and starts over on the loop" {
   expect lit(tab) == ["3"]
   play(tab, river_strokes(from: 0, rounds: 3), end: 8100)
   expect tally(tab) == "120 / 9 / 0 / 0" and lit(tab) == ["3"]
-  expect tab.has_text(css(".coach"), "clean round") and tab.count(css(".record")) == 0
+  expect tab.has_text(css(".coach"), "clean round") and tab.count(css(".best")) == 0
   tab.click("Start over")
   expect tally(tab) == "– / 0 / 0 / 0"
     and lit(tab) == ["3"]
@@ -129,7 +129,7 @@ test "a loop that has just a preset's notes sets no best and no pass" {
   expect tab.has_text(css(".coach"), "clean round")
   tab.click("Start a trial")
   play(tab, damped(due_in(trial_of(:stones, :low, 500))), end: 21_100)
-  expect tab.texts(css("#outcome")) == ["Passed at 120"] and tab.count(css(".record, .pass")) == 0
+  expect tab.texts(css("#outcome")) == ["Passed at 120"] and tab.count(css(".best, .pass")) == 0
 }
 
 test "clearing a loop starts over on the whole figure, and the loop has changed nothing" {

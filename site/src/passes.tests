@@ -2,7 +2,7 @@
 import test_tabs { BrowserTab, css, open_blank_tab, open_tab, wait }
 import ./follower { Pace }
 import ./listening { Ear }
-import ./looking { tab_with_a_record }
+import ./looking { tab_with_a_best }
 import ./speaker { Speaker }
 import ./speeds { step_of }
 import ./touches { damped, due_in, play, trial_of }
@@ -36,20 +36,20 @@ test "a pass is remembered for its own part, and isn't a best" {
   play_trial(tab, :stones, :low, 500)
   tab.reload()
   expect passes(tab) == ["passed 120"] and tab.count(css("li:first-child .pass")) == 1
-  expect tab.count(css(".record")) == 0 and tab.stored(:local, "bronze-pairs-records") is none
+  expect tab.count(css(".best")) == 0 and tab.stored(:local, "bronze-pairs-records") is none
   tab.click("The high part")
   expect passes(tab) == []
 }
 
 test "a faster pass replaces a slower one, but never the other way round" {
-  tab = tab_with_a_record()
+  tab = tab_with_a_best()
   for label in ["Braid", "The high part"] { tab.click(label) }
   for (pace, fastest) in [(Pace(250), 240), (Pace(200), 300), (Pace(500), 300)] {
     play_trial(tab, :braid, :high, pace)
     expect tab.has_text(css("#outcome"), "Passed") and passes(tab) == ["passed {fastest}"]
   }
 
-  expect tab.texts(css(".record")) == ["best 240"]
+  expect tab.texts(css(".best")) == ["best 240"]
   expect tab.attribute("Braid", "data-tip")
     == "Your fastest clean round without help: 240 pulses a minute. "
       + "Your fastest trial passed without help, in the high part: 300 pulses a minute"

@@ -20,7 +20,7 @@ test "with help, each stroke stops the key before it, even after a reload" {
   expect tally(tab) == "120 / 4 / 0 / 0"
 }
 
-test "a round that was helped sets no record when another tab turns the help off" {
+test "a round that was helped sets no best when another tab turns the help off" {
   tab = open_tab("/")
   tab.click("Stop my keys for me")
   for letter in ["h", "j", "k", "k"] {
@@ -30,10 +30,10 @@ test "a round that was helped sets no record when another tab turns the help off
 
   tab.store(:local, "bronze-pairs-settings", `{"is_helped":false}`)
   tab.press("h")
-  expect tab.texts(css(".record")) == []
+  expect tab.texts(css(".best")) == []
 }
 
-test "wherever and whenever the help is switched, the run starts over and a record is all your own" {
+test "wherever and whenever the help is switched, the run starts over and a best is all your own" {
   (was_helped, is_here, strokes) = (each(true, false), each(true, false), each(1, 4))
   tab = open_page()
   if was_helped { tab.click("Stop my keys for me") }
@@ -46,5 +46,5 @@ test "wherever and whenever the help is switched, the run starts over and a reco
 
   expect tally(tab) == "– / 0 / 0 / 0"
   play_stones(tab, strokes: 5, apart: 800ms)
-  expect tab.texts(css(".record")) == if was_helped { ["best 150"] } else { [] }
+  expect tab.texts(css(".best")) == if was_helped { ["best 150"] } else { [] }
 }

@@ -16,9 +16,9 @@ data Settings { shimmer: Shimmer = usual_shimmer, is_helped: Bool = false }
 Settings is Json
 
 // The speed of your fastest clean round of each preset, by its name.
-data Records { speeds: Map<Text, Int> = Map() }
+data Bests { speeds: Map<Text, Int> = Map() }
 
-Records is Json
+Bests is Json
 
 data TrialChoice { pace: Pace = 500 } where paces.has(pace)
 
@@ -26,7 +26,8 @@ TrialChoice is Json
 
 live settings = storage.slot("bronze-pairs-settings", Settings {})
 
-live records = storage.slot("bronze-pairs-records", Records {})
+// The slot keeps the name that browsers have saved it under.
+live bests = storage.slot("bronze-pairs-records", Bests {})
 
 live trial_choice = storage.slot("bronze-pairs-trial", TrialChoice {})
 
@@ -65,13 +66,13 @@ pub fn change_figure(from: Own?, to: Figure) -> Own? {
   @own_shelf.change(it => it.change(from, to))
 }
 
-pub fn record_of(preset: Preset) -> Int? { @records.value.speeds.get(preset.name) }
+pub fn best_of(preset: Preset) -> Int? { @bests.value.speeds.get(preset.name) }
 
-pub fn offer_record(preset: Preset, speed: Int) {
-  if speed <= (record_of(preset) else 0) { return }
+pub fn offer_best(preset: Preset, speed: Int) {
+  if speed <= (best_of(preset) else 0) { return }
 
-  // Another tab may have set a better one just now.
-  @records.change(it => it.speeds[preset.name] = max(speed, it.speeds.get(preset.name) else 0))
+  // Another tab may have set a faster one just now.
+  @bests.change(it => it.speeds[preset.name] = max(speed, it.speeds.get(preset.name) else 0))
 }
 
 pub fn pass_of(preset: Preset, part: Part) -> Int? { @fastest_passes.value.fastest(preset, part) }

@@ -80,13 +80,13 @@ fn strike_in_duet(key: Key) {
   before = @duet.place(@now)
   Speaker.play(@duet.strike(key, @now))
   @lag += @duet.place(@now) - before
-  if saved.is_helped { Speaker.play(@duet.damp_for_you(@now)) } else { keep_record() }
+  if saved.is_helped { Speaker.play(@duet.damp_for_you(@now)) } else { keep_best() }
 }
 
-fn keep_record() {
+fn keep_best() {
   speed = @duet.clean_round_speed() else return
   round = @duet.round() else return
-  if preset_played(round) is some(preset) { saved.offer_record(preset, speed) }
+  if preset_played(round) is some(preset) { saved.offer_best(preset, speed) }
 }
 
 pub fn damp(key: Key) {
