@@ -301,8 +301,8 @@ It's all in site/src, with each file's tests and styles beside it.
 | The state | session, saved, composing, speaker, clock |
 | The views | app, instrument, river, coach, transport, chooser, editor, looper, playing, starter, report_card, tuner, legend |
 
-The page uses Stet's look, icons, toasts, tooltips and list_keys, and extra/data_table for the
-report. It leaves out widgets/shortcuts, which binds commands to characters, since an instrument
+The page uses Stet's look, icons, toasts, tooltips and list_keys. The report's four fixed rows are a
+plain table, since extra/data_table would add 26 KB with nothing to sort. It leaves out widgets/shortcuts, which binds commands to characters, since an instrument
 needs its keys by their place. The grid of notes is just toggles, with nothing to sort or filter, so
 it isn't a data table. The report isn't a widgets/dialog, which would silence the keys and put its
 buttons under a finger that's still playing. A hold-up isn't told in a toast, which covers a phone's

@@ -162,12 +162,12 @@ test "a report doesn't scroll sideways, and nothing lies over its weakest pulse"
   tab.set_frame_rate(10)
   tab.click("Start a trial")
   wait(21_100ms)
-  expect not tab.overflows_horizontally(css("html, .report, .findings, .data-table"))
+  expect not tab.overflows_horizontally(css("html, .report, .findings, .counts"))
   (findings, weakest) =
     (tab.bounding_box(css(".findings")), tab.bounding_box(css(".facts div:last-child")))
   expect tab.texts(css(".facts div:last-child dt")) == ["Weakest pulse"]
   expect weakest.y + weakest.height <= findings.y + findings.height
-  for other in [".data-table", ".instrument"] {
+  for other in [".counts", ".instrument"] {
     expect not weakest.overlaps(tab.bounding_box(css(other)))
   }
 }

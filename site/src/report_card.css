@@ -35,12 +35,14 @@ h2 { flex: 1; color: var(--ink); font: clamp(15px, 5cqw, 26px)/1.1 var(--font-he
 
 .reasons { color: var(--ringing); }
 
-/* The table's box would stick out on both sides, and make the findings scroll. */
-.findings :global(.data-table) { margin-inline: 0; padding-inline: 0; }
+.counts { overflow-x: auto; }
+th, td { padding: var(--room) 4px; white-space: nowrap; }
+:is(th, td):not(:first-child) { text-align: end; }
 
-.findings :global(:is(table, tr, th, td)) { height: auto; background: none; font-size: inherit; line-height: inherit; }
-.findings :global(:is(th, td)) { padding: var(--room) 4px; }
-.findings :global(td:has(.weakest)) { background: #ff6b8b28; }
+/* The line under the headings takes no height, which a small window can't spare. */
+th { position: relative; border: 0; box-shadow: 0 1px var(--input); font-size: inherit; }
+
+.weakest { background: #ff6b8b28; }
 .zero, .unkept { color: var(--faint-ink); }
 
 .facts { display: flex; flex-wrap: wrap; gap: 0 12px; margin: 0; }
@@ -49,6 +51,6 @@ h2 { flex: 1; color: var(--ink); font: clamp(15px, 5cqw, 26px)/1.1 var(--font-he
 .facts dd { margin: 0; font-weight: 700; }
 
 @media (forced-colors: active) {
-  .findings :global(th) { border-bottom: 1px solid; }
-  .findings :global(td:has(.weakest)) { border-inline: 2px solid Highlight; }
+  th { border-bottom: 1px solid; }
+  .weakest { border-inline: 2px solid Highlight; }
 }

@@ -1,19 +1,12 @@
 // A finished trial's report. It takes the river's place, so a finger that's still playing finds the
 // keys where they were, and not a button.
-import fields
 import icons { Icon }
-import extra/data_table
 import ./follower { Pace }
 import ./report { Fault, Report }
 import ./saved
 import ./session
 import ./speeds { faster_than, pulses_a_minute }
 import ./trail { Verdict }
-
-// The table runs the way the grid does, with a column for each of your pulses.
-data Row { verdict: Verdict }
-
-Row is fields.Fields
 
 fn reason(fault: Fault, report: Report) -> Text {
   match fault {
@@ -72,28 +65,32 @@ pub view ReportCard(report: Report, pace: Pace) {
   </section>
 }
 
+// The table runs the way the grid does, with a column for each of your pulses. Tab stops at it, so
+// that the keyboard can scroll it in a small window.
 view Counts(report: Report) {
-  live columns = [
-    data_table.column("verdict", "Pulse", sortable: false),
-    count_column("all", "All"),
-  ] + report.lines.map(line => count_column("{line.pulse}", "{line.pulse + 1}"))
-  live table =
-    data_table.table(Verdict.all.map(verdict => Row { verdict }), row => row.verdict.name, @columns)
+  live weakest = report.weakest()
 
-  <data_table.Table table={@table} label="Your notes" cards={false}>
-    view cell(row, field) {
-      if field == "verdict" {
-        {row.verdict.label}
-      } else if report.lines.first_where(line => "{line.pulse}" == field) is some(line) {
-        count = line.count(row.verdict)
-        <span class.zero={count == 0} class.weakest={report.weakest() == line}>"{count}"</span>
-      } else {
-        <b>"{report.count(row.verdict)}"</b>
-      }
-    }
-  </data_table.Table>
-}
-
-fn count_column(field: Str, label: Str) -> data_table.Column {
-  data_table.column(field, label, sortable: false, numeric: true, has_data: false)
+  <div class="counts" role="region" aria-label="Your notes" tabindex="0">
+    <table aria-label="Your notes">
+      <thead>
+        <tr>
+          <th scope="col">"Pulse"</th>
+          <th scope="col">"All"</th>
+          for line in report.lines key line.pulse { <th scope="col">"{line.pulse + 1}"</th> }
+        </tr>
+      </thead>
+      <tbody>
+        for verdict in Verdict.all {
+          <tr>
+            <td>{verdict.label}</td>
+            <td><b>"{report.count(verdict)}"</b></td>
+            for line in report.lines key line.pulse {
+              count = line.count(verdict)
+              <td class.zero={count == 0} class.weakest={@weakest == line}>"{count}"</td>
+            }
+          </tr>
+        }
+      </tbody>
+    </table>
+  </div>
 }

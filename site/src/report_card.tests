@@ -92,7 +92,7 @@ test "a pulse that's always late is the weakest, and three quarters on time is a
   tab = after_trial(damped(stones(except: sevenths) + sevenths.map(due => hit(3, due + 200))))
   expect outcome(tab) == "Passed at 120" and counts(tab) == "12 / 0 / 4 / 0"
   expect counts(tab, heading: "7") == "0 / 0 / 4 / 0" and facts(tab).ends_with("Weakest pulse 7")
-  expect tab.texts(css("td:nth-child(6) .weakest")).size == 4 and tab.count(css(".weakest")) == 4
+  expect tab.texts(css("td:nth-child(6).weakest")).size == 4 and tab.count(css(".weakest")) == 4
 }
 
 test "one fewer on time is too few" {
