@@ -56,6 +56,22 @@ kbd {
   text-align: center;
 }
 
+.small-print { color: var(--faint-ink); font-size: 13px; line-height: 1.4; }
+
+/* A heading, with what its section is set to at the other end. */
+.heading-row { display: flex; align-items: baseline; justify-content: space-between; }
+
+/* The dot for a note, in the grid and the legend. */
+.dot::before { content: ""; display: block; box-sizing: border-box; width: 15px; height: 15px; border-radius: 50%; }
+.dot-you::before { background: var(--you); }
+.dot-partner::before { border: 4px solid var(--partner); }
+.dot-shared::before { background: var(--shared); box-shadow: 0 0 0 1.5px #fff; }
+
+@media (forced-colors: active) {
+  .dot { forced-color-adjust: none; }
+  .dot-shared::before { box-shadow: 0 0 0 1px Canvas, 0 0 0 2.5px CanvasText; }
+}
+
 main {
   display: grid;
   grid-template:

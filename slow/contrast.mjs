@@ -10,7 +10,7 @@ import { least, lookAt } from "../test/eyes.mjs"
 const scenery = ".instrument, .lane, .pulse:not(.gong), .glow, .past, .segmented"
 
 // These classes only color what its shape or its words tell you anyway.
-const tints = ["you", "partner", "no-loop"]
+const tints = ["you", "partner", "no-loop", "zero"]
 
 // This runs in the page. It finds an element of each kind, and one in each state. It leaves out the
 // river's ends, where things fade away or are cropped.

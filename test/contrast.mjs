@@ -31,7 +31,7 @@ await lookAt({
       ["#key-3", 1, "next"],
       ["#key-1", 1, "to-stop"],
       [".choice[aria-pressed=true] b", 1],
-      [".mark", 6],
+      ["[aria-labelledby=legend] .dot", 6],
     ])
 
     await page.pass(1000)

@@ -3,7 +3,7 @@
 ul { display: grid; gap: 2px; margin: 8px -10px 0; padding: 0; list-style: none; }
 
 li { display: flex; align-items: center; }
-p { margin-top: 6px; color: var(--faint-ink); font-size: 13px; }
+.small-print { margin-top: 6px; line-height: inherit; }
 
 .choice {
   display: flex;

@@ -34,7 +34,9 @@ pub view Chooser() {
 pub view OwnFigures() {
   <section aria-labelledby="own" tabindex="-1">
     <h2 id="own">"Your figures"</h2>
-    if saved.own_figures.is_empty() { <p>"Any figure that you change is kept here."</p> }
+    if saved.own_figures.is_empty() {
+      <p class="small-print">"Any figure that you change is kept here."</p>
+    }
     <ul>
       for at, (own, figure) in saved.own_figures key at {
         <li>

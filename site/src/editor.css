@@ -18,18 +18,10 @@ h2 { flex: 1; }
 .cell { display: grid; place-items: center; width: 100%; min-width: 0; min-height: 0; padding: 0; background: none; }
 .cell:hover { background: #ffffff14; }
 
-.cell::before { content: ""; width: 15px; height: 15px; border-radius: 50%; }
-.cell-silent::before { width: 4px; height: 4px; background: #ffffff38; }
-.cell-you::before { background: var(--you); }
-.cell-partner::before { border: 4px solid var(--partner); box-sizing: border-box; }
-.cell-unsplit::before { background: var(--faint-ink); }
+.dot-silent::before { width: 4px; height: 4px; background: #ffffff38; }
+.dot-unsplit::before { background: var(--faint-ink); }
 
-.cell-shared::before {
-  background: var(--shared);
-  box-shadow: 0 0 0 1.5px #fff;
-}
-
-.caption { min-height: 2.8em; margin: 6px 0 0; color: var(--faint-ink); font-size: 13px; line-height: 1.4; }
+.caption { min-height: 2.8em; margin: 6px 0 0; }
 .flagged { display: flex; gap: 8px; color: var(--ringing); }
 
 @media (hover: none) {
@@ -47,6 +39,5 @@ h2 { flex: 1; }
 
   .cell { border: 0; }
   .cell:hover { background: none; box-shadow: inset 0 0 0 1px CanvasText; }
-  .cell-silent::before { background: CanvasText; }
-  .cell-shared::before { box-shadow: 0 0 0 1px Canvas, 0 0 0 2.5px CanvasText; }
+  .dot-silent::before { background: CanvasText; }
 }

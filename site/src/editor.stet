@@ -106,7 +106,7 @@ view Column(pulse: Int) {
       cell = cell_at(pulse, key)
       <button
         id="cell-{pulse}-{key}"
-        class="plain cell cell-{cell.name}"
+        class="plain cell dot dot-{cell.name}"
         aria-label="Key {key} on pulse {pulse + 1}"
         aria-description={cell.description}
         aria-pressed={cell != :silent}
@@ -121,11 +121,11 @@ view Column(pulse: Int) {
 
 view Caption() {
   if session.flaw is not none {
-    <p class="caption flagged">
+    <p class="caption small-print flagged">
       <Icon name={icons.flag}/>"It can't be split. Try thinning the marked pulses."
     </p>
   } else {
-    <p class="caption">
+    <p class="caption small-print">
       "Press a cell to change a note. Neither of you will get three strokes in a row."
     </p>
   }

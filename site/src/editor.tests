@@ -17,11 +17,11 @@ fn notes_in(tab: BrowserTab, classes: Str) -> Text {
 test "the grid shows who plays each note, whichever part is yours" {
   tab = open_tab("/")
   expect notes_in(tab, "[aria-pressed=true]") == "1-4-2-4-3-0-3-5"
-  expect notes_in(tab, ".cell-you") == "1-0-2-0-0-0-0-0"
-  expect notes_in(tab, ".cell-partner") == "0-4-0-4-0-0-0-5"
-  expect notes_in(tab, ".cell-shared") == "0-0-0-0-3-0-3-0"
+  expect notes_in(tab, ".dot-you") == "1-0-2-0-0-0-0-0"
+  expect notes_in(tab, ".dot-partner") == "0-4-0-4-0-0-0-5"
+  expect notes_in(tab, ".dot-shared") == "0-0-0-0-3-0-3-0"
   tab.click("The high part")
-  expect notes_in(tab, ".cell-you") == "0-4-0-4-0-0-0-5"
+  expect notes_in(tab, ".dot-you") == "0-4-0-4-0-0-0-5"
 }
 
 test "the knot can be untied, and tied again" {
@@ -29,10 +29,10 @@ test "the knot can be untied, and tied again" {
   tab.click("The knot")
   expect tab.texts(css(".at-fault small")) == ["3", "4", "5"] and tab.count(css(".flagged")) == 1
   tab.click("Key 2 on pulse 4")
-  expect notes_in(tab, ".cell-you, .cell-shared") == "2-0-1-0-1-0-2-0"
+  expect notes_in(tab, ".dot-you, .dot-shared") == "2-0-1-0-1-0-2-0"
   expect tab.count(css(".at-fault, .flagged")) == 0 and tab.has_text(css(".coach"), "to begin")
   tab.click("Key 2 on pulse 4")
-  expect notes_in(tab, ".cell-unsplit") == "2-3-14-2-14-3-2-4"
+  expect notes_in(tab, ".dot-unsplit") == "2-3-14-2-14-3-2-4"
 }
 
 test "a figure can be shortened and lengthened, up to its limits" {

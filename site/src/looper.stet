@@ -40,7 +40,7 @@ pub view Looper() {
   }
 
   <section aria-labelledby="looping">
-    <header>
+    <header class="heading-row">
       <h2 id="looping">"Loop"</h2>
       <span class="extent">
         if session.looped is some(span) { "Pulses {numbers(span)}" } else { "The whole figure" }
@@ -55,7 +55,7 @@ pub view Looper() {
         <Icon name={icons.repeat}/>"Loop"
       </button>
     </div>
-    <p class="advice" class.no-loop={@refusal is not none} role="status">
+    <p class="advice small-print" class.no-loop={@refusal is not none} role="status">
       {@refusal.map(reason) else "Go round just a few pulses, to practise them."}
     </p>
   </section>

@@ -74,7 +74,7 @@ test "the river shows the loop over and over, and the grid keeps each note with 
   expect tab.texts(css(".river .letter"))[..6] == ["K", ";", ";", "K", ";", ";"]
   expect tab.count(css("line.gong")) == 3
   for y in [0, -276, -552] { expect tab.count(css("line.gong[y1='{y}']")) == 1 }
-  expect tab.count(css("#cell-2-4.cell-you, #cell-6-2.cell-partner, #cell-7-3.cell-shared")) == 3
+  expect tab.count(css("#cell-2-4.dot-you, #cell-6-2.dot-partner, #cell-7-3.dot-shared")) == 3
   tab.press("k")
   wait(2s)
   expect tab.texts(css(".playing small")) == ["9"]
@@ -137,7 +137,7 @@ test "clearing a loop starts over on the whole figure, and the loop has changed 
   tab.store(:local, "bronze-pairs-shelf", `{"notations":["1-2-3-4"]}`)
   address = tab.address()
   choose(tab, 1, 6)
-  expect tab.count(css("#cell-4-3.cell-shared")) == 1 and tab.address() == address
+  expect tab.count(css("#cell-4-3.dot-shared")) == 1 and tab.address() == address
   play(tab, damped(List.filled_by(6, at => hit(at % 3 + 1, 1000 * at))), end: 5100)
   expect tally(tab) == "120 / 6 / 0 / 0"
   tab.click("Clear the loop 1 to 6")

@@ -16,7 +16,9 @@ pub view Starter() {
   live speed = "{pulses_a_minute(saved.trial_pace)} pulses a minute"
 
   <section aria-labelledby="trial">
-    <header><h2 id="trial">"Trial"</h2><span class="speed">{@speed}</span></header>
+    <header class="heading-row">
+      <h2 id="trial">"Trial"</h2><span class="speed">{@speed}</span>
+    </header>
     <div class="controls">
       <input
         type="range"
@@ -35,9 +37,13 @@ pub view Starter() {
       </button>
     </div>
     if session.can_start_trial {
-      <p>"Your partner holds the pace for four rounds. Then you see how you kept it."</p>
+      <p class="small-print">
+        "Your partner holds the pace for four rounds. Then you see how you kept it."
+      </p>
     } else {
-      <p>"A trial needs a figure that can be split, with a stroke in your part."</p>
+      <p class="small-print">
+        "A trial needs a figure that can be split, with a stroke in your part."
+      </p>
     }
   </section>
 }

@@ -1,8 +1,6 @@
-header { display: flex; align-items: baseline; justify-content: space-between; }
 .rate { font-variant-numeric: tabular-nums; }
 
 svg { display: block; width: 100%; margin-block: 8px 4px; }
 .swells { fill: #d8a84840; stroke: var(--gold); stroke-linejoin: round; }
 
 input { width: 100%; }
-p { color: var(--faint-ink); font-size: 13px; line-height: 1.4; }

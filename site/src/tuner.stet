@@ -46,7 +46,9 @@ pub view Tuner() {
   live rate = "{hertz_text(saved.shimmer)} times a second"
 
   <section aria-labelledby="shimmer">
-    <header><h2 id="shimmer">"Shimmer"</h2><span class="rate">{@rate}</span></header>
+    <header class="heading-row">
+      <h2 id="shimmer">"Shimmer"</h2><span class="rate">{@rate}</span>
+    </header>
     <svg viewBox="0 -22 {width} 44" role="img" aria-label="One second of a pair's loudness">
       <polygon class="swells" points={swells(saved.shimmer)}/>
     </svg>
@@ -60,7 +62,7 @@ pub view Tuner() {
       value={Int(saved.shimmer)}
       on.input={retune(value)}
     />
-    <p>
+    <p class="small-print">
       "Each key is two bars, tuned {hertz_text(saved.shimmer)} Hz apart, so they swell and fade together. Their pitches are written on them."
     </p>
   </section>
