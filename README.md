@@ -62,24 +62,26 @@ No change to the page may break these. They are proved, except for what each say
 - A loop never changes the figure or Your figures, and playing one never changes a best or a fastest
   pass, even if its notes are just those of a preset. That clearing one leaves the figure alone, and
   that playing one leaves Your figures and your bests alone, are only tested.
-- Changing or removing one of your figures never changes, moves or removes another, even one with
-  the same notes. That the page picks the one that you meant is only tested.
+- Changing or removing one of your figures leaves the others as they were and in order, even those
+  with the same notes. That the page picks the one that you meant is only tested.
 - Until you open another figure or leave, lengthening a figure brings back every pulse that you cut
   off. This is only tested.
 - Figures that an earlier version saved still open, with the same numbers. This is only tested.
 
 ### What else is proved
 
-- **The music.** In Listen, a duet, a trial or a loop, each pulse that the page plays is cued once,
-  with just its own notes, gong or click. They come in order, and at the pace unless the page was
-  held up. Your key is cued as you strike it.
+- **The music.** In Listen, a duet, a trial or a loop, each pulse that the page plays without you is
+  cued once, with just its own notes, gong or click. They come in order, and at the pace unless the
+  page was held up. Your key is cued as you strike it, and in a duet so is any note of your
+  partner's on the pulse that it takes.
 - **Following.** Your partner waits at each of your strokes, and never plays a pulse twice. The
   pulse that a key takes, what a correction leaves alone, and the gap that a right key fills are as
   the rules below say. Your first two strokes set the pace, later ones move it toward yours and
   never beyond, and a break leaves it alone.
-- **Trials.** The judging of your keys and notes, the key to be lit, the weakest pulse, the reasons
-  and the pass are as the rules say. No note is judged twice, and the tally stops at the closing
-  gong. Your partner gives up exactly at a hold-up, and only a finished trial has a report.
+- **Trials.** Each key is wrong or not, and each note on time, early, late or missed, as the rules
+  say. The key to be lit follows them too, as do the weakest pulse, the reasons and the pass, given
+  the report's counts. No note is judged twice, and the tally stops at the closing gong. Your
+  partner gives up exactly at a hold-up, and only a finished trial has a report.
 - **Loops.** A loop is refused just when the rules say so, and otherwise has just its own pulses,
   which keep their numbers in a report. Choosing or clearing one saves nothing.
 - **The sound.** No pair comes near its neighbor, and even a ringing key takes its pitches from the
